@@ -13,11 +13,12 @@ pub fn skipped_by(slot: Number) -> Size {
   slot & (slot - 1)
 }
 
-pub spec fn covers(slot: Number, meeting: Int) -> Bool { skipped_by(slot) < meeting <= slot }
+// Whether this slot holds the meeting's words.
+pub fn covers(slot: Number, meeting: Int) -> Bool { skipped_by(slot) < meeting <= slot }
 
 // What a slot should hold, if `counts` has the words of each meeting.
-pub spec fn partial_sum(counts: [Int], slot: Number) -> Int {
-  if slot <= counts.size { counts[skipped_by(slot)..slot].sum() } else { 0 }
+pub spec fn partial_sum(counts: [Int], slot: Int) -> Int {
+  if 1 <= slot <= min(counts.size, 1 << 56) { counts[skipped_by(slot)..slot].sum() } else { 0 }
 }
 
 // Returns the slots that add up to the total of the first `meetings` meetings.

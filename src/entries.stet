@@ -1,0 +1,48 @@
+// What a log entry says about the counts, and what a whole log of them means.
+import ./fenwick { Number }
+
+// One change to the record.
+pub data Entry {
+  position: Number,  // 1 for the log's first entry, 2 for its second, and so on
+  meeting: Number,
+  words: Size,  // in the meeting's new text
+  change: Change,
+  text_at: Number,  // where that text is in the log's file
+}
+
+// Each case has all that a page needs. A page mustn't work anything out from other pages, since
+// after a crash those may be ahead of it or behind it.
+pub type Change =
+  | append(partial_sum: Int)  // what the meeting's new slot starts with
+  | correct(difference: Int)  // the new word count less the one before
+
+// The words in each meeting's latest text. All the claims about totals are measured against this.
+pub spec fn counts_after(log: [Entry]) -> [Int] {
+  entry = log.last() else return []
+  counts_with(counts_after(log[..log.size - 1]), entry.meeting, entry.words)
+}
+
+pub spec fn counts_with(counts: [Int], meeting: Int, words: Int) -> [Int] {
+  if 1 <= meeting <= counts.size {
+    counts.with_item_at(meeting - 1, words)
+  } else {
+    counts + [words]
+  }
+}
+
+// Whether this is the right change for giving a meeting that many words.
+pub spec fn is_right_change(counts: [Int], meeting: Number, words: Int, change: Change) -> Bool {
+  match change {
+    :append(sum) =>
+      meeting == counts.size + 1 and sum == fenwick.partial_sum(counts + [words], meeting)
+    :correct(difference) => meeting <= counts.size and difference == words - counts[meeting - 1]
+  }
+}
+
+// Whether the entries are numbered in order, and each has the right change.
+pub spec fn is_valid_log(log: [Entry]) -> Bool {
+  every i in 0..log.size {
+    log[i].position == i + 1
+      and is_right_change(counts_after(log[..i]), log[i].meeting, log[i].words, log[i].change)
+  }
+}

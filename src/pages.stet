@@ -1,0 +1,70 @@
+// One page of the Fenwick tree, and how it absorbs a log entry.
+import ./entries { Entry, counts_with, is_right_change }
+import ./fenwick { Number }
+
+pub const slots_per_page = 63
+
+pub data Slot {
+  sum: Int,
+  text_at: Number,  // where the log has the latest text of the meeting with this slot's number
+}
+
+pub data Page {
+  number: Size,            // from 0
+  position: Size = 0,      // of the last log entry that it absorbed
+  slots: List<Slot> = [],  // one for each of its meetings so far
+}
+
+// Returns the number of the page that has this slot.
+pub fn page_of(slot: Number) -> Size { (slot - 1) / slots_per_page }
+
+// Returns where this slot is among those of its page.
+pub fn index_of(slot: Number) -> Size { (slot - 1) % slots_per_page }
+
+// Returns how many slots a page has when the record has this many meetings.
+pub fn slot_count(page: Size, meetings: Size) -> Size {
+  (meetings - page * slots_per_page).clamp(0, slots_per_page)
+}
+
+// Whether the page has just the slots and the sums that it should, for these word counts.
+pub spec fn matches(page: Page, counts: [Int]) -> Bool {
+  skipped = page.number * slots_per_page
+  page.slots.size == min(max(counts.size - skipped, 0), slots_per_page)
+    and every i in 0..page.slots.size {
+      page.slots[i].sum == fenwick.partial_sum(counts, skipped + i + 1)
+    }
+}
+
+// Applies the entry, unless the page has already absorbed it.
+pub fn Page.absorb(edit self, entry: Entry) {
+  claim @number == old @number and @position == max(old @position, entry.position)
+
+  // No entry is applied twice.
+  claim if entry.position <= old @position { self == old self }
+
+  // A page that was right before the entry is right after it.
+  claim every counts: List<Int> {
+    if entry.position > old @position
+        and matches(old self, counts)
+        and is_right_change(counts, entry.meeting, entry.words, entry.change) {
+      matches(self, counts_with(counts, entry.meeting, entry.words))
+    }
+  }
+
+  if entry.position <= @position { return }
+  @position = entry.position
+  is_here = page_of(entry.meeting) == @number
+  match entry.change {
+    :append(sum) => if is_here { @slots.push(Slot { sum, text_at: entry.text_at }) }
+    :correct(difference) => {
+      if is_here { @slots[index_of(entry.meeting)].text_at = entry.text_at }
+      @shift(entry.meeting, difference)
+    }
+  }
+}
+
+fn Page.shift(edit self, meeting: Number, difference: Int) {
+  for i in 0..@slots.size {
+    if fenwick.covers(@number * slots_per_page + i + 1, meeting) { @slots[i].sum += difference }
+  }
+}
