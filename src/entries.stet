@@ -18,6 +18,8 @@ pub type Change =
 
 // The words in each meeting's latest text. All the claims about totals are measured against this.
 pub spec fn counts_after(log: [Entry]) -> [Int] {
+  claim result.size <= log.size and every words in result { 0 <= words <= 1 << 56 }
+
   entry = log.last() else return []
   counts_with(counts_after(log[..log.size - 1]), entry.meeting, entry.words)
 }
@@ -45,4 +47,27 @@ pub spec fn is_valid_log(log: [Entry]) -> Bool {
     log[i].position == i + 1
       and is_right_change(counts_after(log[..i]), log[i].meeting, log[i].words, log[i].change)
   }
+}
+
+pub proof fn meetings_only_grow(log: [Entry], position: Int) {
+  require 0 <= position <= log.size
+  claim counts_after(log[..position]).size <= counts_after(log).size
+}
+
+// A log stays valid if its next entry has the right change.
+pub proof fn right_change_keeps_log_valid(log: [Entry], entry: Entry) {
+  require is_valid_log(log), entry.position == log.size + 1
+  require is_right_change(counts_after(log), entry.meeting, entry.words, entry.change)
+  claim is_valid_log(log + [entry])
+
+  prove every i in 0..=log.size { (log + [entry])[..i] == log[..i] }
+}
+
+// A correction shifts the totals from its meeting on by the difference, and leaves the rest alone.
+pub proof fn correction_shifts_later_totals(log: [Entry], entry: Entry, meetings: Int) {
+  require entry.meeting <= counts_after(log).size, 0 <= meetings <= counts_after(log).size
+
+  spec was = counts_after(log)
+  spec shift = if entry.meeting <= meetings { entry.words - was[entry.meeting - 1] } else { 0 }
+  claim counts_after(log + [entry])[..meetings].sum() == was[..meetings].sum() + shift
 }

@@ -35,21 +35,19 @@ pub spec fn matches(page: Page, counts: [Int]) -> Bool {
     }
 }
 
-// Applies the entry, unless the page has already absorbed it.
-pub fn Page.absorb(edit self, entry: Entry) {
-  claim @number == old @number and @position == max(old @position, entry.position)
-
-  // No entry is applied twice.
-  claim if entry.position <= old @position { self == old self }
-
-  // A page that was right before the entry is right after it.
-  claim every counts: List<Int> {
-    if entry.position > old @position
-        and matches(old self, counts)
-        and is_right_change(counts, entry.meeting, entry.words, entry.change) {
-      matches(self, counts_with(counts, entry.meeting, entry.words))
+// Whether `now` is the page `was` with the entry in it exactly once.
+pub spec fn has_absorbed(was: Page, now: Page, entry: Entry) -> Bool {
+  if entry.position <= was.position { return now == was }
+  now.number == was.number and now.position == entry.position and every counts: List<Int> {
+    if matches(was, counts) and is_right_change(counts, entry.meeting, entry.words, entry.change) {
+      matches(now, counts_with(counts, entry.meeting, entry.words))
     }
   }
+}
+
+// Applies the entry, unless the page has already absorbed it.
+pub fn Page.absorb(edit self, entry: Entry) {
+  claim has_absorbed(old self, self, entry)
 
   if entry.position <= @position { return }
   @position = entry.position

@@ -1,4 +1,6 @@
 // The pages of the Fenwick tree that are in memory: replaying the log on them, and reading totals.
+part tree_proofs
+
 import ./entries { Change, Entry, counts_after, is_right_change, is_valid_log }
 import ./fenwick { Number }
 import ./pages { Page, index_of, matches, page_of }
@@ -21,8 +23,29 @@ pub spec fn is_recoverable(tree: Tree, log: [Entry], checkpoint: Int) -> Bool {
   }
 }
 
+// Whether `tail` is the end of this log, and the pages are as a crash could have left them.
+pub spec fn can_recover(tree: Tree, log: [Entry], tail: [Entry], meetings: Int) -> Bool {
+  is_valid_log(log)
+    and counts_after(log).size <= meetings
+    and is_recoverable(tree, log, log.size - tail.size)
+    and log[log.size - tail.size..] == tail
+}
+
+spec fn may_change(entry: Entry, page: Int, meetings: Int) -> Bool {
+  match entry.change {
+    :append(_) => page == page_of(entry.meeting)
+    :correct(_) => any slot: Number {
+      slot <= meetings and fenwick.covers(slot, entry.meeting) and page == page_of(slot)
+    }
+  }
+}
+
 // Returns the pages that an entry may change, if the record has up to this many meetings.
 pub fn pages_changed_by(entry: Entry, meetings: Size) -> List<Size> {
+  claim every page: Size {
+    if may_change(entry, page, meetings) { result.has(page) }
+  }
+
   match entry.change {
     :append(_) => [page_of(entry.meeting)]
     :correct(_) => fenwick.slots_covering(entry.meeting, meetings).map(slot => page_of(slot))
@@ -42,15 +65,88 @@ pub fn pages_for_change(meeting: Number, meetings: Size) -> List<Size> {
 // Brings each page up to date. `tail` is the log's entries since the checkpoint, and `meetings` is
 // how many the record has after them.
 pub fn Tree.replay(edit self, tail: [Entry], meetings: Size) {
-  for entry in tail {
-    for number in pages_changed_by(entry, meetings) {
-      if edit @pages.get(number) is some(page) { page.absorb(entry) }
+  claim every number: Size { @pages.has(number) == (old @pages).has(number) }
+
+  // Whichever pages a crash left written, each ends up with every change in it exactly once. And
+  // they can be recovered again, whether or not the checkpoint is then moved.
+  claim every log: List<Entry> {
+    if can_recover(old self, log, tail, meetings) {
+      is_right(self, counts_after(log))
+        and is_recoverable(self, log, log.size - tail.size)
+        and is_recoverable(self, log, log.size)
+    }
+  }
+
+  for done, entry in tail {
+    invariant every number: Size { @pages.has(number) == (old @pages).has(number) }
+    invariant every log: List<Entry> {
+      if can_recover(old self, log, tail, meetings) {
+        is_recoverable(self, log, log.size - tail.size)
+          and is_recoverable(self, log, log.size - tail.size + done)
+      }
+    }
+
+    spec was = self
+    @apply(entry, meetings)
+    prove every log: List<Entry> {
+      if can_recover(old self, log, tail, meetings) {
+        is_recoverable(self, log, log.size - tail.size)
+          and is_recoverable(self, log, log.size - tail.size + done + 1)
+      }
+    } by {
+      prove log[log.size - tail.size + done] == entry
+      applying_keeps_pages_recoverable(
+        was,
+        self,
+        log,
+        log.size - tail.size,
+        log.size - tail.size + done,
+        meetings,
+      )
     }
   }
 }
 
+// Has each page that the entry may change absorb it.
+fn Tree.apply(edit self, entry: Entry, meetings: Size) {
+  claim is_applied(old self, self, entry, meetings)
+
+  numbers = pages_changed_by(entry, meetings)
+  for done, number in numbers {
+    invariant every other: Size { @pages.has(other) == (old @pages).has(other) }
+    invariant every other, page in @pages {
+      if numbers[..done].has(other) {
+        pages.has_absorbed((old @pages)[other], page, entry)
+      } else {
+        page == (old @pages)[other]
+      }
+    }
+
+    if edit @pages.get(number) is some(page) { page.absorb(entry) }
+  }
+}
+
+spec fn is_applied(was: Tree, now: Tree, entry: Entry, meetings: Size) -> Bool {
+  (every number: Size { now.pages.has(number) == was.pages.has(number) })
+    and every number, page in now.pages {
+      pages.has_absorbed(was.pages[number], page, entry)
+        or (page == was.pages[number] and not may_change(entry, number, meetings))
+    }
+}
+
 // Returns the words in the first `meetings` meetings.
 pub fn Tree.total(self, meetings: Size) -> Int {
+  claim every counts: List<Int> {
+    if is_right(self, counts) and meetings <= counts.size { result == counts[..meetings].sum() }
+  }
+
+  // No run of corrections takes a total below nothing, or below that of any one meeting in it.
+  claim every log: List<Entry> {
+    if is_right(self, counts_after(log)) and meetings <= counts_after(log).size {
+      result >= 0 and every words in counts_after(log)[..meetings] { words <= result }
+    }
+  }
+
   fenwick.slots_to_add(meetings).sum(slot => @slot(slot).sum)
 }
 
@@ -58,6 +154,11 @@ pub fn Tree.total(self, meetings: Size) -> Int {
 // meeting is one of those, or the next.
 pub fn Tree.change_for(self, meeting: Number, words: Size, meetings: Size) -> Change {
   require meeting <= meetings + 1
+  claim every counts: List<Int> {
+    if is_right(self, counts) and meetings == counts.size {
+      is_right_change(counts, meeting, words, result)
+    }
+  }
 
   before = @total(meeting - 1)
   if meeting <= meetings { return :correct(words - (@total(meeting) - before)) }
