@@ -1,0 +1,193 @@
+// The log: every change ever saved, with its text. Everything else can be rebuilt from it.
+//
+//     0      the tip, which says where the saved entries end
+//     4096   a second copy of the tip
+//     8192   the entries, each a header and then its text
+//
+// An entry is saved once the tip includes it, and the tip only moves after the entry is on the
+// disk. So bytes past the tip are a change that never finished, and a bad checksum before it is
+// real damage. Nothing has to guess which of the two it has found.
+import crc
+import io
+import ./blocks
+import ./entries { Change, Entry }
+import ./fenwick { Number }
+
+// Each copy of the tip has a disk block to itself, so that one bad write can't spoil both.
+const tip_offsets = [0, 4096]
+const first_entry_at = 8192
+const header_numbers = 7
+const header_size = blocks.size_for(header_numbers)
+
+// A point in the log, between two entries. The default is its start.
+pub data Tip {
+  position: Size = 0,          // of the entry just before it
+  meetings: Size = 0,          // in the record at that point
+  end: Size = first_entry_at,  // its offset in the file
+}
+
+// Something that was saved at this offset of the log doesn't read back.
+pub data Damaged { at: Size }
+
+// The disk failed while the tip was moving, so the entry may or may not have been saved.
+pub data Unconfirmed { cause: io.Error }
+
+pub type ChangeLog {
+  path: Path,
+  file: io.File,  // only open for reading, so that a read-only copy of the record can be used
+  pub readonly tip: Tip,
+  // The copy that `tip` came from is written last, as it may be the only good one.
+  tip_write_order: [Int; 2],
+}
+
+data Header { entry: Entry, text_size: Size, text_checksum: u32 }
+
+pub fn Tip.write(self, file: io.File, at: Size) { blocks.write(file, at, @numbers()) }
+
+fn Tip.numbers(self) -> [Int; 3] { [@position, @meetings, @end] }
+
+pub fn Tip.read(file: io.File, at: Size) -> Tip? {
+  [position, meetings, end] = try blocks.read(file, at, 3) else return none
+  if not (0 <= meetings <= position and end >= first_entry_at) { return none }
+  Tip { position: try Size.of(position), meetings: try Size.of(meetings), end: try Size.of(end) }
+}
+
+// Returns the tip after this entry, or none if the entry can't come next.
+fn Tip.after(self, header: Header) -> Tip? {
+  entry = header.entry
+  is_in_order = match entry.change {
+    :append(_) => entry.meeting == @meetings + 1
+    :correct(_) => entry.meeting <= @meetings
+  }
+
+  if not is_in_order or entry.position != @position + 1 { return none }
+  Tip {
+    position: entry.position,
+    meetings: max(@meetings, entry.meeting),
+    end: try Size.of(entry.text_at + header.text_size),
+  }
+}
+
+fn Header.numbers(self) -> [Int; header_numbers] {
+  (kind, amount) = match @entry.change {
+    :append(partial_sum) => (1, partial_sum)
+    :correct(difference) => (2, difference)
+  }
+
+  [@entry.position, @entry.meeting, @entry.words, kind, amount, @text_size, Int(@text_checksum)]
+}
+
+fn Header.read(file: io.File, at: Size) -> Header? {
+  numbers = try blocks.read(file, at, header_numbers)
+  [position, meeting, words, kind, amount, text_size, text_checksum] = numbers else return none
+  change: Change = match kind {
+    1 => :append(amount)
+    2 => :correct(amount)
+    else => return none
+  }
+
+  entry = Entry {
+    position: try Number.of(position),
+    meeting: try Number.of(meeting),
+    words: try Size.of(words),
+    change,
+    text_at: try Number.of(at + header_size),
+  }
+
+  Header { entry, text_size: try Size.of(text_size), text_checksum: try u32.of(text_checksum) }
+}
+
+// Makes a log with no entries. It appears whole or not at all.
+pub fn create(path: Path) {
+  var bytes = List<u8>()
+  for at in tip_offsets {
+    bytes.grow_to(at, 0)
+    bytes.append(blocks.encode(at, Tip {}.numbers()))
+  }
+
+  bytes.grow_to(first_entry_at, 0)
+  io.save_new(path, bytes)
+}
+
+// The caller has to keep other runs away from the log for as long as it's open.
+pub fn open(path: Path) -> ChangeLog {
+  file = io.open(path)
+  copies = tip_offsets.filter_map(at => (try Tip.read(file, at), at))
+  (tip, newest_at) = copies.max_by(((each, _)) => each.position) else fail Damaged { at: 0 }
+  size = file.size()
+  if size < tip.end { fail Damaged { at: size } }
+  [first, second] = tip_offsets
+  tip_write_order = if newest_at == first { [second, first] } else { [first, second] }
+  ChangeLog { path, file, tip, tip_write_order }
+}
+
+// Adds an entry, which survives a power cut once this has returned. After a failure, open the log
+// again before you add another.
+pub fn ChangeLog.append(
+  edit self,
+  meeting: Number,
+  words: Size,
+  change: Change,
+  text: Str,
+) -> Entry {
+  entry = Entry {
+    position: @tip.position + 1,
+    meeting,
+    words,
+    change,
+    text_at: @tip.end + header_size,
+  }
+
+  header = Header { entry, text_size: text.size, text_checksum: crc.crc32c(0, text) }
+  tip = @tip.after(header) else panic("an entry was added out of order")
+
+  // Whoever created the log may have been killed before its name was on the disk.
+  if @tip.position == 0 { io.sync_parent(@path) }
+
+  // What an unfinished change left is cut off, and not just written over, because space that a file
+  // gained before a failed sync can go on losing writes.
+  file = io.open_to_write(@path, create: false)
+  file.resize(@tip.end)
+  blocks.write(file, @tip.end, header.numbers())
+  file.write_at(entry.text_at, text)
+  file.sync()
+
+  @write_tip(file, tip) catch cause { fail Unconfirmed { cause } }
+  @tip = tip
+  entry
+}
+
+// Makes sure that the tip is on the disk, in case the run that moved it was interrupted. It's
+// written again because a sync alone doesn't save what an earlier, failed sync lost.
+pub fn ChangeLog.confirm_tip(self) { @write_tip(io.open_to_write(@path, create: false), @tip) }
+
+fn ChangeLog.write_tip(self, file: io.File, tip: Tip) {
+  for at in @tip_write_order {
+    tip.write(file, at)
+    file.sync()
+  }
+}
+
+// Returns the saved entries that come after this point, without reading their texts.
+pub fn ChangeLog.entries_after(self, start: Tip) -> List<Entry> {
+  var found = List<Entry>(), reached = start
+  while reached.end < @tip.end {
+    header = Header.read(@file, reached.end) else fail Damaged { at: reached.end }
+    reached = reached.after(header) else fail Damaged { at: reached.end }
+    found.push(header.entry)
+  }
+
+  if reached != @tip { fail Damaged { at: @tip.end } }
+  found
+}
+
+// Returns the text that an entry's `text_at` refers to.
+pub fn ChangeLog.text(self, at: Number) -> Text { @read_text(at) else fail Damaged { at } }
+
+fn ChangeLog.read_text(self, at: Number) -> Text? {
+  header = try Header.read(@file, try Size.of(at - header_size))
+  if header.text_size > @tip.end - at { return none }
+  bytes = try @file.read_exact(at, header.text_size)
+  if crc.crc32c(0, bytes) != header.text_checksum { return none }
+  bytes.into_text()
+}
