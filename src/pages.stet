@@ -21,6 +21,9 @@ pub fn page_of(slot: Number) -> Size { (slot - 1) / slots_per_page }
 // Returns where this slot is among those of its page.
 pub fn index_of(slot: Number) -> Size { (slot - 1) % slots_per_page }
 
+// Returns how many pages a record of this many meetings has.
+pub fn page_count(meetings: Size) -> Size { meetings.ceil_div(slots_per_page) }
+
 // Returns how many slots a page has when the record has this many meetings.
 pub fn slot_count(page: Size, meetings: Size) -> Size {
   (meetings - page * slots_per_page).clamp(0, slots_per_page)

@@ -1,0 +1,71 @@
+// The file that has the Fenwick tree's pages.
+//
+//     0                the checkpoint: a point in the log up to which every page is up to date
+//     1024 * (n + 1)   page n: its position in the log, and then its slots
+import io
+import ./blocks
+import ./change_log { Tip }
+import ./fenwick { Number }
+import ./pages { Page, Slot, slots_per_page }
+
+const page_numbers = 1 + 2 * slots_per_page
+const page_size = blocks.size_for(page_numbers)
+
+pub type CountsFile {
+  path: Path,
+  file: io.File?,  // only open for reading, and none if there's no file yet
+  pub readonly checkpoint: Tip,
+}
+
+fn offset_of(page: Size) -> Size { (page + 1) * page_size }
+
+// A missing file or a half-written checkpoint only means that replay starts at the log's start.
+pub fn open(path: Path) -> CountsFile {
+  file = io.open(path) catch io.Error { reason: :missing, .. } {
+    return CountsFile { path, file: none, checkpoint: Tip {} }
+  }
+
+  checkpoint = Tip.read(file, 0) else Tip {}
+  CountsFile { path, file, checkpoint }
+}
+
+// Returns none if the page is missing, half written or damaged.
+pub fn CountsFile.read_page(self, number: Size) -> Page? {
+  some(file) = @file else return none
+  numbers = try blocks.read(file, offset_of(number), page_numbers)
+  var slots = List<Slot>()
+  for pair in numbers[1..].chunks(2) {
+    text_at = Number.of(pair[1]) else break  // An unused slot is all zeros.
+    slots.push(Slot { sum: pair[0], text_at })
+  }
+
+  if slots.size < pages.slot_count(number, @checkpoint.meetings) { return none }
+  Page { number, position: try Size.of(numbers[0]), slots }
+}
+
+fn write_page(file: io.File, page: Page) {
+  require page.slots.size <= slots_per_page
+
+  var numbers: List<Int> = [page.position]
+  for slot in page.slots { numbers.extend([slot.sum, Int(slot.text_at)]) }
+  numbers.grow_to(page_numbers, 0)
+  blocks.write(file, offset_of(page.number), numbers)
+}
+
+// Writes these pages, and then moves the checkpoint to `tip`. They have to include every page that
+// an entry since the last checkpoint has changed.
+pub fn CountsFile.save(edit self, changed: [Page], tip: Tip) {
+  // The name needn't be synced, since a lost file is rebuilt.
+  file = io.open_to_write(@path, durable: false)
+
+  // Pages that are newer than the checkpoint are cut off before they're written again, because
+  // space that a file gained before a failed sync can go on losing writes.
+  file.resize(offset_of(pages.page_count(@checkpoint.meetings)))
+  for page in changed { write_page(file, page) }
+  file.sync()
+
+  tip.write(file, 0)
+  file.sync()
+  @checkpoint = tip
+  @file = file
+}

@@ -1,0 +1,53 @@
+import system { FakeDisk }
+
+with Fs, Disk, FileInfo, FileControl = FakeDisk.new()
+
+const tip = Tip { position: 80, meetings: 70, end: 20_000 }
+
+// The two pages of a record with 70 meetings.
+fn sample_page(number: Size, position: Size = 80) -> Page {
+  slots =
+    List.filled_by(pages.slot_count(number, 70), i => Slot { sum: i * position, text_at: i + 1 })
+  Page { number, position, slots }
+}
+
+fn save_samples() {
+  var counts = open("counts")
+  counts.save([sample_page(0), sample_page(1)], tip)
+}
+
+test "a missing file has no pages, and its checkpoint is the start of the log" {
+  counts = open("counts")
+  expect counts.checkpoint == Tip {} and counts.read_page(0) is none
+}
+
+test "pages and the checkpoint read back" {
+  save_samples()
+  counts = open("counts")
+  expect Fs.files["counts"].size == 3 * 1024
+  expect counts.checkpoint == tip
+  expect counts.read_page(0) == sample_page(0) and counts.read_page(1) == sample_page(1)
+  expect counts.read_page(2) is none
+}
+
+test "a half-written page is refused, and its neighbor isn't" {
+  save_samples()
+  old_half = copy Fs.files["counts"][1536..2048]
+  var counts = open("counts")
+  counts.save([sample_page(0, position: 81)], Tip { ..tip, position: 81 })
+  Fs.files["counts"][1536..2048].copy_from(old_half)
+  expect counts.read_page(0) is none and counts.read_page(1) == sample_page(1)
+}
+
+test "a page that lacks slots which it had at the checkpoint is refused" {
+  var counts = open("counts")
+  counts.save([sample_page(0), sample_page(1)], Tip { ..tip, meetings: 71 })
+  expect counts.read_page(0) == sample_page(0) and counts.read_page(1) is none
+}
+
+test "a damaged checkpoint counts as the start of the log, and the pages are kept" {
+  save_samples()
+  Fs.files["counts"][3] ^= 1
+  counts = open("counts")
+  expect counts.checkpoint == Tip {} and counts.read_page(0) == sample_page(0)
+}
