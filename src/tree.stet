@@ -31,24 +31,25 @@ pub spec fn can_recover(tree: Tree, log: [Entry], tail: [Entry], meetings: Int) 
     and log[log.size - tail.size..] == tail
 }
 
-spec fn may_change(entry: Entry, page: Int, meetings: Int) -> Bool {
-  match entry.change {
-    :append(_) => page == page_of(entry.meeting)
+spec fn may_change(meeting: Number, change: Change, page: Int, meetings: Int) -> Bool {
+  match change {
+    :append(_) => page == page_of(meeting)
     :correct(_) => any slot: Number {
-      slot <= meetings and fenwick.covers(slot, entry.meeting) and page == page_of(slot)
+      slot <= meetings and fenwick.covers(slot, meeting) and page == page_of(slot)
     }
   }
 }
 
-// Returns the pages that an entry may change, if the record has up to this many meetings.
-pub fn pages_changed_by(entry: Entry, meetings: Size) -> List<Size> {
+// Returns the pages that a change to this meeting may reach, if the record has up to this many
+// meetings.
+pub fn pages_changed_by(meeting: Number, change: Change, meetings: Size) -> List<Size> {
   claim every page: Size {
-    if may_change(entry, page, meetings) { result.has(page) }
+    if may_change(meeting, change, page, meetings) { result.has(page) }
   }
 
-  match entry.change {
-    :append(_) => [page_of(entry.meeting)]
-    :correct(_) => fenwick.slots_covering(entry.meeting, meetings).map(slot => page_of(slot))
+  match change {
+    :append(_) => [page_of(meeting)]
+    :correct(_) => fenwick.slots_covering(meeting, meetings).map(slot => page_of(slot))
   }
 }
 
@@ -111,7 +112,7 @@ pub fn Tree.replay(edit self, tail: [Entry], meetings: Size) {
 fn Tree.apply(edit self, entry: Entry, meetings: Size) {
   claim is_applied(old self, self, entry, meetings)
 
-  numbers = pages_changed_by(entry, meetings)
+  numbers = pages_changed_by(entry.meeting, entry.change, meetings)
   for done, number in numbers {
     invariant every other: Size { @pages.has(other) == (old @pages).has(other) }
     invariant every other, page in @pages {
@@ -130,7 +131,8 @@ spec fn is_applied(was: Tree, now: Tree, entry: Entry, meetings: Size) -> Bool {
   (every number: Size { now.pages.has(number) == was.pages.has(number) })
     and every number, page in now.pages {
       pages.has_absorbed(was.pages[number], page, entry)
-        or (page == was.pages[number] and not may_change(entry, number, meetings))
+        or (page == was.pages[number]
+          and not may_change(entry.meeting, entry.change, number, meetings))
     }
 }
 

@@ -22,7 +22,7 @@ proof fn applying_keeps_pages_recoverable(
   prove counts_after(log[..done + 1]) == entries.counts_with(counts, entry.meeting, entry.words)
   entries.meetings_only_grow(log, done)
   prove every number, page in now.pages {
-    if page.position <= done and not may_change(entry, number, meetings) {
+    if page.position <= done and not may_change(entry.meeting, entry.change, number, meetings) {
       matches(page, counts_after(log[..done + 1]))
     }
   } by {
@@ -33,7 +33,7 @@ proof fn applying_keeps_pages_recoverable(
 proof fn other_pages_stay_right(page: Page, counts: [Int], entry: Entry, meetings: Size) {
   require matches(page, counts),
     counts.size <= meetings,
-    not may_change(entry, page.number, meetings)
+    not may_change(entry.meeting, entry.change, page.number, meetings)
   require is_right_change(counts, entry.meeting, entry.words, entry.change)
   claim matches(page, entries.counts_with(counts, entry.meeting, entry.words))
 }

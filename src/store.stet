@@ -1,0 +1,162 @@
+// The storage engine: a folder with the log in one file and the Fenwick tree's pages in another.
+//
+// A change is saved as soon as it's in the log. `save_counts` writes the pages afterward, and if it
+// doesn't finish, the next `open` does that work again.
+import io
+import ./change_log { ChangeLog, Damaged, Tip }
+import ./counts_file { CountsFile }
+import ./fenwick { Number }
+import ./pages { Page }
+import ./tree { Tree }
+import ./words
+
+pub type Store {
+  lock: io.Lock,  // keeps other runs out until the store is dropped
+  log: ChangeLog,
+  counts: CountsFile,
+  tree: Tree = Tree {},        // the pages loaded so far, each up to date with the whole log
+  unsaved: Set<Size> = Set(),  // the pages that `save_counts` has to write
+}
+
+// A request that doesn't fit the record.
+pub type Refusal =
+  | no_record
+  | no_such_meeting(meeting: Number, meetings: Size)
+  | not_next(meeting: Number, meetings: Size)
+  | has_other_text(meeting: Number)
+
+// The counts file doesn't go with the log, as when the log was removed or an older one put back.
+pub data CountsMismatch {}
+
+// What a change did. `is_new` is false if the meeting already had just that text.
+pub data Receipt { is_new: Bool, words: Int, words_before: Int }
+
+// Opens the record, and recovers it if a run was interrupted. It waits for any other run to end.
+pub fn open(folder: Path, may_create: Bool = false) -> Store {
+  if may_create { io.make_folders(folder) }
+  lock = io.lock("{folder}/") catch io.Error { reason: :missing, .. } { fail Refusal.no_record }
+  log_path: Path = "{folder}/log"
+  counts_path: Path = "{folder}/counts"
+  if io.stat(log_path) is none {
+    if io.stat(counts_path) is not none { fail CountsMismatch {} }
+    if not may_create { fail Refusal.no_record }
+    change_log.create(log_path)
+  }
+
+  var store = Store { lock, log: change_log.open(log_path), counts: counts_file.open(counts_path) }
+  store.recover()
+  if store.meetings() == 0 and not may_create { fail Refusal.no_record }
+  store
+}
+
+// Loads every page that an entry since the checkpoint may have changed.
+fn Store.recover(edit self) {
+  tail = @log.entries_after(@counts.checkpoint) catch Damaged(_) {
+    _ = @log.entries_after(Tip {})  // This fails again if the log itself is at fault.
+    fail CountsMismatch {}
+  }
+
+  if tail.is_empty() { return }
+
+  // Nothing may be reported from these entries, or written to a page, while they could be lost.
+  @log.confirm_tip()
+
+  // Even a page that has absorbed them all is written again, as it may have met a failed sync.
+  for entry in tail {
+    @unsaved.extend(tree.pages_changed_by(entry.meeting, entry.change, @meetings()))
+  }
+
+  @load(@unsaved.keys())
+}
+
+// Reads those of these pages that aren't in memory yet, and brings them up to date.
+fn Store.load(edit self, numbers: [Size]) {
+  var loaded = Tree {}, replay_from = @counts.checkpoint
+  for number in numbers {
+    if @tree.pages.has(number) or loaded.pages.has(number) { continue }
+    stored = @counts.read_page(number)
+    if stored is some(page) and page.position > @log.tip.position { fail CountsMismatch {} }
+
+    // A damaged page starts again from nothing, and absorbs the whole log.
+    if stored is none and number < pages.page_count(@counts.checkpoint.meetings) {
+      replay_from = Tip {}
+      @unsaved.add(number)
+    }
+
+    loaded.pages[number] = stored else Page { number }
+  }
+
+  if loaded.pages.is_empty() { return }
+  loaded.replay(@log.entries_after(replay_from), @meetings())
+  for number, page in loaded.pages { @tree.pages[number] = page }
+}
+
+// Writes the pages that were changed or repaired. Nothing is lost if this fails or isn't called.
+pub fn Store.save_counts(edit self) {
+  if @unsaved.is_empty() { return }
+  @counts.save(@unsaved.keys().sorted().map(number => copy @tree.pages[number]), @log.tip)
+  @unsaved.clear()
+}
+
+pub fn Store.meetings(self) -> Size { @log.tip.meetings }
+
+fn Store.check_has(self, meeting: Number) {
+  if meeting > @meetings() { fail Refusal.no_such_meeting(meeting, @meetings()) }
+}
+
+// Returns the words in this meeting and all those before it.
+pub fn Store.total(edit self, meeting: Number) -> Int {
+  @check_has(meeting)
+  @load(tree.pages_for_total(meeting))
+  @tree.total(meeting)
+}
+
+// Returns a meeting's latest text.
+pub fn Store.text(edit self, meeting: Number) -> Text {
+  @check_has(meeting)
+  @load([pages.page_of(meeting)])
+  @log.text(@tree.slot(meeting).text_at)
+}
+
+// Adds the next meeting. To repeat an append that was saved does nothing.
+pub fn Store.append(edit self, meeting: Number, text: Str) -> Receipt {
+  if meeting > @meetings() + 1 { fail Refusal.not_next(meeting, @meetings()) }
+  if meeting <= @meetings() {
+    if @text(meeting) != text { fail Refusal.has_other_text(meeting) }
+    return unchanged(text)
+  }
+
+  @commit(meeting, text)
+}
+
+// Replaces a meeting's text. To repeat a correction that was saved does nothing.
+pub fn Store.correct(edit self, meeting: Number, text: Str) -> Receipt {
+  // A text that's damaged isn't the same, so a correction can replace it.
+  is_same = (@text(meeting) == text) catch Damaged(_) { false }
+  if is_same { unchanged(text) } else { @commit(meeting, text) }
+}
+
+fn unchanged(text: Str) -> Receipt {
+  count = words.count(text)
+  Receipt { is_new: false, words: count, words_before: count }
+}
+
+fn Store.commit(edit self, meeting: Number, text: Str) -> Receipt {
+  count = words.count(text)
+  @load(tree.pages_for_change(meeting, @meetings()))
+  change = @tree.change_for(meeting, count, @meetings())
+
+  // The pages are read first, so that nothing can fail once the entry has been saved.
+  changed = tree.pages_changed_by(meeting, change, @meetings())
+  @load(changed)
+  entry = @log.append(meeting, count, change, text)
+  @tree.replay([entry], @meetings())
+  @unsaved.extend(changed)
+
+  words_before = match change {
+    :append(_) => 0
+    :correct(difference) => count - difference
+  }
+
+  Receipt { is_new: true, words: count, words_before }
+}
