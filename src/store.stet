@@ -28,8 +28,12 @@ pub type Refusal =
 // The counts file doesn't go with the log, as when the log was removed or an older one put back.
 pub data CountsMismatch {}
 
-// What a change did. `is_new` is false if the meeting already had just that text.
-pub data Receipt { is_new: Bool, words: Int, words_before: Int }
+// What an append or a correction did.
+pub data Receipt {
+  is_new: Bool,  // false if the meeting already had just that text
+  words: Int,
+  words_before: Int? = none,  // in the text that it replaced
+}
 
 // Opens the record, and recovers it if a run was interrupted. It waits for any other run to end.
 pub fn open(folder: Path, may_create: Bool = false) -> Store {
@@ -123,7 +127,7 @@ pub fn Store.append(edit self, meeting: Number, text: Str) -> Receipt {
   if meeting > @meetings() + 1 { fail Refusal.not_next(meeting, @meetings()) }
   if meeting <= @meetings() {
     if @text(meeting) != text { fail Refusal.has_other_text(meeting) }
-    return unchanged(text)
+    return Receipt { is_new: false, words: words.count(text) }
   }
 
   @commit(meeting, text)
@@ -133,12 +137,8 @@ pub fn Store.append(edit self, meeting: Number, text: Str) -> Receipt {
 pub fn Store.correct(edit self, meeting: Number, text: Str) -> Receipt {
   // A text that's damaged isn't the same, so a correction can replace it.
   is_same = (@text(meeting) == text) catch Damaged(_) { false }
-  if is_same { unchanged(text) } else { @commit(meeting, text) }
-}
-
-fn unchanged(text: Str) -> Receipt {
-  count = words.count(text)
-  Receipt { is_new: false, words: count, words_before: count }
+  if is_same { return Receipt { is_new: false, words: words.count(text) } }
+  @commit(meeting, text)
 }
 
 fn Store.commit(edit self, meeting: Number, text: Str) -> Receipt {
@@ -153,10 +153,6 @@ fn Store.commit(edit self, meeting: Number, text: Str) -> Receipt {
   @tree.replay([entry], @meetings())
   @unsaved.extend(changed)
 
-  words_before = match change {
-    :append(_) => 0
-    :correct(difference) => count - difference
-  }
-
+  words_before = if change is :correct(difference) { some(count - difference) } else { none }
   Receipt { is_new: true, words: count, words_before }
 }

@@ -32,7 +32,7 @@ fn correct_and_save(meeting: Number, count: Int) {
 
 test "a repeated append or correction adds nothing to the log" {
   var store = open("town", may_create: true)
-  expect store.append(1, "all in favor") == Receipt { is_new: true, words: 3, words_before: 0 }
+  expect store.append(1, "all in favor") == Receipt { is_new: true, words: 3 }
   expect not store.append(1, "all in favor").is_new
   expect store.correct(1, "all opposed") == Receipt { is_new: true, words: 2, words_before: 3 }
   expect not store.correct(1, "all opposed").is_new
