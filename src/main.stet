@@ -3,7 +3,7 @@ import cli
 import io
 import system
 import ./change_log { Damaged, Unconfirmed }
-import ./store { CountsMismatch, Receipt, Refusal, Store }
+import ./store { CountsMismatch, DamagedText, Receipt, Refusal, Store }
 
 // Keeps approved meeting minutes in a folder, with running word counts.
 data Options { folder: cli.File, command: Command }
@@ -13,6 +13,7 @@ type Command =
   | correct(meeting: Meeting, file: cli.FileOrDash)  // replace a meeting's text
   | total(meeting: Meeting?)                         // count the words through a meeting, or in all
   | show(meeting: Meeting)                           // print a meeting's latest text
+  | check                                            // recount every meeting, and verify the totals
 
 type Meeting = Size where it >= 1, "meetings are numbered from 1"
 
@@ -80,6 +81,9 @@ fn run(folder: Path, command: Command) -> Text {
       "{record.total(last).with_noun("word")} through meeting {last}\n"
     })
     :show(meeting) => with_store(folder, (edit record) => record.text(meeting))
+    :check => with_store(folder, (edit record) => {
+      "ok: {record.check().with_noun("word")} in {record.meetings().with_noun("meeting")}\n"
+    })
   }
 }
 
@@ -109,6 +113,10 @@ fn main() -> u8 {
         "{change.cause}. The change may or may not be saved, and it's safe to run this again",
       )
       Damaged(damage) => report(:damaged, "the log is damaged at byte {damage.at}")
+      DamagedText(damage) => report(
+        :damaged,
+        "the text of meeting {damage.meeting} is damaged. To replace it, use correct",
+      )
       CountsMismatch(_) => report(
         :damaged,
         "the counts don't go with the log. Restore the right log, or if it is right, remove the file counts",

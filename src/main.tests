@@ -36,6 +36,7 @@ test "the clerk appends, corrects and asks for totals" with scenarios {
     expect run_command("town append 4 -", input: "").stdout == "saved meeting 4: 0 words\n"
     expect_prints("town show 4", "")
     expect_prints("town total", "6 words through meeting 4\n")
+    expect_prints("town check", "ok: 6 words in 4 meetings\n")
   })
 }
 
@@ -83,5 +84,22 @@ test "someone else's files are left alone" with scenarios {
     expect run_command("votes append 1 january").exit_code == 4
     expect read_file_bytes("roads/log") == "potholes".bytes
     expect read_file_bytes("votes/counts") == "5-2".bytes
+  })
+}
+
+test "damage is reported by the commands that meet it" with scenarios {
+  with_tool(() => {
+    append_two_meetings()
+    var log = read_file_bytes("town/log") else panic("there's no log")
+    log[log.size - 1] ^= 1
+    write_file("town/log", log)
+    message = "the text of meeting 2 is damaged. To replace it, use correct"
+    expect_fails("town show 2", 4, message)
+    expect_fails("town check", 4, message)
+    expect_prints("town correct 2 february", "saved meeting 2: 2 words (was 2)\n")
+    expect_prints("town check", "ok: 7 words in 2 meetings\n")
+
+    write_file("town/log", log[..8200])
+    expect_fails("town total", 4, "the log is damaged at byte 8200")
   })
 }

@@ -28,6 +28,9 @@ pub type Refusal =
 // The counts file doesn't go with the log, as when the log was removed or an older one put back.
 pub data CountsMismatch {}
 
+// A meeting's latest text doesn't read back from the log.
+pub data DamagedText { meeting: Number }
+
 // What an append or a correction did.
 pub data Receipt {
   is_new: Bool,  // false if the meeting already had just that text
@@ -119,7 +122,26 @@ pub fn Store.total(edit self, meeting: Number) -> Int {
 pub fn Store.text(edit self, meeting: Number) -> Text {
   @check_has(meeting)
   @load([pages.page_of(meeting)])
-  @log.text(@tree.slot(meeting).text_at)
+  @log.text(@tree.slot(meeting).text_at) catch Damaged(_) { fail DamagedText { meeting } }
+}
+
+// Counts every meeting's latest text again, and compares each running total with the tree's.
+// Returns the total of them all.
+pub fn Store.check(edit self) -> Int {
+  var latest = Map<Number, Number>()  // where each meeting's text is, in the meetings' order
+  for entry in @log.entries_after(Tip {}) { latest[entry.meeting] = entry.text_at }
+  @load(List.filled_by(pages.page_count(@meetings()), number => Size(number)))
+
+  var total = 0
+  for meeting, text_at in latest {
+    text = @log.text(text_at) catch Damaged(_) { fail DamagedText { meeting } }
+    total += words.count(text)
+    if @tree.total(meeting) != total or @tree.slot(meeting).text_at != text_at {
+      fail CountsMismatch {}
+    }
+  }
+
+  total
 }
 
 // Adds the next meeting. To repeat an append that was saved does nothing.
@@ -136,7 +158,7 @@ pub fn Store.append(edit self, meeting: Number, text: Str) -> Receipt {
 // Replaces a meeting's text. To repeat a correction that was saved does nothing.
 pub fn Store.correct(edit self, meeting: Number, text: Str) -> Receipt {
   // A text that's damaged isn't the same, so a correction can replace it.
-  is_same = (@text(meeting) == text) catch Damaged(_) { false }
+  is_same = (@text(meeting) == text) catch DamagedText(_) { false }
   if is_same { return Receipt { is_new: false, words: words.count(text) } }
   @commit(meeting, text)
 }

@@ -95,9 +95,20 @@ test "a damaged text is reported, and a correction replaces it" {
   var counts = make_record(3)
   end = Fs.files["town/log"].size
   Fs.files["town/log"][end - 1] ^= 1
-  expect open("town").text(3) fails Damaged { .. }
+  expect open("town").text(3) fails DamagedText { meeting: 3 }
+  expect open("town").check() fails DamagedText { meeting: 3 }
   correct_and_save(3, 2)
   expect_record(counts)
+  expect open("town").check() == counts.sum()
+}
+
+// No crash leaves this, but a disk that lies about its syncs can.
+test "check finds a page that has a good checksum, but missed a correction" {
+  _ = make_record(70)
+  stale = copy Fs.files["town/counts"][2048..]
+  correct_and_save(2, 40)
+  Fs.files["town/counts"][2048..].copy_from(stale)
+  expect open("town").check() fails CountsMismatch {}
 }
 
 type Step =

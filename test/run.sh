@@ -20,3 +20,4 @@ expect_prints 'Called to order.' town show 1
 
 rm town/counts
 expect_prints '5 words through meeting 2' town total
+expect_prints 'ok: 5 words in 2 meetings' town check
