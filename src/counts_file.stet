@@ -58,9 +58,11 @@ pub fn CountsFile.save(edit self, changed: [Page], tip: Tip) {
   // The name needn't be synced, since a lost file is rebuilt.
   file = io.open_to_write(@path, durable: false)
 
-  // Pages that are newer than the checkpoint are cut off before they're written again, because
-  // space that a file gained before a failed sync can go on losing writes.
-  file.resize(offset_of(pages.page_count(@checkpoint.meetings)))
+  // What the file has gained since the checkpoint is cut off before it's written again, because
+  // space that was gained before a failed sync can go on losing writes. With no checkpoint, that's
+  // the whole file.
+  kept_pages = pages.page_count(@checkpoint.meetings)
+  file.resize(if kept_pages == 0 { 0 } else { offset_of(kept_pages) })
   for page in changed { write_page(file, page) }
   file.sync()
 
