@@ -130,6 +130,20 @@ pub fn ChangeLog.append(
   change: Change,
   text: Str,
 ) -> Entry {
+  // The tip only moves once all that was written has been synced.
+  claim before ChangeLog.write_tip(_, _, _) {
+    after io.File.write_at(_, _, _) returned _ { io.File.sync returned _ }
+  }
+
+  // An entry only counts as saved once the tip has moved, and that has been synced too.
+  claim if succeeds {
+    ChangeLog.write_tip returned _ and @tip.position == old @tip.position + 1
+  }
+
+  claim if succeeds {
+    after io.File.write_at(_, _, _) returned _ { io.File.sync returned _ }
+  }
+
   entry = Entry {
     position: @tip.position + 1,
     meeting,

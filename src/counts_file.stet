@@ -55,6 +55,11 @@ fn write_page(file: io.File, page: Page) {
 // Writes these pages, and then moves the checkpoint to `tip`. They have to include every page that
 // an entry since the last checkpoint has changed.
 pub fn CountsFile.save(edit self, changed: [Page], tip: Tip) {
+  // The checkpoint only moves once the pages that were written have been synced.
+  claim before Tip.write(_, _, _) {
+    after io.File.write_at(_, _, _) returned _ { io.File.sync returned _ }
+  }
+
   // The name needn't be synced, since a lost file is rebuilt.
   file = io.open_to_write(@path, durable: false)
 
