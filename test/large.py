@@ -1,0 +1,79 @@
+#!/usr/bin/env python3
+"""Runs each command on 100,000 meetings, and on one meeting of 100 MB.
+
+It writes the log itself, so it also checks the file format against a second implementation.
+"""
+import os
+import struct
+import subprocess
+import time
+
+MEETINGS = 100_000
+CRC_TABLE = list(range(256))
+for _ in range(8):
+    CRC_TABLE = [(crc >> 1) ^ (0x82F63B78 if crc & 1 else 0) for crc in CRC_TABLE]
+
+
+def crc32c(data):
+    crc = 0xFFFFFFFF
+    for byte in data:
+        crc = CRC_TABLE[(crc ^ byte) & 0xFF] ^ (crc >> 8)
+    return crc ^ 0xFFFFFFFF
+
+
+def block(at, *numbers):
+    body = struct.pack(f"<{len(numbers)}q", *numbers) + b"MIN1"
+    return body + struct.pack("<I", crc32c(struct.pack("<q", at) + body))
+
+
+def write_log():
+    """Returns the running totals."""
+    log, totals = bytearray(8192), [0]
+    for meeting in range(1, MEETINGS + 1):
+        words = meeting % 5
+        text = b"aye " * words
+        totals.append(totals[-1] + words)
+        partial_sum = totals[meeting] - totals[meeting & (meeting - 1)]
+        log += block(len(log), meeting, meeting, words, 1, partial_sum, len(text), crc32c(text))
+        log += text
+    for at in (0, 4096):
+        log[at : at + 32] = block(at, MEETINGS, MEETINGS, len(log))
+    os.mkdir("town")
+    with open("town/log", "wb") as file:
+        file.write(log)
+    return totals
+
+
+def expect(arguments, expected, text=""):
+    started = time.monotonic()
+    command = [os.environ["PROGRAM"], "town", *arguments.split()]
+    got = subprocess.run(command, input=text, stdout=subprocess.PIPE, text=True, check=True).stdout
+    assert got == expected, f"{arguments}: got {got[:200]!r}"
+    print(f"{time.monotonic() - started:6.3f} s  {arguments}")
+
+
+def read_pages():
+    with open("town/counts", "rb") as file:
+        return list(iter(lambda: file.read(1024), b""))[1:]
+
+
+totals = write_log()
+expect("total", f"{totals[-1]:,} words through meeting {MEETINGS}\n")  # This builds every page.
+expect("total 65535", f"{totals[65535]:,} words through meeting 65535\n")
+
+before = read_pages()
+expect("correct 1 -", "saved meeting 1: 3 words (was 1)\n", "Called to order.")
+after = read_pages()
+assert sum(old != new for old, new in zip(before, after)) <= MEETINGS.bit_length()
+
+with open("town/counts", "r+b") as file:  # Every page is damaged, and only the checkpoint is left.
+    file.seek(1024)
+    file.write(bytes(1024 * len(after)))
+expect("check", f"ok: {totals[-1] + 2:,} words in 100,000 meetings\n")
+assert read_pages() == after
+
+long_text = "moved " * 17_000_000
+expect("append 100001 -", "saved meeting 100001: 17,000,000 words\n", long_text)
+expect("show 100001", long_text)
+expect("correct 100001 -", "saved meeting 100001: 17,000,001 words (was 17,000,000)\n", long_text + "x")
+expect("check", f"ok: {totals[-1] + 17_000_003:,} words in 100,001 meetings\n")
