@@ -19,3 +19,17 @@
 5. A half-written or damaged page never gives me a wrong total. It's rebuilt from the log.
 6. If the log is damaged, I'm told. Nothing that was saved is silently dropped or written over.
 7. Two commands at once act as if one ran after the other.
+
+## Other rules
+- A meeting's text may be empty, and is kept byte for byte. It has to fit in memory a few times over.
+- Punctuation that stands alone, such as a dash, is a word. A byte-order mark at the start isn't.
+- An append is refused if it skips a number, or if the meeting already has other text.
+- A command waits for any other that's using the same folder.
+- A command that only reads may still write, to finish a recovery or to repair a page.
+- If `counts` can't be written, a command warns and still succeeds, since the log has the change.
+- If the disk fails just as a change is being saved, the command says that it may or may not be.
+- Counts that are ahead of the log, as after an older log is put back, are refused until the right
+  log is restored or `counts` is removed. So are counts with no log.
+- If a meeting's text is damaged, totals still work, and a correction replaces the text. Damage to
+  an entry's header stops `check` and any rebuilding of pages, and needs a backup of the log.
+- `check` doesn't verify texts that a correction has replaced.
