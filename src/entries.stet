@@ -59,8 +59,6 @@ pub proof fn right_change_keeps_log_valid(log: [Entry], entry: Entry) {
   require is_valid_log(log), entry.position == log.size + 1
   require is_right_change(counts_after(log), entry.meeting, entry.words, entry.change)
   claim is_valid_log(log + [entry])
-
-  prove every i in 0..=log.size { (log + [entry])[..i] == log[..i] }
 }
 
 // A correction shifts the totals from its meeting on by the difference, and leaves the rest alone.

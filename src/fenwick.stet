@@ -32,7 +32,6 @@ pub fn slots_to_add(meetings: Size) -> List<Number> {
 
   var slots = List<Number>(), left = meetings
   while left > 0 {
-    invariant left <= meetings
     invariant every counts: List<Int> {
       if meetings <= counts.size {
         slots.sum(slot => partial_sum(counts, slot)) == counts[left..meetings].sum()
@@ -56,8 +55,9 @@ pub fn slots_covering(meeting: Number, size: Size) -> List<Number> {
 
   var slots = List<Number>(), next: Int = meeting
   while next <= size {
-    invariant meeting <= next
     invariant if next <= size { covers(next, meeting) }
+
+    // Going from a slot to its parent never passes over one that covers the meeting.
     invariant every slot: Number {
       slots.has(slot) == (slot < next and slot <= size and covers(slot, meeting))
     }

@@ -79,7 +79,6 @@ pub fn Tree.replay(edit self, tail: [Entry], meetings: Size) {
   }
 
   for done, entry in tail {
-    invariant every number: Size { @pages.has(number) == (old @pages).has(number) }
     invariant every log: List<Entry> {
       if can_recover(old self, log, tail, meetings) {
         is_recoverable(self, log, log.size - tail.size)
@@ -95,7 +94,6 @@ pub fn Tree.replay(edit self, tail: [Entry], meetings: Size) {
           and is_recoverable(self, log, log.size - tail.size + done + 1)
       }
     } by {
-      prove log[log.size - tail.size + done] == entry
       applying_keeps_pages_recoverable(
         was,
         self,

@@ -18,8 +18,6 @@ proof fn applying_keeps_pages_recoverable(
 
   entry = log[done]
   counts = counts_after(log[..done])
-  prove log[..done + 1][..done] == log[..done]
-  prove counts_after(log[..done + 1]) == entries.counts_with(counts, entry.meeting, entry.words)
   entries.meetings_only_grow(log, done)
   prove every number, page in now.pages {
     if page.position <= done and not may_change(entry.meeting, entry.change, number, meetings) {
