@@ -10,7 +10,7 @@
 import crc
 import io
 import ./blocks
-import ./entries { Change, Entry }
+import ./entries { Change, Entry, counts_after, is_in_order }
 import ./fenwick { Number }
 
 // Each copy of the tip has a disk block to itself, so that one bad write can't spoil both.
@@ -184,8 +184,19 @@ fn ChangeLog.write_tip(self, file: io.File, tip: Tip) {
 
 // Returns the saved entries that come after this point, without reading their texts.
 pub fn ChangeLog.entries_after(self, start: Tip) -> List<Entry> {
+  // Whatever the file holds, no entry is left out, repeated or out of order.
+  claim if succeeds { start.position + result.size == @tip.position }
+  claim if succeeds and start == Tip {} {
+    is_in_order(result) and counts_after(result).size == @tip.meetings
+  }
+
   var found = List<Entry>(), reached = start
   while reached.end < @tip.end {
+    invariant start.position + found.size == reached.position
+    invariant if start == Tip {} {
+      is_in_order(found) and counts_after(found).size == reached.meetings
+    }
+
     header = Header.read(@file, reached.end) else fail Damaged { at: reached.end }
     reached = reached.after(header) else fail Damaged { at: reached.end }
     found.push(header.entry)

@@ -49,6 +49,44 @@ pub spec fn is_valid_log(log: [Entry]) -> Bool {
   }
 }
 
+// Whether two logs give the same meetings the same texts, whatever their changes say.
+pub spec fn is_same_but_for_changes(log: [Entry], other: [Entry]) -> Bool {
+  log.size == other.size
+    and every i in 0..log.size { other[i] == Entry { ..log[i], change: other[i].change } }
+}
+
+// Whether the entries are numbered in order, and none skips a meeting.
+pub spec fn is_in_order(log: [Entry]) -> Bool {
+  every i in 0..log.size {
+    log[i].position == i + 1 and log[i].meeting <= counts_after(log[..i]).size + 1
+  }
+}
+
+// Returns a whole log with each change worked out again from the word counts alone. The saved
+// changes came from pages, so they're only as right as those were.
+pub fn with_right_changes(saved: [Entry]) -> List<Entry> {
+  claim is_same_but_for_changes(result, saved) and counts_after(result) == counts_after(saved)
+  claim if is_in_order(saved) { is_valid_log(result) }
+
+  var log = List<Entry>(), counts = List<Int>()
+  for done, entry in saved {
+    invariant is_same_but_for_changes(log, saved[..done])
+    invariant counts == counts_after(log) and counts == counts_after(saved[..done])
+    invariant if is_in_order(saved) { is_valid_log(log) }
+
+    change: Change = if entry.meeting <= counts.size {
+      :correct(entry.words - replace(edit counts[entry.meeting - 1], entry.words))
+    } else {
+      counts.push(entry.words)
+      :append(counts[fenwick.skipped_by(counts.size)..].sum())
+    }
+
+    log.push(Entry { ..entry, change })
+  }
+
+  log
+}
+
 pub proof fn meetings_only_grow(log: [Entry], position: Int) {
   require 0 <= position <= log.size
   claim counts_after(log[..position]).size <= counts_after(log).size

@@ -5,6 +5,7 @@
 import io
 import ./change_log { ChangeLog, Damaged, Tip }
 import ./counts_file { CountsFile }
+import ./entries { Entry }
 import ./fenwick { Number }
 import ./pages { Page }
 import ./tree { Tree }
@@ -94,8 +95,14 @@ fn Store.load(edit self, numbers: [Size]) {
   }
 
   if loaded.pages.is_empty() { return }
-  loaded.replay(@log.entries_after(replay_from), @meetings())
+  loaded.replay(entries_to_replay(@log, replay_from), @meetings())
   for number, page in loaded.pages { @tree.pages[number] = page }
+}
+
+// A rebuild doesn't trust the saved changes, so that no wrong page can outlive the counts file.
+fn entries_to_replay(log: ChangeLog, start: Tip) -> List<Entry> {
+  saved = log.entries_after(start)
+  if start.position == 0 { entries.with_right_changes(saved) } else { saved }
 }
 
 // Writes the pages that were changed or repaired. Nothing is lost if this fails or isn't called.

@@ -111,6 +111,26 @@ test "check finds a page that has a good checksum, but missed a correction" {
   expect open("town").check() fails CountsMismatch {}
 }
 
+test "a wrong change in the log is found by check, and is gone once the counts are removed" {
+  var counts = make_record(70)
+  var log = change_log.open("town/log")
+  if each(true, false) {
+    _ = log.append(64, 2, :correct(6), text_of(2))
+    counts[63] = 2
+  } else {
+    _ = log.append(71, 2, :append(9), text_of(2))
+    counts.push(2)
+  }
+
+  expect open("town").check() fails CountsMismatch {}
+  io.remove("town/counts")
+  expect_record(counts)
+  expect open("town").check() == counts.sum()
+
+  Fs.files["town/counts"][2048] ^= 1  // Nor does it come back when that one page is rebuilt.
+  expect_record(counts)
+}
+
 type Step =
   | append(words: u8)
   | correct(meeting: u8, words: u8)
