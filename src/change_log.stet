@@ -209,8 +209,15 @@ pub fn ChangeLog.entries_after(self, start: Tip) -> List<Entry> {
 // Returns the text that an entry's `text_at` refers to.
 pub fn ChangeLog.text(self, at: Number) -> Text { @read_text(at) else fail Damaged { at } }
 
+// Returns the word count that was saved with that text, or none if its header is damaged.
+pub fn ChangeLog.words(self, at: Number) -> Size? { (try @header_before(at)).entry.words }
+
+fn ChangeLog.header_before(self, text_at: Number) -> Header? {
+  Header.read(@file, try Size.of(text_at - header_size))
+}
+
 fn ChangeLog.read_text(self, at: Number) -> Text? {
-  header = try Header.read(@file, try Size.of(at - header_size))
+  header = try @header_before(at)
   if header.text_size > @tip.end - at { return none }
   bytes = try @file.read_exact(at, header.text_size)
   if crc.crc32c(0, bytes) != header.text_checksum { return none }

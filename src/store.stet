@@ -105,6 +105,28 @@ fn entries_to_replay(log: ChangeLog, start: Tip) -> List<Entry> {
   if start.position == 0 { entries.with_right_changes(saved) } else { saved }
 }
 
+// Rebuilds the pages if those behind a change to this meeting disagree with the log. A page that
+// missed a write still has a good checksum, and a change would spread its mistake to other pages.
+fn Store.mend_stale_pages(edit self, meeting: Number) {
+  slots = tree.slots_behind_change(meeting, @meetings())
+  @load(slots.flat_map(slot => tree.pages_for_change(slot, @meetings())))
+  if slots.any(slot => @disagrees_with_log(slot)) { @rebuild() }
+}
+
+// A damaged header shows nothing about the pages, and mustn't stop a correction.
+fn Store.disagrees_with_log(self, meeting: Number) -> Bool {
+  @log.words(@tree.slot(meeting).text_at) is some(saved) and saved != @tree.words_in(meeting)
+}
+
+fn Store.rebuild(edit self) {
+  numbers = @page_numbers()
+  @load(numbers)  // A page that's ahead of the log is still refused, and not written over.
+  var rebuilt = Tree { pages: Map.of(numbers, number => (number, Page { number })) }
+  rebuilt.replay(entries_to_replay(@log, Tip {}), @meetings())
+  @tree = rebuilt
+  @unsaved = Set.of(numbers)
+}
+
 // Writes the pages that were changed or repaired. Nothing is lost if this fails or isn't called.
 pub fn Store.save_counts(edit self) {
   if @unsaved.is_empty() { return }
@@ -113,6 +135,10 @@ pub fn Store.save_counts(edit self) {
 }
 
 pub fn Store.meetings(self) -> Size { @log.tip.meetings }
+
+fn Store.page_numbers(self) -> List<Size> {
+  List.filled_by(pages.page_count(@meetings()), number => Size(number))
+}
 
 fn Store.check_has(self, meeting: Number) {
   if meeting > @meetings() { fail Refusal.no_such_meeting(meeting, @meetings()) }
@@ -137,7 +163,7 @@ pub fn Store.text(edit self, meeting: Number) -> Text {
 pub fn Store.check(edit self) -> Int {
   var latest = Map<Number, Number>()  // where each meeting's text is, in the meetings' order
   for entry in @log.entries_after(Tip {}) { latest[entry.meeting] = entry.text_at }
-  @load(List.filled_by(pages.page_count(@meetings()), number => Size(number)))
+  @load(@page_numbers())
 
   var total = 0
   for meeting, text_at in latest {
@@ -154,6 +180,7 @@ pub fn Store.check(edit self) -> Int {
 // Adds the next meeting. To repeat an append that was saved does nothing.
 pub fn Store.append(edit self, meeting: Number, text: Str) -> Receipt {
   if meeting > @meetings() + 1 { fail Refusal.not_next(meeting, @meetings()) }
+  @mend_stale_pages(meeting)
   if meeting <= @meetings() {
     if @text(meeting) != text { fail Refusal.has_other_text(meeting) }
     return Receipt { is_new: false, words: words.count(text) }
@@ -164,6 +191,9 @@ pub fn Store.append(edit self, meeting: Number, text: Str) -> Receipt {
 
 // Replaces a meeting's text. To repeat a correction that was saved does nothing.
 pub fn Store.correct(edit self, meeting: Number, text: Str) -> Receipt {
+  @check_has(meeting)
+  @mend_stale_pages(meeting)
+
   // A text that's damaged isn't the same, so a correction can replace it.
   is_same = (@text(meeting) == text) catch DamagedText(_) { false }
   if is_same { return Receipt { is_new: false, words: words.count(text) } }

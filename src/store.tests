@@ -111,6 +111,120 @@ test "check finds a page that has a good checksum, but missed a correction" {
   expect open("town").check() fails CountsMismatch {}
 }
 
+// Corrects a meeting, and then puts one page back as it was, like a disk that lost a synced write.
+fn correct_and_lose_page(meeting: Number, text: Str, page: Size) {
+  at = 1024 * (page + 1)
+  stale = copy Fs.files["town/counts"][at..at + 1024]
+  var store = open("town")
+  _ = store.correct(meeting, text)
+  store.save_counts()
+  Fs.files["town/counts"][at..at + 1024].copy_from(stale)
+}
+
+fn last_change() -> entries.Change? {
+  change_log.open("town/log").entries_after(Tip {}).last()?.change
+}
+
+test "a stale page is rebuilt before a correction is worked out from it" {
+  var store = open("town", may_create: true)
+  for meeting in 1..=70 { _ = store.append(meeting, text_of(3)) }
+  store.save_counts()
+  _ = take store
+  correct_and_lose_page(2, text_of(10), page: 1)
+
+  store = open("town")
+  expect store.correct(64, text_of(2)) == Receipt { is_new: true, words: 2, words_before: 3 }
+  store.save_counts()
+  _ = take store
+  expect last_change() == :correct(-1)
+  expect open("town").check() == 216
+  io.remove("town/counts")
+  expect open("town").total(70) == 216
+}
+
+test "a later page shows that a meeting's own page is stale" {
+  var counts = make_record(70)
+  correct_and_lose_page(2, text_of(10), page: 0)
+
+  // The stale page takes a text of 1 word to be saved already.
+  counts[1] = each(1, 4)
+  correct_and_save(2, counts[1])
+  expect last_change() == :correct(counts[1] - 10)
+  expect_record(counts)
+}
+
+test "a stale page is rebuilt before an append builds on it" {
+  var counts = make_record(127)
+  correct_and_lose_page(2, text_of(10), page: 1)
+  counts[1] = 10
+  counts.push(5)
+
+  var store = open("town")
+  _ = store.append(128, text_of(5))
+  store.save_counts()
+  _ = take store
+  expect last_change() == :append(counts.sum())
+  expect_record(counts)
+}
+
+test "a rebuild doesn't write over a page that's ahead of the log" {
+  _ = make_record(127)
+  correct_and_lose_page(2, text_of(10), page: 1)
+  var counts = counts_file.open("town/counts")
+  page = counts.read_page(2) else panic("there's no third page")
+  counts.save([Page { ..page, position: 129 }], counts.checkpoint)
+  files = copy Fs.files
+  expect open("town").correct(64, "nay") fails CountsMismatch {}
+  expect Fs.files == files
+}
+
+test "a damaged header doesn't stop a correction or an append" {
+  var counts = make_record(3)
+  text_at = change_log.open("town/log").entries_after(Tip {})[2].text_at
+  Fs.files["town/log"][text_at - 1] ^= 1
+  _ = open("town").append(4, text_of(6))
+  correct_and_save(3, 5)
+  counts[2] = 5
+  expect_record(counts + [6])
+}
+
+// Few enough that two changes often meet, and on both sides of a page's edge.
+const picked_meetings: [Number] = [2, 63, 64, 65, 71]
+
+data LossyChange { is_append: Bool, pick: u8, words: u8, lost_page: u8 }
+type LossyChanges = List<LossyChange> where it.size <= 6
+
+test "no run of lost page writes gets past check, or outlives the counts file" (
+  changes: LossyChanges,
+) {
+  var counts = make_record(71)
+  for change in changes {
+    if change.is_append {
+      counts.push(change.words)
+      _ = open("town").append(counts.size, text_of(change.words))
+    } else {
+      meeting = picked_meetings[change.pick % picked_meetings.size]
+      counts[meeting - 1] = change.words
+
+      // No text comes twice, since a stale page can pass for a repeat.
+      padding = " ".repeat(change_log.open("town/log").tip.position)
+      correct_and_lose_page(meeting, text_of(change.words) + padding, change.lost_page % 2)
+    }
+  }
+
+  is_mismatch = {
+    _ = open("town").check()
+    false
+  } catch CountsMismatch(_) {
+    true
+  }
+
+  if is_mismatch or each(true, false) { io.remove("town/counts") }
+  var store = open("town")
+  for i in 0..counts.size { expect store.total(i + 1) == counts[..=i].sum() }
+  expect store.check() == counts.sum()
+}
+
 test "a wrong change in the log is found by check, and is gone once the counts are removed" {
   var counts = make_record(70)
   var log = change_log.open("town/log")

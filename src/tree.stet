@@ -58,9 +58,15 @@ pub fn pages_for_total(meetings: Size) -> List<Size> {
   fenwick.slots_to_add(meetings).map(slot => page_of(slot))
 }
 
-// Returns the pages that `change_for` reads.
+// Returns the pages that `words_in` and `change_for` read.
 pub fn pages_for_change(meeting: Number, meetings: Size) -> List<Size> {
   pages_for_total(meeting - 1) + pages_for_total(min(meeting, meetings))
+}
+
+// Returns the slots that a correction to this meeting would shift, or an append would build on.
+pub fn slots_behind_change(meeting: Number, meetings: Size) -> List<Number> {
+  if meeting > meetings { return fenwick.slots_to_add(meetings) }
+  fenwick.slots_covering(meeting, meetings)
 }
 
 // Brings each page up to date. `tail` is the log's entries since the checkpoint, and `meetings` is
@@ -150,6 +156,9 @@ pub fn Tree.total(self, meetings: Size) -> Int {
   fenwick.slots_to_add(meetings).sum(slot => @slot(slot).sum)
 }
 
+// Returns the words in one meeting.
+pub fn Tree.words_in(self, meeting: Number) -> Int { @total(meeting) - @total(meeting - 1) }
+
 // Returns the change that gives a meeting this many words, in a record of `meetings` meetings. The
 // meeting is one of those, or the next.
 pub fn Tree.change_for(self, meeting: Number, words: Size, meetings: Size) -> Change {
@@ -160,9 +169,8 @@ pub fn Tree.change_for(self, meeting: Number, words: Size, meetings: Size) -> Ch
     }
   }
 
-  before = @total(meeting - 1)
-  if meeting <= meetings { return :correct(words - (@total(meeting) - before)) }
-  :append(before - @total(fenwick.skipped_by(meeting)) + words)
+  if meeting <= meetings { return :correct(words - @words_in(meeting)) }
+  :append(@total(meeting - 1) - @total(fenwick.skipped_by(meeting)) + words)
 }
 
 pub fn Tree.slot(self, slot: Number) -> pages.Slot {
