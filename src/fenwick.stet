@@ -9,6 +9,7 @@ pub type Number = Size where it >= 1
 // Returns how many meetings come before those that this slot holds.
 pub fn skipped_by(slot: Number) -> Size {
   claim result < slot
+  claim result.count_ones() == slot.count_ones() - 1 by bits
 
   slot & (slot - 1)
 }
@@ -23,6 +24,7 @@ pub spec fn partial_sum(counts: [Int], slot: Int) -> Int {
 
 // Returns the slots that add up to the total of the first `meetings` meetings.
 pub fn slots_to_add(meetings: Size) -> List<Number> {
+  claim result.size <= meetings.bit_width()
   claim every slot in result { slot <= meetings }
   claim every counts: List<Int> {
     if meetings <= counts.size {
@@ -32,6 +34,7 @@ pub fn slots_to_add(meetings: Size) -> List<Number> {
 
   var slots = List<Number>(), left = meetings
   while left > 0 {
+    invariant slots.size + left.count_ones() == meetings.count_ones()
     invariant every counts: List<Int> {
       if meetings <= counts.size {
         slots.sum(slot => partial_sum(counts, slot)) == counts[left..meetings].sum()

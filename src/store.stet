@@ -79,8 +79,12 @@ fn Store.recover(edit self) {
 
 // Reads those of these pages that aren't in memory yet, and brings them up to date.
 fn Store.load(edit self, numbers: [Size]) {
+  claim CountsFile.read_page.calls.size <= numbers.size
+
   var loaded = Tree {}, replay_from = @counts.checkpoint
-  for number in numbers {
+  for done, number in numbers {
+    invariant CountsFile.read_page.calls.size <= done
+
     if @tree.pages.has(number) or loaded.pages.has(number) { continue }
     stored = @counts.read_page(number)
     if stored is some(page) and page.position > @log.tip.position { fail CountsMismatch {} }
@@ -146,6 +150,9 @@ fn Store.check_has(self, meeting: Number) {
 
 // Returns the words in this meeting and all those before it.
 pub fn Store.total(edit self, meeting: Number) -> Int {
+  // It reads no more pages than the meeting's number has binary digits.
+  claim CountsFile.read_page.calls.size <= meeting.bit_width()
+
   @check_has(meeting)
   @load(tree.pages_for_total(meeting))
   @tree.total(meeting)

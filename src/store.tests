@@ -50,6 +50,45 @@ test "a request that doesn't fit the record is refused" {
   expect store.text(3) fails Refusal.no_such_meeting(3, 2)
 }
 
+data Traffic { read: Int, written: Int }
+
+fn traffic_so_far() -> Traffic {
+  Traffic {
+    read: Disk.read_at.calls.sum(call => if call.result is some(:ok(size)) { size } else { 0 }),
+    written: Disk.write_at.calls.sum(call => call.args.data.size),
+  }
+}
+
+// Returns the bytes that a whole run reads and writes, in both files.
+fn traffic_of<E>(request: fn(edit Store) fails E) -> Traffic {
+  before = traffic_so_far()
+  var store = open("town")
+  request(edit store)
+  store.save_counts()
+  after = traffic_so_far()
+  Traffic { read: after.read - before.read, written: after.written - before.written }
+}
+
+// The record has 17 pages, and its log's headers would fill 64 more.
+test "a request touches only the pages that it needs, and doesn't scan the log" {
+  _ = make_record(1024)
+  tips = 3 * 32  // two in the log, and the checkpoint
+  for (meeting, page_count) in [(1, 1), (63, 1), (1024, 1), (768, 2), (1023, 5)] {
+    expect traffic_of((edit store) => _ = store.total(meeting))
+      == Traffic { read: tips + 1024 * page_count, written: 0 }
+  }
+
+  expect traffic_of((edit store) => _ = store.text(2))
+    == Traffic { read: tips + 1024 + 64 + "aye ".size, written: 0 }
+
+  // This shifts slots 513, 514, 516 and so on up to 1,024, and reads the totals just before them.
+  correction = traffic_of((edit store) => _ = store.correct(513, "nay nay"))
+  expect correction.written / 1024 == 5 and correction.read / 1024 == 8
+
+  append = traffic_of((edit store) => _ = store.append(1025, "nay"))
+  expect append.written / 1024 == 1 and append.read / 1024 == 5
+}
+
 type Written = not_at_all | first_half | second_half | fully
 
 // Meeting 2 is in slots 2, 4 and so on up to 128, and so in each of the three pages.
