@@ -21,14 +21,23 @@ pub spec fn counts_after(log: [Entry]) -> [Int] {
   claim result.size <= log.size and every words in result { 0 <= words <= 1 << 56 }
 
   entry = log.last() else return []
-  counts_with(counts_after(log[..log.size - 1]), entry.meeting, entry.words)
+  with_meeting(counts_after(log[..log.size - 1]), entry.meeting, entry.words)
 }
 
-pub spec fn counts_with(counts: [Int], meeting: Int, words: Int) -> [Int] {
-  if 1 <= meeting <= counts.size {
-    counts.with_item_at(meeting - 1, words)
+// Where the log has each meeting's latest text.
+pub spec fn texts_after(log: [Entry]) -> [Int] {
+  claim result.size == counts_after(log).size
+
+  entry = log.last() else return []
+  with_meeting(texts_after(log[..log.size - 1]), entry.meeting, entry.text_at)
+}
+
+// Gives a meeting this value, or adds it if it's new.
+pub spec fn with_meeting(values: [Int], meeting: Int, value: Int) -> [Int] {
+  if 1 <= meeting <= values.size {
+    values.with_item_at(meeting - 1, value)
   } else {
-    counts + [words]
+    values + [value]
   }
 }
 
@@ -106,4 +115,15 @@ pub proof fn correction_shifts_later_totals(log: [Entry], entry: Entry, meetings
   spec was = counts_after(log)
   spec shift = if entry.meeting <= meetings { entry.words - was[entry.meeting - 1] } else { 0 }
   claim counts_after(log + [entry])[..meetings].sum() == was[..meetings].sum() + shift
+}
+
+// A meeting's text and its count both come from the last entry for it, and never from one that was
+// replaced or from another meeting's.
+pub proof fn last_entry_wins(log: [Entry], at: Int) {
+  require is_in_order(log), 0 <= at < log.size
+  require every later in at + 1..log.size { log[later].meeting != log[at].meeting }
+  claim texts_after(log).get(log[at].meeting - 1) == log[at].text_at
+    and counts_after(log).get(log[at].meeting - 1) == log[at].words
+
+  if at < log.size - 1 { last_entry_wins(log[..log.size - 1], at) }
 }

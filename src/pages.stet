@@ -1,5 +1,5 @@
 // One page of the Fenwick tree, and how it absorbs a log entry.
-import ./entries { Entry, counts_with, is_right_change }
+import ./entries { Entry, counts_after, is_right_change, texts_after, with_meeting }
 import ./fenwick { Number }
 
 pub const slots_per_page = 63
@@ -38,12 +38,28 @@ pub spec fn matches(page: Page, counts: [Int]) -> Bool {
     }
 }
 
+// Whether each of the page's slots says where its own meeting's text is.
+pub spec fn points_to(page: Page, texts: [Int]) -> Bool {
+  every i in 0..page.slots.size {
+    texts.get(page.number * slots_per_page + i) == page.slots[i].text_at
+  }
+}
+
+// Whether the page has the sums and the texts that it should, after these entries.
+pub spec fn is_right_after(page: Page, log: [Entry]) -> Bool {
+  matches(page, counts_after(log)) and points_to(page, texts_after(log))
+}
+
 // Whether `now` is the page `was` with the entry in it exactly once.
 pub spec fn has_absorbed(was: Page, now: Page, entry: Entry) -> Bool {
   if entry.position <= was.position { return now == was }
   now.number == was.number and now.position == entry.position and every counts: List<Int> {
     if matches(was, counts) and is_right_change(counts, entry.meeting, entry.words, entry.change) {
-      matches(now, counts_with(counts, entry.meeting, entry.words))
+      matches(now, with_meeting(counts, entry.meeting, entry.words)) and every texts: List<Int> {
+        if texts.size == counts.size and points_to(was, texts) {
+          points_to(now, with_meeting(texts, entry.meeting, entry.text_at))
+        }
+      }
     }
   }
 }

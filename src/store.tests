@@ -39,6 +39,18 @@ test "a repeated append or correction adds nothing to the log" {
   expect store.log.tip.position == 2 and store.total(1) == 2
 }
 
+test "a correction that keeps the count, or goes back to an earlier text, is still a change" {
+  _ = make_record(3)
+  for text in ["nay ", text_of(1), "nay "] {
+    expect open("town").correct(2, text) == Receipt { is_new: true, words: 1, words_before: 1 }
+    if each(true, false) { open("town").save_counts() }
+    expect open("town").text(2) == text
+    expect not open("town").correct(2, text).is_new
+  }
+
+  expect open("town").append(2, text_of(1)) fails Refusal.has_other_text(2)
+}
+
 test "a request that doesn't fit the record is refused" {
   expect open("town") fails Refusal.no_record
   _ = make_record(2)
@@ -158,6 +170,13 @@ fn correct_and_lose_page(meeting: Number, text: Str, page: Size) {
   _ = store.correct(meeting, text)
   store.save_counts()
   Fs.files["town/counts"][at..at + 1024].copy_from(stale)
+}
+
+test "check finds a page whose sums are right, but that has a replaced text" {
+  counts = make_record(3)
+  correct_and_lose_page(2, "nay", page: 0)
+  for i in 0..3 { expect open("town").total(i + 1) == counts[..=i].sum() }
+  expect open("town").check() fails CountsMismatch {}
 }
 
 fn last_change() -> entries.Change? {

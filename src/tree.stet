@@ -1,9 +1,9 @@
 // The pages of the Fenwick tree that are in memory: replaying the log on them, and reading totals.
 part tree_proofs
 
-import ./entries { Change, Entry, counts_after, is_right_change, is_valid_log }
+import ./entries { Change, Entry, counts_after, is_right_change, is_valid_log, texts_after }
 import ./fenwick { Number }
-import ./pages { Page, index_of, matches, page_of }
+import ./pages { Page, index_of, is_right_after, matches, page_of }
 
 // Some of the tree's pages, by their numbers.
 pub data Tree { pages: Map<Size, Page> = Map() }
@@ -13,13 +13,20 @@ pub spec fn is_right(tree: Tree, counts: [Int]) -> Bool {
   every number, page in tree.pages { page.number == number and matches(page, counts) }
 }
 
+// Whether each slot says where its meeting's latest text is.
+pub spec fn has_latest_texts(tree: Tree, log: [Entry]) -> Bool {
+  every number, page in tree.pages {
+    page.number == number and pages.points_to(page, texts_after(log))
+  }
+}
+
 // Whether each page is right as of its own position in the log, or as of the checkpoint if that's
 // later. A crash can leave any such mix of old and new pages.
 pub spec fn is_recoverable(tree: Tree, log: [Entry], checkpoint: Int) -> Bool {
   0 <= checkpoint <= log.size and every number, page in tree.pages {
     page.number == number
       and page.position <= log.size
-      and matches(page, counts_after(log[..max(page.position, checkpoint)]))
+      and is_right_after(page, log[..max(page.position, checkpoint)])
   }
 }
 
@@ -79,6 +86,7 @@ pub fn Tree.replay(edit self, tail: [Entry], meetings: Size) {
   claim every log: List<Entry> {
     if can_recover(old self, log, tail, meetings) {
       is_right(self, counts_after(log))
+        and has_latest_texts(self, log)
         and is_recoverable(self, log, log.size - tail.size)
         and is_recoverable(self, log, log.size)
     }
@@ -174,6 +182,10 @@ pub fn Tree.change_for(self, meeting: Number, words: Size, meetings: Size) -> Ch
 }
 
 pub fn Tree.slot(self, slot: Number) -> pages.Slot {
+  claim every log: List<Entry> {
+    if has_latest_texts(self, log) { texts_after(log).get(slot - 1) == result.text_at }
+  }
+
   page = @pages.get(page_of(slot)) else panic("a slot was read before its page was loaded")
   page.slots[index_of(slot)]
 }

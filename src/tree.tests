@@ -11,7 +11,7 @@ fn Tree.only(self, numbers: [Size]) -> Tree {
 fn Example.set_words(edit self, meeting: Number, words: Size) {
   loaded = @tree.only(pages_for_change(meeting, @counts.size))
   change = loaded.change_for(meeting, words, @counts.size)
-  entry = Entry { position: @log.size + 1, meeting, words, change, text_at: 1 }
+  entry = Entry { position: @log.size + 1, meeting, words, change, text_at: 100 + @log.size }
   if meeting > @counts.size { @counts.push(words) } else { @counts[meeting - 1] = words }
   _ = @tree.pages.get_or_insert(page_of(meeting), Page { number: page_of(meeting) })
   @tree.replay([entry], @counts.size)

@@ -21,17 +21,25 @@ proof fn applying_keeps_pages_recoverable(
   entries.meetings_only_grow(log, done)
   prove every number, page in now.pages {
     if page.position <= done and not may_change(entry.meeting, entry.change, number, meetings) {
-      matches(page, counts_after(log[..done + 1]))
+      is_right_after(page, log[..done + 1])
     }
   } by {
-    other_pages_stay_right(page, counts, entry, meetings)
+    other_pages_stay_right(page, counts, texts_after(log[..done]), entry, meetings)
   }
 }
 
-proof fn other_pages_stay_right(page: Page, counts: [Int], entry: Entry, meetings: Size) {
+proof fn other_pages_stay_right(
+  page: Page,
+  counts: [Int],
+  texts: [Int],
+  entry: Entry,
+  meetings: Size,
+) {
   require matches(page, counts),
     counts.size <= meetings,
     not may_change(entry.meeting, entry.change, page.number, meetings)
   require is_right_change(counts, entry.meeting, entry.words, entry.change)
-  claim matches(page, entries.counts_with(counts, entry.meeting, entry.words))
+  require pages.points_to(page, texts), texts.size == counts.size
+  claim matches(page, entries.with_meeting(counts, entry.meeting, entry.words))
+  claim pages.points_to(page, entries.with_meeting(texts, entry.meeting, entry.text_at))
 }
