@@ -38,13 +38,40 @@ pub spec fn can_recover(tree: Tree, log: [Entry], tail: [Entry], meetings: Int) 
     and log[log.size - tail.size..] == tail
 }
 
-spec fn may_change(meeting: Number, change: Change, page: Int, meetings: Int) -> Bool {
+pub spec fn may_change(meeting: Number, change: Change, page: Int, meetings: Int) -> Bool {
   match change {
     :append(_) => page == page_of(meeting)
     :correct(_) => any slot: Number {
       slot <= meetings and fenwick.covers(slot, meeting) and page == page_of(slot)
     }
   }
+}
+
+// Whether the log's entry at this index changes the page with this number.
+pub spec fn changes_page(log: [Entry], at: Int, page: Int) -> Bool {
+  0 <= at < log.size
+    and may_change(log[at].meeting, log[at].change, page, counts_after(log[..at]).size)
+}
+
+// Whether the page is right as of its own position, and has missed no change up to this point. So
+// it can be recovered from there, or from any earlier point if the checkpoint is lost.
+pub spec fn is_current(page: Page, log: [Entry], point: Int) -> Bool {
+  page.position <= log.size
+    and is_right_after(page, log[..page.position])
+    and every at in page.position..point { not changes_page(log, at, page.number) }
+}
+
+pub spec fn are_current(tree: Tree, log: [Entry], point: Int) -> Bool {
+  every number, page in tree.pages { page.number == number and is_current(page, log, point) }
+}
+
+// Whether `tail` is the end of this log, and the pages have missed nothing before it.
+pub spec fn can_catch_up(tree: Tree, log: [Entry], tail: [Entry], meetings: Int) -> Bool {
+  is_valid_log(log)
+    and counts_after(log).size <= meetings
+    and tail.size <= log.size
+    and log[log.size - tail.size..] == tail
+    and are_current(tree, log, log.size - tail.size)
 }
 
 // Returns the pages that a change to this meeting may reach, if the record has up to this many
@@ -92,7 +119,17 @@ pub fn Tree.replay(edit self, tail: [Entry], meetings: Size) {
     }
   }
 
+  claim every log: List<Entry> {
+    if can_catch_up(old self, log, tail, meetings) { are_current(self, log, log.size) }
+  }
+
   for done, entry in tail {
+    invariant every log: List<Entry> {
+      if can_catch_up(old self, log, tail, meetings) {
+        are_current(self, log, log.size - tail.size + done)
+      }
+    }
+
     invariant every log: List<Entry> {
       if can_recover(old self, log, tail, meetings) {
         is_recoverable(self, log, log.size - tail.size)
@@ -102,6 +139,14 @@ pub fn Tree.replay(edit self, tail: [Entry], meetings: Size) {
 
     spec was = self
     @apply(entry, meetings)
+    prove every log: List<Entry> {
+      if can_catch_up(old self, log, tail, meetings) {
+        are_current(self, log, log.size - tail.size + done + 1)
+      }
+    } by {
+      applying_keeps_pages_current(was, self, log, log.size - tail.size + done, meetings)
+    }
+
     prove every log: List<Entry> {
       if can_recover(old self, log, tail, meetings) {
         is_recoverable(self, log, log.size - tail.size)

@@ -43,3 +43,48 @@ proof fn other_pages_stay_right(
   claim matches(page, entries.with_meeting(counts, entry.meeting, entry.words))
   claim pages.points_to(page, entries.with_meeting(texts, entry.meeting, entry.text_at))
 }
+
+proof fn applying_keeps_pages_current(
+  was: Tree,
+  now: Tree,
+  log: [Entry],
+  done: Int,
+  meetings: Size,
+) {
+  require 0 <= done < log.size <= 1 << 48, is_valid_log(log), counts_after(log).size <= meetings
+  require are_current(was, log, done), is_applied(was, now, log[done], meetings)
+  claim are_current(now, log, done + 1)
+
+  entries.meetings_only_grow(log, done)
+  current_pages_are_recoverable(was, log, done)
+  applying_keeps_pages_recoverable(was, now, log, done, done, meetings)
+}
+
+pub proof fn current_pages_are_recoverable(tree: Tree, log: [Entry], point: Int) {
+  require 0 <= point <= log.size <= 1 << 48, is_valid_log(log), are_current(tree, log, point)
+  claim is_recoverable(tree, log, point)
+  claim if point == log.size {
+    is_right(tree, counts_after(log)) and has_latest_texts(tree, log)
+  }
+
+  prove every _, page in tree.pages {
+    if page.position <= point { is_right_after(page, log[..point]) }
+  } by {
+    current_page_is_right(page, log, point)
+  }
+}
+
+proof fn current_page_is_right(page: Page, log: [Entry], point: Int) {
+  require page.position <= point <= log.size <= 1 << 48, is_valid_log(log)
+  require is_current(page, log, point)
+  claim is_right_after(page, log[..point])
+  decreases point
+
+  if page.position < point {
+    earlier = log[..point - 1]
+    counts = counts_after(earlier)
+    current_page_is_right(page, log, point - 1)
+    prove not changes_page(log, point - 1, page.number)
+    other_pages_stay_right(page, counts, texts_after(earlier), log[point - 1], counts.size)
+  }
+}
