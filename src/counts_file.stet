@@ -31,6 +31,8 @@ pub fn open(path: Path) -> CountsFile {
 
 // Returns none if the page is missing, half written or damaged.
 pub fn CountsFile.read_page(self, number: Size) -> Page? {
+  claim if succeeds and result is some(page) { page.number == number }
+
   some(file) = @file else return none
   numbers = try blocks.read(file, offset_of(number), page_numbers)
   var slots = List<Slot>()

@@ -76,12 +76,18 @@ pub spec fn is_in_order(log: [Entry]) -> Bool {
 pub fn with_right_changes(saved: [Entry]) -> List<Entry> {
   claim is_same_but_for_changes(result, saved) and counts_after(result) == counts_after(saved)
   claim if is_in_order(saved) { is_valid_log(result) }
+  claim every right: List<Entry> {
+    if is_valid_log(right) and is_same_but_for_changes(right, saved) { result == right }
+  }
 
   var log = List<Entry>(), counts = List<Int>()
   for done, entry in saved {
     invariant is_same_but_for_changes(log, saved[..done])
     invariant counts == counts_after(log) and counts == counts_after(saved[..done])
     invariant if is_in_order(saved) { is_valid_log(log) }
+    invariant every right: List<Entry> {
+      if is_valid_log(right) and is_same_but_for_changes(right, saved) { log == right[..done] }
+    }
 
     change: Change = if entry.meeting <= counts.size {
       :correct(entry.words - replace(edit counts[entry.meeting - 1], entry.words))

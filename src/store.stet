@@ -2,10 +2,12 @@
 //
 // A change is saved as soon as it's in the log. `save_counts` writes the pages afterward, and if it
 // doesn't finish, the next `open` does that work again.
+part store_model
+
 import io
 import ./change_log { ChangeLog, Damaged, Tip }
 import ./counts_file { CountsFile }
-import ./entries { Entry }
+import ./entries { Entry, counts_after, is_valid_log, texts_after }
 import ./fenwick { Number }
 import ./pages { Page }
 import ./tree { Tree }
@@ -41,6 +43,10 @@ pub data Receipt {
 
 // Opens the record, and recovers it if a run was interrupted. It waits for any other run to end.
 pub fn open(folder: Path, may_create: Bool = false) -> Store {
+  claim every log: List<Entry> {
+    if succeeds and opened_on(log) and reads_back(log) { follows(result, log) }
+  }
+
   if may_create { io.make_folders(folder) }
   lock = io.lock("{folder}/") catch io.Error { reason: :missing, .. } { fail Refusal.no_record }
   log_path: Path = "{folder}/log"
@@ -59,6 +65,10 @@ pub fn open(folder: Path, may_create: Bool = false) -> Store {
 
 // Loads every page that an entry since the checkpoint may have changed.
 fn Store.recover(edit self) {
+  claim every log: List<Entry> {
+    if follows(old self, log) and reads_back(log) { follows(self, log) }
+  }
+
   tail = @log.entries_after(@counts.checkpoint) catch Damaged(_) {
     _ = @log.entries_after(Tip {})  // This fails again if the log itself is at fault.
     fail CountsMismatch {}
@@ -69,43 +79,98 @@ fn Store.recover(edit self) {
   // Nothing may be reported from these entries, or written to a page, while they could be lost.
   @log.confirm_tip()
 
-  // Even a page that has absorbed them all is written again, as it may have met a failed sync.
+  var changed = Set<Size>()
   for entry in tail {
-    @unsaved.extend(tree.pages_changed_by(entry.meeting, entry.change, @meetings()))
+    changed.extend(tree.pages_changed_by(entry.meeting, entry.change, @meetings()))
   }
 
-  @load(@unsaved.keys())
+  // Even a page that has absorbed them all is written again, as it may have met a failed sync.
+  @load(changed.keys())
+  @unsaved.add_all(changed)
 }
 
 // Reads those of these pages that aren't in memory yet, and brings them up to date.
 fn Store.load(edit self, numbers: [Size]) {
   claim CountsFile.read_page.calls.size <= numbers.size
+  claim if succeeds {
+    every number in numbers { @tree.pages.has(number) }
+  }
 
-  var loaded = Tree {}, replay_from = @counts.checkpoint
+  claim every number in old @unsaved { @unsaved.has(number) }
+  claim every log: List<Entry> {
+    if follows(old self, log) and reads_back(log) { follows(self, log) }
+  }
+
+  var loaded = Tree {}, damaged = List<Size>()
   for done, number in numbers {
     invariant CountsFile.read_page.calls.size <= done
+    invariant every other in numbers[..done] { @tree.pages.has(other) or loaded.pages.has(other) }
+    invariant every other in damaged { loaded.pages.has(other) }
+    invariant every log: List<Entry> {
+      if is_point_in(@counts.checkpoint, log) and is_valid_log(log) and reads_back(log) {
+        tree.are_current(
+          loaded,
+          log,
+          if damaged.is_empty() { @counts.checkpoint.position } else { 0 },
+        )
+      }
+    }
 
     if @tree.pages.has(number) or loaded.pages.has(number) { continue }
     stored = @counts.read_page(number)
     if stored is some(page) and page.position > @log.tip.position { fail CountsMismatch {} }
-
-    // A damaged page starts again from nothing, and absorbs the whole log.
     if stored is none and number < pages.page_count(@counts.checkpoint.meetings) {
-      replay_from = Tip {}
-      @unsaved.add(number)
+      damaged.push(number)
+    }
+
+    prove every log: List<Entry> {
+      if is_point_in(@counts.checkpoint, log)
+          and is_valid_log(log)
+          and number >= pages.page_count(@counts.checkpoint.meetings) {
+        tree.is_current(Page { number }, log, @counts.checkpoint.position)
+      }
+    } by {
+      tree.later_page_starts_empty(number, log, @counts.checkpoint.position)
     }
 
     loaded.pages[number] = stored else Page { number }
   }
 
   if loaded.pages.is_empty() { return }
-  loaded.replay(entries_to_replay(@log, replay_from), @meetings())
+
+  // A damaged page starts again from nothing, and absorbs the whole log.
+  @catch_up(loaded, if damaged.is_empty() { @counts.checkpoint } else { Tip {} })
+  @unsaved.extend(damaged)
+}
+
+// Replays the log on these pages from this point, and keeps them in memory.
+fn Store.catch_up(edit self, take loaded: Tree, start: Tip) {
+  claim every number: Size {
+    @tree.pages.has(number)
+      == ((old @tree).pages.has(number) or (succeeds and (old loaded).pages.has(number)))
+  }
+
+  claim every log: List<Entry> {
+    if follows(old self, log)
+        and entries_read_back(log)
+        and tree.are_current(old loaded, log, start.position) {
+      follows(self, log)
+    }
+  }
+
+  loaded.replay(entries_to_replay(@log, start), @meetings())
   for number, page in loaded.pages { @tree.pages[number] = page }
 }
 
 // A rebuild doesn't trust the saved changes, so that no wrong page can outlive the counts file.
-fn entries_to_replay(log: ChangeLog, start: Tip) -> List<Entry> {
-  saved = log.entries_after(start)
+fn entries_to_replay(file: ChangeLog, start: Tip) -> List<Entry> {
+  claim every log: List<Entry> {
+    if succeeds and is_valid_log(log) and entries_read_back(log) {
+      start.position <= log.size and result == log[start.position..]
+    }
+  }
+
+  saved = file.entries_after(start)
   if start.position == 0 { entries.with_right_changes(saved) } else { saved }
 }
 
@@ -123,12 +188,14 @@ fn Store.disagrees_with_log(self, meeting: Number) -> Bool {
 }
 
 fn Store.rebuild(edit self) {
+  claim every log: List<Entry> {
+    if follows(old self, log) and reads_back(log) { follows(self, log) }
+  }
+
   numbers = @page_numbers()
   @load(numbers)  // A page that's ahead of the log is still refused, and not written over.
-  var rebuilt = Tree { pages: Map.of(numbers, number => (number, Page { number })) }
-  rebuilt.replay(entries_to_replay(@log, Tip {}), @meetings())
-  @tree = rebuilt
-  @unsaved = Set.of(numbers)
+  @catch_up(Tree { pages: Map.of(numbers, number => (number, Page { number })) }, Tip {})
+  @unsaved.extend(numbers)
 }
 
 // Writes the pages that were changed or repaired. Nothing is lost if this fails or isn't called.
@@ -152,6 +219,13 @@ fn Store.check_has(self, meeting: Number) {
 pub fn Store.total(edit self, meeting: Number) -> Int {
   // It reads no more pages than the meeting's number has binary digits.
   claim CountsFile.read_page.calls.size <= meeting.bit_width()
+  claim every log: List<Entry> {
+    if succeeds and follows(old self, log) and reads_back(log) {
+      follows(self, log)
+        and meeting <= counts_after(log).size
+        and result == counts_after(log)[..meeting].sum()
+    }
+  }
 
   @check_has(meeting)
   @load(tree.pages_for_total(meeting))
@@ -160,6 +234,12 @@ pub fn Store.total(edit self, meeting: Number) -> Int {
 
 // Returns a meeting's latest text.
 pub fn Store.text(edit self, meeting: Number) -> Text {
+  claim every log: List<Entry> {
+    if follows(old self, log) and reads_back(log) {
+      follows(self, log) and if succeeds { read_latest_text(log, meeting, result) }
+    }
+  }
+
   @check_has(meeting)
   @load([pages.page_of(meeting)])
   @log.text(@tree.slot(meeting).text_at) catch Damaged(_) { fail DamagedText { meeting } }

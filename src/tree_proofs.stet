@@ -62,6 +62,8 @@ proof fn applying_keeps_pages_current(
 
 pub proof fn current_pages_are_recoverable(tree: Tree, log: [Entry], point: Int) {
   require 0 <= point <= log.size <= 1 << 48, is_valid_log(log), are_current(tree, log, point)
+
+  about are_current
   claim is_recoverable(tree, log, point)
   claim if point == log.size {
     is_right(tree, counts_after(log)) and has_latest_texts(tree, log)
@@ -86,5 +88,16 @@ proof fn current_page_is_right(page: Page, log: [Entry], point: Int) {
     current_page_is_right(page, log, point - 1)
     prove not changes_page(log, point - 1, page.number)
     other_pages_stay_right(page, counts, texts_after(earlier), log[point - 1], counts.size)
+  }
+}
+
+// A page that the record didn't reach at some point has missed nothing by being empty.
+pub proof fn later_page_starts_empty(number: Size, log: [Entry], point: Int) {
+  require 0 <= point <= log.size <= 1 << 48, is_valid_log(log)
+  require counts_after(log[..point]).size <= number * pages.slots_per_page
+  claim is_current(Page { number }, log, point)
+
+  prove every at in 0..point { not changes_page(log, at, number) } by {
+    entries.meetings_only_grow(log[..point], at + 1)
   }
 }

@@ -1,0 +1,54 @@
+// The terms that the store's claims use: what they assume of the files, and what the store keeps
+// true. In each, `log` is the entries that have been saved, with the right change in each.
+part of store
+
+// ASSUMED: the log's tip and the checkpoint that were read are points in this log.
+spec fn opened_on(log: [Entry]) -> Bool {
+  is_valid_log(log)
+    and (every change_log.open(_) returned opened { is_end_of(opened.tip, log) })
+    and every counts_file.open(_) returned opened { is_point_in(opened.checkpoint, log) }
+}
+
+// ASSUMED: entries read back as they were saved. From the log's start, their changes may be wrong.
+spec fn entries_read_back(log: [Entry]) -> Bool {
+  every ChangeLog.entries_after(_, start) returned found {
+    if start.position == 0 {
+      entries.is_same_but_for_changes(log, found)
+    } else {
+      start.position <= log.size and found == log[start.position..]
+    }
+  }
+}
+
+// ASSUMED: that too, and that a page which passes its checksum has missed no change up to the
+// checkpoint. It may have any number of the later ones, and any page may be missing or damaged.
+spec fn reads_back(log: [Entry]) -> Bool {
+  entries_read_back(log)
+    and every CountsFile.read_page(counts, _) returned stored {
+      if stored is some(page) { tree.is_current(page, log, counts.checkpoint.position) }
+    }
+}
+
+spec fn is_point_in(point: Tip, log: [Entry]) -> Bool {
+  point.position <= log.size and point.meetings == counts_after(log[..point.position]).size
+}
+
+spec fn is_end_of(tip: Tip, log: [Entry]) -> Bool {
+  tip.position == log.size and tip.meetings == counts_after(log).size
+}
+
+// Whether the store is at the end of this log, and no page in memory has missed any of it.
+spec fn follows(store: Store, log: [Entry]) -> Bool {
+  is_valid_log(log)
+    and is_end_of(store.log.tip, log)
+    and is_point_in(store.counts.checkpoint, log)
+    and tree.are_current(store.tree, log, log.size)
+    and every number in store.unsaved { store.tree.pages.has(number) }
+}
+
+// Whether this text was read from the log's last entry for the meeting.
+spec fn read_latest_text(log: [Entry], meeting: Number, text: Str) -> Bool {
+  any ChangeLog.text(_, at) returned found {
+    texts_after(log).get(meeting - 1) == at and found == text
+  }
+}
