@@ -62,6 +62,13 @@ pub fn CountsFile.save(edit self, changed: [Page], tip: Tip) {
     after io.File.write_at(_, _, _) returned _ { io.File.sync returned _ }
   }
 
+  // And by then, none of them has been left out.
+  claim before Tip.write(written, _, _) {
+    written == tip and every page in changed { write_page(_, page) returned _ }
+  }
+
+  claim @checkpoint == if succeeds { tip } else { old @checkpoint }
+
   // The name needn't be synced, since a lost file is rebuilt.
   file = io.open_to_write(@path, durable: false)
 

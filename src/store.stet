@@ -2,7 +2,7 @@
 //
 // A change is saved as soon as it's in the log. `save_counts` writes the pages afterward, and if it
 // doesn't finish, the next `open` does that work again.
-part store_model
+part store_model, store_proofs
 
 import io
 import ./change_log { ChangeLog, Damaged, Tip }
@@ -44,7 +44,7 @@ pub data Receipt {
 // Opens the record, and recovers it if a run was interrupted. It waits for any other run to end.
 pub fn open(folder: Path, may_create: Bool = false) -> Store {
   claim every log: List<Entry> {
-    if succeeds and opened_on(log) and reads_back(log) { follows(result, log) }
+    if succeeds and opened_on(log) and reads_back(log) { is_in_step(result, log) }
   }
 
   if may_create { io.make_folders(folder) }
@@ -66,10 +66,10 @@ pub fn open(folder: Path, may_create: Bool = false) -> Store {
 // Loads every page that an entry since the checkpoint may have changed.
 fn Store.recover(edit self) {
   claim every log: List<Entry> {
-    if follows(old self, log) and reads_back(log) { follows(self, log) }
+    if succeeds and follows(old self, log) and reads_back(log) { is_in_step(self, log) }
   }
 
-  tail = @log.entries_after(@counts.checkpoint) catch Damaged(_) {
+  tail = entries_to_replay(@log, @counts.checkpoint) catch Damaged(_) {
     _ = @log.entries_after(Tip {})  // This fails again if the log itself is at fault.
     fail CountsMismatch {}
   }
@@ -80,8 +80,28 @@ fn Store.recover(edit self) {
   @log.confirm_tip()
 
   var changed = Set<Size>()
-  for entry in tail {
+  for done, entry in tail {
+    invariant every i in 0..done {
+      every number: Size {
+        if tree.may_change(tail[i].meeting, tail[i].change, number, @meetings()) {
+          changed.has(number)
+        }
+      }
+    }
+
     changed.extend(tree.pages_changed_by(entry.meeting, entry.change, @meetings()))
+  }
+
+  prove every log: List<Entry> {
+    if follows(self, log) and reads_back(log) {
+      every number: Size {
+        if has_changed_since(@counts.checkpoint.position, log, number) { changed.has(number) }
+      }
+    }
+  } by {
+    prove every at in 0..log.size { counts_after(log[..at]).size <= @meetings() } by {
+      entries.meetings_only_grow(log, at)
+    }
   }
 
   // Even a page that has absorbed them all is written again, as it may have met a failed sync.
@@ -189,7 +209,7 @@ fn Store.disagrees_with_log(self, meeting: Number) -> Bool {
 
 fn Store.rebuild(edit self) {
   claim every log: List<Entry> {
-    if follows(old self, log) and reads_back(log) { follows(self, log) }
+    if is_in_step(old self, log) and reads_back(log) { is_in_step(self, log) }
   }
 
   numbers = @page_numbers()
@@ -200,6 +220,21 @@ fn Store.rebuild(edit self) {
 
 // Writes the pages that were changed or repaired. Nothing is lost if this fails or isn't called.
 pub fn Store.save_counts(edit self) {
+  // The checkpoint never passes a change whose page isn't being written.
+  claim before CountsFile.save(counts, written, tip) {
+    every log: List<Entry> {
+      if is_in_step(old self, log) {
+        is_end_of(tip, log) and is_full_save(written, log, counts.checkpoint.position)
+      }
+    }
+  }
+
+  claim every log: List<Entry> {
+    if is_in_step(old self, log) { is_in_step(self, log) }
+  }
+
+  claim if succeeds { @unsaved.is_empty() }
+
   if @unsaved.is_empty() { return }
   @counts.save(@unsaved.keys().sorted().map(number => copy @tree.pages[number]), @log.tip)
   @unsaved.clear()
@@ -220,8 +255,8 @@ pub fn Store.total(edit self, meeting: Number) -> Int {
   // It reads no more pages than the meeting's number has binary digits.
   claim CountsFile.read_page.calls.size <= meeting.bit_width()
   claim every log: List<Entry> {
-    if succeeds and follows(old self, log) and reads_back(log) {
-      follows(self, log)
+    if succeeds and is_in_step(old self, log) and reads_back(log) {
+      is_in_step(self, log)
         and meeting <= counts_after(log).size
         and result == counts_after(log)[..meeting].sum()
     }
@@ -235,8 +270,8 @@ pub fn Store.total(edit self, meeting: Number) -> Int {
 // Returns a meeting's latest text.
 pub fn Store.text(edit self, meeting: Number) -> Text {
   claim every log: List<Entry> {
-    if follows(old self, log) and reads_back(log) {
-      follows(self, log) and if succeeds { read_latest_text(log, meeting, result) }
+    if is_in_step(old self, log) and reads_back(log) {
+      is_in_step(self, log) and if succeeds { read_latest_text(log, meeting, result) }
     }
   }
 
@@ -248,6 +283,10 @@ pub fn Store.text(edit self, meeting: Number) -> Text {
 // Counts every meeting's latest text again, and compares each running total with the tree's.
 // Returns the total of them all.
 pub fn Store.check(edit self) -> Int {
+  claim every log: List<Entry> {
+    if is_in_step(old self, log) and reads_back(log) { is_in_step(self, log) }
+  }
+
   var latest = Map<Number, Number>()  // where each meeting's text is, in the meetings' order
   for entry in @log.entries_after(Tip {}) { latest[entry.meeting] = entry.text_at }
   @load(@page_numbers())

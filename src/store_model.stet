@@ -46,6 +46,28 @@ spec fn follows(store: Store, log: [Entry]) -> Bool {
     and every number in store.unsaved { store.tree.pages.has(number) }
 }
 
+// Whether, as well, each page that has changed since the checkpoint is due to be written.
+spec fn is_in_step(store: Store, log: [Entry]) -> Bool {
+  follows(store, log) and every number: Size {
+    if has_changed_since(store.counts.checkpoint.position, log, number) {
+      store.unsaved.has(number)
+    }
+  }
+}
+
+spec fn has_changed_since(point: Int, log: [Entry], page: Int) -> Bool {
+  any at in point..log.size { tree.changes_page(log, at, page) }
+}
+
+// Whether it's safe to write these pages, and then move the checkpoint from this point to the end.
+spec fn is_full_save(written: [Page], log: [Entry], checkpoint: Int) -> Bool {
+  (every page in written { tree.is_current(page, log, log.size) }) and every number: Size {
+    if has_changed_since(checkpoint, log, number) {
+      any page in written { page.number == number }
+    }
+  }
+}
+
 // Whether this text was read from the log's last entry for the meeting.
 spec fn read_latest_text(log: [Entry], meeting: Number, text: Str) -> Bool {
   any ChangeLog.text(_, at) returned found {
