@@ -144,6 +144,15 @@ pub fn ChangeLog.append(
     after io.File.write_at(_, _, _) returned _ { io.File.sync returned _ }
   }
 
+  // The entry is the one that was asked for, and its text goes after all that's saved.
+  claim if succeeds {
+    result == Entry { ..result, meeting, words, change }
+      and result.position == @tip.position
+      and @tip.meetings == max(old @tip.meetings, meeting)
+      and old @tip.end < result.text_at
+      and @tip.end == result.text_at + text.size
+  }
+
   entry = Entry {
     position: @tip.position + 1,
     meeting,

@@ -197,6 +197,10 @@ fn entries_to_replay(file: ChangeLog, start: Tip) -> List<Entry> {
 // Rebuilds the pages if those behind a change to this meeting disagree with the log. A page that
 // missed a write still has a good checksum, and a change would spread its mistake to other pages.
 fn Store.mend_stale_pages(edit self, meeting: Number) {
+  claim every log: List<Entry> {
+    if is_in_step(old self, log) and reads_back(log) { is_in_step(self, log) }
+  }
+
   slots = tree.slots_behind_change(meeting, @meetings())
   @load(slots.flat_map(slot => tree.pages_for_change(slot, @meetings())))
   if slots.any(slot => @disagrees_with_log(slot)) { @rebuild() }
@@ -305,6 +309,10 @@ pub fn Store.check(edit self) -> Int {
 
 // Adds the next meeting. To repeat an append that was saved does nothing.
 pub fn Store.append(edit self, meeting: Number, text: Str) -> Receipt {
+  claim ChangeLog.append.calls.size <= 1
+  claim if succeeds { result.words == words.count(text) }
+  claim if succeeds { is_true(result, meeting, text, old self, self) }
+
   if meeting > @meetings() + 1 { fail Refusal.not_next(meeting, @meetings()) }
   @mend_stale_pages(meeting)
   if meeting <= @meetings() {
@@ -317,6 +325,10 @@ pub fn Store.append(edit self, meeting: Number, text: Str) -> Receipt {
 
 // Replaces a meeting's text. To repeat a correction that was saved does nothing.
 pub fn Store.correct(edit self, meeting: Number, text: Str) -> Receipt {
+  claim ChangeLog.append.calls.size <= 1
+  claim if succeeds { result.words == words.count(text) }
+  claim if succeeds { is_true(result, meeting, text, old self, self) }
+
   @check_has(meeting)
   @mend_stale_pages(meeting)
 
@@ -327,6 +339,19 @@ pub fn Store.correct(edit self, meeting: Number, text: Str) -> Receipt {
 }
 
 fn Store.commit(edit self, meeting: Number, text: Str) -> Receipt {
+  claim ChangeLog.append.calls.size <= 1
+  claim if succeeds { result.words == words.count(text) }
+  claim if succeeds { is_true(result, meeting, text, old self, self) }
+
+  // This holds even if the run then fails or is killed.
+  claim before ChangeLog.append(_, saved_meeting, saved_words, change, saved_text) {
+    saved_words == words.count(saved_text) and every log: List<Entry> {
+      if is_in_step(old self, log) and reads_back(log) {
+        entries.is_right_change(counts_after(log), saved_meeting, saved_words, change)
+      }
+    }
+  }
+
   count = words.count(text)
   @load(tree.pages_for_change(meeting, @meetings()))
   change = @tree.change_for(meeting, count, @meetings())
@@ -334,9 +359,25 @@ fn Store.commit(edit self, meeting: Number, text: Str) -> Receipt {
   // The pages are read first, so that nothing can fail once the entry has been saved.
   changed = tree.pages_changed_by(meeting, change, @meetings())
   @load(changed)
+  spec was = self
+  prove every log: List<Entry> {
+    if is_in_step(old self, log) and reads_back(log) {
+      is_in_step(was, log) and entries.is_right_change(counts_after(log), meeting, count, change)
+    }
+  }
+
   entry = @log.append(meeting, count, change, text)
   @tree.replay([entry], @meetings())
   @unsaved.extend(changed)
+  prove every log: List<Entry> {
+    if is_in_step(old self, log) and reads_back(log) and log.size < 1 << 48 {
+      is_in_step(self, log + [entry])
+    }
+  } by {
+    new_entry_can_be_replayed(was, log, entry, @log.tip)
+    prove tree.are_current(@tree, log + [entry], log.size + 1)
+    new_entry_keeps_store_in_step(was, self, log, entry)
+  }
 
   words_before = if change is :correct(difference) { some(count - difference) } else { none }
   Receipt { is_new: true, words: count, words_before }

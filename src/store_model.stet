@@ -74,3 +74,27 @@ spec fn read_latest_text(log: [Entry], meeting: Number, text: Str) -> Bool {
     texts_after(log).get(meeting - 1) == at and found == text
   }
 }
+
+// Whether a receipt tells the truth: either this text was saved, or it was the meeting's latest
+// already and nothing was. `was` and `now` are the store before and after.
+spec fn is_true(receipt: Receipt, meeting: Number, text: Str, was: Store, now: Store) -> Bool {
+  if receipt.is_new {
+    any ChangeLog.append(_, _, _, _, saved) returned entry {
+      saved == text
+        and entry.meeting == meeting
+        and entry.words == receipt.words
+        and every log: List<Entry> {
+          if is_in_step(was, log) and reads_back(log) and log.size < 1 << 48 {
+            is_in_step(now, log + [entry])
+              and receipt.words_before == counts_after(log).get(meeting - 1)
+          }
+        }
+    }
+  } else {
+    ChangeLog.append never called and every log: List<Entry> {
+      if is_in_step(was, log) and reads_back(log) {
+        is_in_step(now, log) and read_latest_text(log, meeting, text)
+      }
+    }
+  }
+}

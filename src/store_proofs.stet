@@ -28,3 +28,34 @@ pub proof fn appending_keeps_page_current(
   require checkpoint <= log.size, tree.is_current(page, log, checkpoint)
   claim tree.is_current(page, log + [entry], checkpoint)
 }
+
+proof fn new_entry_can_be_replayed(store: Store, log: [Entry], entry: Entry, tip: Tip) {
+  require follows(store, log), log.size < 1 << 48
+  require entries.is_right_change(counts_after(log), entry.meeting, entry.words, entry.change)
+  require entry.position == log.size + 1, tip.position == entry.position
+  require tip.meetings == max(store.log.tip.meetings, entry.meeting)
+  claim is_end_of(tip, log + [entry])
+  claim tree.can_catch_up(store.tree, log + [entry], [entry], tip.meetings)
+
+  entries.right_change_keeps_log_valid(log, entry)
+  prove every _, page in store.tree.pages { tree.is_current(page, log + [entry], log.size) } by {
+    appending_keeps_page_current(page, log, log.size, entry)
+  }
+}
+
+proof fn new_entry_keeps_store_in_step(was: Store, now: Store, log: [Entry], entry: Entry) {
+  require is_in_step(was, log), log.size < 1 << 48, is_valid_log(log + [entry])
+  require is_end_of(now.log.tip, log + [entry]), now.counts.checkpoint == was.counts.checkpoint
+  require tree.are_current(now.tree, log + [entry], log.size + 1)
+  require every number in now.unsaved { now.tree.pages.has(number) }
+  require every number: Size {
+    if was.unsaved.has(number)
+        or tree.may_change(entry.meeting, entry.change, number, was.log.tip.meetings) {
+      now.unsaved.has(number)
+    }
+  }
+
+  claim is_in_step(now, log + [entry])
+
+  prove every at in 0..=log.size { (log + [entry])[..at] == log[..at] }
+}
