@@ -2,8 +2,29 @@
 import cli
 import io
 import system
-import ./change_log { Damaged, Unconfirmed }
-import ./store { CountsMismatch, DamagedText, Receipt, Refusal, Store }
+import ./change_log { ChangeLog, Damaged, Unconfirmed }
+import ./counts_file { CountsFile }
+import ./entries { Entry, counts_after, is_right_change }
+import ./store { CountsMismatch, DamagedText, Receipt, Refusal, Store, opened_on, reads_back }
+
+// Only these functions write to the record, so no new code can get around their claims.
+claim never uses files except [
+  files.read,
+  io.make_folders,
+  io.lock,
+  change_log.create,
+  ChangeLog.append,
+  ChangeLog.confirm_tip,
+  CountsFile.save,
+]
+
+claim never uses ChangeLog.append except [Store.append, Store.correct]
+claim never uses CountsFile.save except [Store.save_counts]
+
+// `reads_back` is about the files as a run finds them. A read after a change would make it false,
+// and the claims that assume it would then say nothing.
+claim before ChangeLog.entries_after(_, _) { ChangeLog.append never called }
+claim before CountsFile.read_page(_, _) { ChangeLog.append never called }
 
 // Keeps approved meeting minutes in a folder, with running word counts.
 data Options { folder: cli.File, command: Command }
@@ -63,6 +84,46 @@ fn describe(meeting: Meeting, receipt: Receipt) -> Text {
 
 // Returns what to print.
 fn run(folder: Path, command: Command) -> Text {
+  // These join the store's claims into ones about a whole run, whatever its command.
+  claim store.open.calls.size <= 1 and ChangeLog.append.calls.size <= 1
+  claim before ChangeLog.append(_, meeting, words, change, _) {
+    every log: List<Entry> {
+      if opened_on(log) and reads_back(log) {
+        is_right_change(counts_after(log), meeting, words, change)
+      }
+    }
+  }
+
+  claim before CountsFile.save(counts, written, _) {
+    every log: List<Entry> {
+      if opened_on(log) and reads_back(log) and log.size < 1 << 48 {
+        checkpoint = counts.checkpoint.position
+        (ChangeLog.append never called and store.is_full_save(written, log, checkpoint))
+          or any ChangeLog.append returned entry {
+            store.is_full_save(written, log + [entry], checkpoint)
+          }
+      }
+    }
+  }
+
+  claim if succeeds and command is :total(asked) {
+    any Store.total(_, last) returned total {
+      every log: List<Entry> {
+        if opened_on(log) and reads_back(log) {
+          last == (asked else counts_after(log).size)
+            and last <= counts_after(log).size
+            and total == counts_after(log)[..last].sum()
+        }
+      }
+    }
+  }
+
+  claim if succeeds and command is :show(meeting) {
+    every log: List<Entry> {
+      if opened_on(log) and reads_back(log) { store.read_latest_text(log, meeting, result) }
+    }
+  }
+
   match command {
     :append(meeting, file) => {
       text = read_minutes(file)

@@ -3,7 +3,7 @@
 part of store
 
 // ASSUMED: the log's tip and the checkpoint that were read are points in this log.
-spec fn opened_on(log: [Entry]) -> Bool {
+pub spec fn opened_on(log: [Entry]) -> Bool {
   is_valid_log(log)
     and (every change_log.open(_) returned opened { is_end_of(opened.tip, log) })
     and every counts_file.open(_) returned opened { is_point_in(opened.checkpoint, log) }
@@ -22,7 +22,7 @@ spec fn entries_read_back(log: [Entry]) -> Bool {
 
 // ASSUMED: that too, and that a page which passes its checksum has missed no change up to the
 // checkpoint. It may have any number of the later ones, and any page may be missing or damaged.
-spec fn reads_back(log: [Entry]) -> Bool {
+pub spec fn reads_back(log: [Entry]) -> Bool {
   entries_read_back(log)
     and every CountsFile.read_page(counts, _) returned stored {
       if stored is some(page) { tree.is_current(page, log, counts.checkpoint.position) }
@@ -60,7 +60,7 @@ spec fn has_changed_since(point: Int, log: [Entry], page: Int) -> Bool {
 }
 
 // Whether it's safe to write these pages, and then move the checkpoint from this point to the end.
-spec fn is_full_save(written: [Page], log: [Entry], checkpoint: Int) -> Bool {
+pub spec fn is_full_save(written: [Page], log: [Entry], checkpoint: Int) -> Bool {
   (every page in written { tree.is_current(page, log, log.size) }) and every number: Size {
     if has_changed_since(checkpoint, log, number) {
       any page in written { page.number == number }
@@ -69,7 +69,7 @@ spec fn is_full_save(written: [Page], log: [Entry], checkpoint: Int) -> Bool {
 }
 
 // Whether this text was read from the log's last entry for the meeting.
-spec fn read_latest_text(log: [Entry], meeting: Number, text: Str) -> Bool {
+pub spec fn read_latest_text(log: [Entry], meeting: Number, text: Str) -> Bool {
   any ChangeLog.text(_, at) returned found {
     texts_after(log).get(meeting - 1) == at and found == text
   }
