@@ -14,6 +14,8 @@ pub fn size_for(count: Size) -> Size { 8 * count + trailer_size }
 fn checksum(at: Size, bytes: [u8]) -> u32 { crc.crc32c(crc.crc32c(0, u64(at).le_bytes()), bytes) }
 
 pub fn encode(at: Size, numbers: [Int]) -> List<u8> {
+  claim result.size == size_for(numbers.size)
+
   var bytes = List<u8>()
   for number in numbers { bytes.put_le64(u64.wrap(number)) }
   bytes.extend(tag)

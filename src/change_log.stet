@@ -39,6 +39,7 @@ pub type ChangeLog {
   // The copy that `tip` came from is written last, as it may be the only good one.
   tip_write_order: [Int; 2],
 }
+  claim every at in tip_offsets { @tip_write_order.has(at) }
 
 data Header { entry: Entry, text_size: Size, text_checksum: u32 }
 
@@ -144,6 +145,12 @@ pub fn ChangeLog.append(
     after io.File.write_at(_, _, _) returned _ { io.File.sync returned _ }
   }
 
+  // No saved entry is cut off or written over.
+  claim before io.File.resize(_, size) { size >= old @tip.end }
+  claim before io.File.write_at(_, at, bytes) {
+    at >= old @tip.end or at + bytes.size <= first_entry_at
+  }
+
   // The entry is the one that was asked for, and its text goes after all that's saved.
   claim if succeeds {
     result == Entry { ..result, meeting, words, change }
@@ -185,6 +192,12 @@ pub fn ChangeLog.append(
 pub fn ChangeLog.confirm_tip(self) { @write_tip(io.open_to_write(@path, create: false), @tip) }
 
 fn ChangeLog.write_tip(self, file: io.File, tip: Tip) {
+  claim if succeeds {
+    every at in tip_offsets { Tip.write(tip, _, at) returned _ }
+  }
+
+  claim before io.File.write_at(_, at, bytes) { at + bytes.size <= first_entry_at }
+
   for at in @tip_write_order {
     tip.write(file, at)
     file.sync()

@@ -89,3 +89,44 @@ test "a power cut keeps all of an entry or none, and all if it was reported as s
   expect texts == ["all present", "adjourned", text]
     or (not is_saved and texts == ["all present", "adjourned"])
 }
+
+// Changes one number in a block, and gives the block a good checksum again.
+fn rewrite(at: Size, count: Size, index: Size, number: Int) {
+  var numbers = blocks.read(io.open("log"), at, count) else panic("there's no block here")
+  numbers[index] = number
+  blocks.write(io.open_to_write("log"), at, numbers)
+}
+
+table BadHeader    | index: Size | number: Int {
+  repeats_position | 0           | 1
+  skips_position   | 0           | 3
+  corrects_unknown | 1           | 2
+  negative_words   | 2           | -1
+  appends_again    | 3           | 1
+  unknown_kind     | 3           | 3
+  runs_past_tip    | 5           | 1 << 50
+}
+
+test "an entry that can't be right is reported, even with a good checksum" {
+  written = write_two_entries()
+  bad = each(BadHeader.all)
+  rewrite(written[1].text_at - header_size, header_numbers, bad.index, bad.number)
+  expect open("log").entries_after(Tip {}) fails Damaged { .. }
+  if bad == :runs_past_tip {
+    expect open("log").text(written[1].text_at) fails Damaged { .. }
+  }
+}
+
+test "a copy of the tip that can't be right is ignored, even with a good checksum" {
+  _ = write_two_entries()
+  tip = open("log").tip
+  (index, number) = each((1, 3), (2, first_entry_at - 1))  // too many meetings, or too early an end
+  rewrite(each(0, 4096), 3, index, number)
+  expect open("log").tip == tip
+}
+
+test "the newer copy of the tip wins, whichever it is" {
+  _ = write_two_entries()
+  Tip {}.write(io.open_to_write("log"), each(0, 4096))
+  expect saved_texts() == ["all present", "adjourned"]
+}

@@ -21,6 +21,9 @@ claim never uses files except [
 claim never uses ChangeLog.append except [Store.append, Store.correct]
 claim never uses CountsFile.save except [Store.save_counts]
 
+// No change is saved until the pages behind it have been compared with the log.
+claim before ChangeLog.append(_, meeting, _, _, _) { Store.mend_stale_pages(_, meeting) returned _ }
+
 // `reads_back` is about the files as a run finds them. A read after a change would make it false,
 // and the claims that assume it would then say nothing.
 claim before ChangeLog.entries_after(_, _) { ChangeLog.append never called }

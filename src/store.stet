@@ -43,6 +43,8 @@ pub data Receipt {
 
 // Opens the record, and recovers it if a run was interrupted. It waits for any other run to end.
 pub fn open(folder: Path, may_create: Bool = false) -> Store {
+  // Neither file is opened until other runs are kept out.
+  claim before io.open(_) { io.lock(shared: false) returned _ }
   claim every log: List<Entry> {
     if succeeds and opened_on(log) and reads_back(log) { is_in_step(result, log) }
   }
@@ -65,6 +67,10 @@ pub fn open(folder: Path, may_create: Bool = false) -> Store {
 
 // Loads every page that an entry since the checkpoint may have changed.
 fn Store.recover(edit self) {
+  claim if succeeds and @counts.checkpoint.position < @log.tip.position {
+    ChangeLog.write_tip(_, _, @log.tip) returned _
+  }
+
   claim every log: List<Entry> {
     if succeeds and follows(old self, log) and reads_back(log) { is_in_step(self, log) }
   }

@@ -24,6 +24,8 @@ fn expect_record(counts: [Int]) {
   store.save_counts()
 }
 
+fn total_through(meeting: Number) -> Int { open("town").total(meeting) }
+
 fn correct_and_save(meeting: Number, count: Int) {
   var store = open("town")
   _ = store.correct(meeting, text_of(count))
@@ -233,6 +235,17 @@ test "a rebuild doesn't write over a page that's ahead of the log" {
   counts.save([Page { ..page, position: 129 }], counts.checkpoint)
   files = copy Fs.files
   expect open("town").correct(64, "nay") fails CountsMismatch {}
+  expect Fs.files == files
+}
+
+test "a damaged header stops check and a rebuild, and is blamed on the log" {
+  _ = make_record(3)
+  Fs.files["town/log"][8192] ^= 1
+  expect open("town").check() fails Damaged { at: 8192 }
+  if each(true, false) { io.remove("town/counts") } else { Fs.files["town/counts"][1024] ^= 1 }
+  files = copy Fs.files
+  expect total_through(3) fails Damaged { at: 8192 }
+  expect correct_and_save(3, 5) fails Damaged { at: 8192 }
   expect Fs.files == files
 }
 
