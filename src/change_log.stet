@@ -198,6 +198,11 @@ fn ChangeLog.write_tip(self, file: io.File, tip: Tip) {
 
   claim before io.File.write_at(_, at, bytes) { at + bytes.size <= first_entry_at }
 
+  // One copy is synced before the other is touched, so a power cut can't tear both.
+  claim before Tip.write(_, _, _) {
+    after io.File.write_at(_, _, _) returned _ { io.File.sync returned _ }
+  }
+
   for at in @tip_write_order {
     tip.write(file, at)
     file.sync()

@@ -130,3 +130,12 @@ test "the newer copy of the tip wins, whichever it is" {
   Tip {}.write(io.open_to_write("log"), each(0, 4096))
   expect saved_texts() == ["all present", "adjourned"]
 }
+
+test "the only good copy of the tip is written last" {
+  _ = write_two_entries()
+  (bad, good) = each((0, 4096), (4096, 0))
+  if each(true, false) { damage(bad) } else { Tip {}.write(io.open_to_write("log"), bad) }
+  var log = open("log")
+  if each(true, false) { log.confirm_tip() } else { _ = log.append(2, 1, :append(2), "quorum") }
+  expect Disk.write_at.calls.last_items(2).map(call => call.args.at) == [bad, good]
+}

@@ -133,6 +133,15 @@ test "a correction counts once, whichever of its pages were written or half writ
   }
 }
 
+test "a repaired page is saved, so that the next run needn't read the whole log" {
+  counts = make_record(70)
+  whole = copy Fs.files["town/counts"]
+  at = each(1024, 2048)
+  Fs.files["town/counts"][at] ^= 1
+  expect_record(counts)
+  expect Fs.files["town/counts"] == whole
+}
+
 test "a counts file that's ahead of the log is refused, and nothing is changed" {
   _ = make_record(3)
   older_log = copy Fs.files["town/log"]
