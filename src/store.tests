@@ -325,6 +325,31 @@ test "a wrong change in the log is found by check, and is gone once the counts a
   expect_record(counts)
 }
 
+// Checks the files for what the store's claims assume of them, in store_model.stet.
+fn expect_files_as_assumed() {
+  log = change_log.open("town/log").entries_after(Tip {})
+  counts = counts_file.open("town/counts")
+  passed = log[..counts.checkpoint.position]
+  expect log == entries.with_right_changes(log)
+  expect counts.checkpoint.meetings == passed.count(entry => entry.change is :append(_))
+  for number in 0..3 {
+    page = counts.read_page(number) else continue
+    var latest = Map<Number, Entry>()
+    for entry in log[..page.position] { latest[entry.meeting] = entry }
+    meetings = latest.values()
+    expect page.slots.size == (meetings.size - 63 * number).clamp(0, 63)
+    missed = passed.filter(entry => entry.position > page.position)
+    expect missed.all(entry => (entry.meeting - 1) / 63 != number)
+    for i, slot in page.slots {
+      last = 63 * number + i + 1
+      skipped = last & (last - 1)
+      expect slot.sum == meetings[skipped..last].sum(entry => Int(entry.words))
+      expect slot.text_at == meetings[last - 1].text_at
+      expect not missed.any(entry => skipped < entry.meeting <= last)
+    }
+  }
+}
+
 type Step =
   | append(words: u8)
   | correct(meeting: u8, words: u8)
@@ -350,6 +375,7 @@ test "the record agrees with a plain list, through crashes and damage" (steps: S
       :append(_) | :correct(_, _) => {}
     }
 
+    expect_files_as_assumed()
     var store = open("town")
     if step is :append(count) {
       counts.push(count)
@@ -372,6 +398,8 @@ test "the record agrees with a plain list, through crashes and damage" (steps: S
         Disk.restart(seed)
       }
     }
+
+    expect_files_as_assumed()
   }
 
   expect_record(counts)
