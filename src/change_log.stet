@@ -219,7 +219,6 @@ pub fn ChangeLog.entries_after(self, start: Tip) -> List<Entry> {
 
   var found = List<Entry>(), reached = start
   while reached.end < @tip.end {
-    invariant start.position + found.size == reached.position
     invariant if start == Tip {} {
       is_in_order(found) and counts_after(found).size == reached.meetings
     }

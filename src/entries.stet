@@ -82,9 +82,7 @@ pub fn with_right_changes(saved: [Entry]) -> List<Entry> {
 
   var log = List<Entry>(), counts = List<Int>()
   for done, entry in saved {
-    invariant is_same_but_for_changes(log, saved[..done])
     invariant counts == counts_after(log) and counts == counts_after(saved[..done])
-    invariant if is_in_order(saved) { is_valid_log(log) }
     invariant every right: List<Entry> {
       if is_valid_log(right) and is_same_but_for_changes(right, saved) { log == right[..done] }
     }

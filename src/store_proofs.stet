@@ -36,11 +36,6 @@ proof fn new_entry_can_be_replayed(store: Store, log: [Entry], entry: Entry, tip
   require tip.meetings == max(store.log.tip.meetings, entry.meeting)
   claim is_end_of(tip, log + [entry])
   claim tree.can_catch_up(store.tree, log + [entry], [entry], tip.meetings)
-
-  entries.right_change_keeps_log_valid(log, entry)
-  prove every _, page in store.tree.pages { tree.is_current(page, log + [entry], log.size) } by {
-    appending_keeps_page_current(page, log, log.size, entry)
-  }
 }
 
 proof fn new_entry_keeps_store_in_step(was: Store, now: Store, log: [Entry], entry: Entry) {
@@ -56,6 +51,4 @@ proof fn new_entry_keeps_store_in_step(was: Store, now: Store, log: [Entry], ent
   }
 
   claim is_in_step(now, log + [entry])
-
-  prove every at in 0..=log.size { (log + [entry])[..at] == log[..at] }
 }

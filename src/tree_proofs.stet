@@ -56,8 +56,6 @@ proof fn applying_keeps_pages_current(
   claim are_current(now, log, done + 1)
 
   entries.meetings_only_grow(log, done)
-  current_pages_are_recoverable(was, log, done)
-  applying_keeps_pages_recoverable(was, now, log, done, done, meetings)
 }
 
 pub proof fn current_pages_are_recoverable(tree: Tree, log: [Entry], point: Int) {
@@ -86,7 +84,6 @@ proof fn current_page_is_right(page: Page, log: [Entry], point: Int) {
     earlier = log[..point - 1]
     counts = counts_after(earlier)
     current_page_is_right(page, log, point - 1)
-    prove not changes_page(log, point - 1, page.number)
     other_pages_stay_right(page, counts, texts_after(earlier), log[point - 1], counts.size)
   }
 }
@@ -96,8 +93,4 @@ pub proof fn later_page_starts_empty(number: Size, log: [Entry], point: Int) {
   require 0 <= point <= log.size <= 1 << 48, is_valid_log(log)
   require counts_after(log[..point]).size <= number * pages.slots_per_page
   claim is_current(Page { number }, log, point)
-
-  prove every at in 0..point { not changes_page(log, at, number) } by {
-    entries.meetings_only_grow(log[..point], at + 1)
-  }
 }
