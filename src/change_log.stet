@@ -158,6 +158,7 @@ pub fn ChangeLog.append(
       and @tip.meetings == max(old @tip.meetings, meeting)
       and old @tip.end < result.text_at
       and @tip.end == result.text_at + text.size
+      and io.File.write_at(_, result.text_at, text) returned _
   }
 
   entry = Entry {

@@ -319,6 +319,13 @@ pub fn Store.append(edit self, meeting: Number, text: Str) -> Receipt {
   claim if succeeds { result.words == words.count(text) }
   claim if succeeds { is_true(result, meeting, text, old self, self) }
 
+  claim before ChangeLog.append(_, number, saved_words, saved_change, _) {
+    is_safe_to_save(old self, number, saved_words, saved_change)
+  }
+
+  // Only the next meeting is ever added, so a repeat isn't recorded twice.
+  claim before ChangeLog.append(_, _, _, _, _) { meeting == old @log.tip.meetings + 1 }
+
   if meeting > @meetings() + 1 { fail Refusal.not_next(meeting, @meetings()) }
   @mend_stale_pages(meeting)
   if meeting <= @meetings() {
@@ -335,6 +342,16 @@ pub fn Store.correct(edit self, meeting: Number, text: Str) -> Receipt {
   claim if succeeds { result.words == words.count(text) }
   claim if succeeds { is_true(result, meeting, text, old self, self) }
 
+  claim before ChangeLog.append(_, number, saved_words, saved_change, _) {
+    is_safe_to_save(old self, number, saved_words, saved_change)
+  }
+
+  // It's only saved if the latest text is different or damaged, so a repeat isn't recorded twice.
+  claim before ChangeLog.append(_, _, _, _, _) {
+    Store.text(_, meeting) failed DamagedText
+      or (last Store.text(_, meeting) returned latest and latest != text)
+  }
+
   @check_has(meeting)
   @mend_stale_pages(meeting)
 
@@ -350,12 +367,9 @@ fn Store.commit(edit self, meeting: Number, text: Str) -> Receipt {
   claim if succeeds { is_true(result, meeting, text, old self, self) }
 
   // This holds even if the run then fails or is killed.
-  claim before ChangeLog.append(_, saved_meeting, saved_words, change, saved_text) {
-    saved_words == words.count(saved_text) and every log: List<Entry> {
-      if is_in_step(old self, log) and reads_back(log) {
-        entries.is_right_change(counts_after(log), saved_meeting, saved_words, change)
-      }
-    }
+  claim before ChangeLog.append(_, number, saved_words, saved_change, saved_text) {
+    saved_words == words.count(saved_text)
+      and is_safe_to_save(old self, number, saved_words, saved_change)
   }
 
   count = words.count(text)

@@ -68,6 +68,20 @@ pub spec fn is_full_save(written: [Page], log: [Entry], checkpoint: Int) -> Bool
   }
 }
 
+// Whether this is the right change to add to the log that the store is in step with.
+spec fn is_safe_to_save(
+  store: Store,
+  meeting: Number,
+  count: Size,
+  change: entries.Change,
+) -> Bool {
+  every log: List<Entry> {
+    if is_in_step(store, log) and reads_back(log) {
+      entries.is_right_change(counts_after(log), meeting, count, change)
+    }
+  }
+}
+
 // Whether this text was read from the log's last entry for the meeting.
 pub spec fn read_latest_text(log: [Entry], meeting: Number, text: Str) -> Bool {
   any ChangeLog.text(_, at) returned found {
