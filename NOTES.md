@@ -1,12 +1,9 @@
 # Notes
 
 ## Open questions about the spec
-- **How is a meeting named?** The spec doesn't say. Meetings are numbered from 1 in the order that
-  they're appended, and the clerk gives the number when she appends. That makes it safe to run a
-  command again when a crash hid whether it had finished. There are no dates.
-- **Does "up to a meeting" include that meeting?** It's taken to.
-- **Should a correction erase the earlier text?** It doesn't. No command shows that text, but it
-  stays in the log, so a correction is no way to remove something confidential.
+- **Must every command notice a page whose synced write the disk lost?** The spec only asks about
+  crashes, so it's taken not to, and rule 9 limits the harm. To always notice, `counts` would need a
+  second record of each page's position, or each command would have to scan the log.
 
 ## Rules that must always hold
 1. Anything that I was told is saved is still there after a kill or a power cut.
@@ -19,8 +16,15 @@
 5. A half-written or damaged page never gives me a wrong total. It's rebuilt from the log.
 6. If the log is damaged, I'm told. Nothing that was saved is silently dropped or written over.
 7. Two commands at once act as if one ran after the other.
+8. After any crash, `show` gives me a meeting's latest text, and only that text is "already saved".
+9. Even if the disk loses a page's synced write, `check` tells me of any wrong total or text, and
+   removing `counts` makes them all right again.
+10. A total or a change touches only a few pages, unless pages have to be recovered or rebuilt.
 
 ## Other rules
+- Meetings are numbered from 1, with no dates. The clerk gives the number, so that a repeat is safe.
+- The total "up to a meeting" includes that meeting.
+- A correction leaves the earlier text in the log, so it's no way to remove something confidential.
 - A meeting's text may be empty, and is kept byte for byte. It has to fit in memory a few times over.
 - Punctuation that stands alone, such as a dash, is a word. A byte-order mark at the start isn't.
 - An append is refused if it skips a number, or if the meeting already has other text.
