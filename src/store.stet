@@ -127,26 +127,26 @@ fn Store.load(edit self, numbers: [Size]) {
     if follows(old self, log) and reads_back(log) { follows(self, log) }
   }
 
-  var loaded = Tree {}, damaged = List<Size>()
+  var sound = Tree {}, damaged = Tree {}
   for done, number in numbers {
     invariant CountsFile.read_page.calls.size <= done
-    invariant every other in numbers[..done] { @tree.pages.has(other) or loaded.pages.has(other) }
-    invariant every other in damaged { loaded.pages.has(other) }
+    invariant every other in numbers[..done] {
+      @tree.pages.has(other) or sound.pages.has(other) or damaged.pages.has(other)
+    }
+
+    invariant every other, page in damaged.pages { page == Page { number: other } }
     invariant every log: List<Entry> {
       if is_point_in(@counts.checkpoint, log) and is_valid_log(log) and reads_back(log) {
-        tree.are_current(
-          loaded,
-          log,
-          if damaged.is_empty() { @counts.checkpoint.position } else { 0 },
-        )
+        tree.are_current(sound, log, @counts.checkpoint.position)
       }
     }
 
-    if @tree.pages.has(number) or loaded.pages.has(number) { continue }
+    if @tree.pages.has(number) or sound.pages.has(number) or damaged.pages.has(number) { continue }
     stored = @counts.read_page(number)
     if stored is some(page) and page.position > @log.tip.position { fail CountsMismatch {} }
     if stored is none and number < pages.page_count(@counts.checkpoint.meetings) {
-      damaged.push(number)
+      damaged.pages[number] = Page { number }
+      continue
     }
 
     prove every log: List<Entry> {
@@ -159,14 +159,17 @@ fn Store.load(edit self, numbers: [Size]) {
       tree.later_page_starts_empty(number, log, @counts.checkpoint.position)
     }
 
-    loaded.pages[number] = stored else Page { number }
+    sound.pages[number] = stored else Page { number }
   }
 
-  if loaded.pages.is_empty() { return }
+  if not sound.pages.is_empty() { @catch_up(sound, @counts.checkpoint) }
+  if damaged.pages.is_empty() { return }
 
-  // A damaged page starts again from nothing, and absorbs the whole log.
-  @catch_up(loaded, if damaged.is_empty() { @counts.checkpoint } else { Tip {} })
-  @unsaved.extend(damaged)
+  // A damaged page starts again from nothing, and absorbs the whole log. The others mustn't join
+  // in, or a stale one would look right to `check` and stay wrong on the disk.
+  repaired = damaged.pages.keys()
+  @catch_up(damaged, Tip {})
+  @unsaved.extend(repaired)
 }
 
 // Replays the log on these pages from this point, and keeps them in memory.

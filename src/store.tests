@@ -190,6 +190,14 @@ test "check finds a page whose sums are right, but that has a replaced text" {
   expect open("town").check() fails CountsMismatch {}
 }
 
+test "check finds a stale page, even while it rebuilds a damaged one" {
+  _ = make_record(71)
+  correct_and_lose_page(2, "", page: 0)
+  _ = open("town").append(72, "")
+  correct_and_lose_page(65, "", page: 1)  // That page now lacks a slot, so it counts as damaged.
+  expect open("town").check() fails CountsMismatch {}
+}
+
 fn last_change() -> entries.Change? {
   change_log.open("town/log").entries_after(Tip {}).last()?.change
 }
