@@ -139,3 +139,22 @@ test "the only good copy of the tip is written last" {
   if each(true, false) { log.confirm_tip() } else { _ = log.append(2, 1, :append(2), "quorum") }
   expect Disk.write_at.calls.last_items(2).map(call => call.args.at) == [bad, good]
 }
+
+test "a kill, and then a power cut during the recovery, leave a good copy of the tip" {
+  _ = write_two_entries()
+  Disk.snapshot_at = 5  // The kill comes between the first copy's write and its sync.
+  _ = open("log").append(2, 1, :append(2), "quorum")
+
+  // It takes this many cuts, as only about 1 in 300 garbles two unsynced writes at once.
+  changes = each(1, 2)
+  for seed in 0..1000 {
+    with Fs, Disk, FileInfo, FileControl = Disk.at_snapshot() {
+      expect tip_offsets.map(at => Tip.read(io.open("log"), at)?.position) == [2, 3]
+      Disk.garbles_torn_writes = true
+      Disk.power_loss_after = changes
+      open("log").confirm_tip() catch _ {}
+      Disk.restart(seed)
+      expect saved_texts()[..2] == ["all present", "adjourned"]
+    }
+  }
+}
