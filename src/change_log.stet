@@ -98,6 +98,12 @@ fn Header.read(file: io.File, at: Size) -> Header? {
   Header { entry, text_size: try Size.of(text_size), text_checksum: try u32.of(text_checksum) }
 }
 
+// Whether nothing is waiting to reach the disk, from this run or from one that was killed. Only
+// then may a copy of the tip be written, or one power cut could tear both.
+spec fn is_all_synced() -> Bool {
+  io.File.sync returned _ and after io.File.write_at(_, _, _) returned _ { io.File.sync returned _ }
+}
+
 // Makes a log with no entries. It appears whole or not at all.
 pub fn create(path: Path) {
   var bytes = List<u8>()
@@ -132,9 +138,7 @@ pub fn ChangeLog.append(
   text: Str,
 ) -> Entry {
   // The tip only moves once all that was written has been synced.
-  claim before ChangeLog.write_tip(_, _, _) {
-    after io.File.write_at(_, _, _) returned _ { io.File.sync returned _ }
-  }
+  claim before Tip.write(_, _, _) { is_all_synced() }
 
   // An entry only counts as saved once the tip has moved, and that has been synced too.
   claim if succeeds {
@@ -190,7 +194,11 @@ pub fn ChangeLog.append(
 
 // Makes sure that the tip is on the disk, in case the run that moved it was interrupted. It's
 // written again because a sync alone doesn't save what an earlier, failed sync lost.
-pub fn ChangeLog.confirm_tip(self) { @write_tip(io.open_to_write(@path, create: false), @tip) }
+pub fn ChangeLog.confirm_tip(self) {
+  claim before Tip.write(_, _, _) { is_all_synced() }
+
+  @write_tip(io.open_to_write(@path, create: false), @tip)
+}
 
 fn ChangeLog.write_tip(self, file: io.File, tip: Tip) {
   claim if succeeds {
