@@ -197,7 +197,9 @@ pub fn ChangeLog.append(
 pub fn ChangeLog.confirm_tip(self) {
   claim before Tip.write(_, _, _) { is_all_synced() }
 
-  @write_tip(io.open_to_write(@path, create: false), @tip)
+  file = io.open_to_write(@path, create: false)
+  file.sync()  // That run may have written a copy, and been killed before it synced.
+  @write_tip(file, @tip)
 }
 
 fn ChangeLog.write_tip(self, file: io.File, tip: Tip) {
