@@ -153,6 +153,20 @@ test "a counts file that's ahead of the log is refused, and nothing is changed" 
   expect Fs.files == files
 }
 
+test "an older log is refused after a kill that left a page ahead of the checkpoint" {
+  _ = make_record(200)
+  older_log = copy Fs.files["town/log"]
+  checkpoint = copy Fs.files["town/counts"][..32]
+  correct_and_save(190, 40)
+  Fs.files["town/counts"][..32].copy_from(checkpoint)
+  io.save("town/log", older_log)
+
+  // This correction doesn't read meeting 190's page, and would bring the log level with it.
+  files = copy Fs.files
+  expect correct_and_save(2, 5) fails CountsMismatch {}
+  expect Fs.files == files
+}
+
 test "a damaged text is reported, and a correction replaces it" {
   var counts = make_record(3)
   end = Fs.files["town/log"].size
