@@ -167,6 +167,52 @@ test "an older log is refused after a kill that left a page ahead of the checkpo
   expect Fs.files == files
 }
 
+// In a record of 200 meetings, these changes reach different pages, and the last is an append.
+const spread_meetings: [Number] = [2, 64, 190, 201]
+
+fn Store.set_text(edit self, meeting: Number, text: Str) {
+  _ = if meeting > @meetings() { @append(meeting, text) } else { @correct(meeting, text) }
+}
+
+test "whatever a change left in the counts, an older log gets its own totals or is refused" {
+  set_time_limit(120s)
+  counts = make_record(200)
+  older_log = copy Fs.files["town/log"]
+  var store = open("town")
+  store.set_text(each(spread_meetings), text_of(40))
+  steps = each(0..=9)
+  Disk.power_loss_after = steps
+  is_finished = {
+    store.save_counts()
+    true
+  } catch _ {
+    false
+  }
+
+  if steps == 9 { expect is_finished }  // So no step was left out.
+  _ = take store
+  Disk.restart(each(0..4))
+  io.save("town/log", older_log)
+
+  // Either half of what comes before the pages may be gone too.
+  wiped_at = each(-1, 0, 512)
+  if wiped_at >= 0 {
+    io.open_to_write("town/counts").write_at(wiped_at, [u8(0); 512])
+  }
+
+  for next in spread_meetings {
+    with Fs, Disk, FileInfo, FileControl = Disk.at_snapshot() {
+      files = copy Fs.files
+      open("town").set_text(next, text_of(9)) catch CountsMismatch(_) {
+        expect Fs.files == files
+        continue
+      }
+
+      expect open("town").check() == counts.sum() - (counts.get(next - 1) else 0) + 9
+    }
+  }
+}
+
 test "a damaged text is reported, and a correction replaces it" {
   var counts = make_record(3)
   end = Fs.files["town/log"].size
