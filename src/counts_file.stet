@@ -1,6 +1,7 @@
 // The file that has the Fenwick tree's pages.
 //
 //     0                the checkpoint: a point in the log up to which every page is up to date
+//     512              the reach: a position in the log that no page is beyond
 //     1024 * (n + 1)   page n: its position in the log, and then its slots
 import io
 import ./blocks
@@ -8,6 +9,7 @@ import ./change_log { Tip }
 import ./fenwick { Number }
 import ./pages { Page, Slot, slots_per_page }
 
+const reach_at = 512
 const page_numbers = 1 + 2 * slots_per_page
 const page_size = blocks.size_for(page_numbers)
 
@@ -45,6 +47,21 @@ pub fn CountsFile.read_page(self, number: Size) -> Page? {
   Page { number, position: try Size.of(numbers[0]), slots }
 }
 
+// Returns a position in the log that no page is beyond. After a crash, it can be past the
+// checkpoint. If it wasn't saved or is damaged, every page is read to find it.
+pub fn CountsFile.reach(self) -> Int {
+  some(file) = @file else return 0
+  if blocks.read(file, reach_at, 1) is some([position]) { return position }
+  var furthest = 0
+  for number in 0..file.size() / page_size - 1 {
+    if @read_page(number) is some(page) { furthest = max(furthest, page.position) }
+  }
+
+  furthest
+}
+
+fn write_reach(file: io.File, position: Size) { blocks.write(file, reach_at, [position]) }
+
 fn write_page(file: io.File, page: Page) {
   require page.slots.size <= slots_per_page
 
@@ -57,6 +74,12 @@ fn write_page(file: io.File, page: Page) {
 // Writes these pages, and then moves the checkpoint to `tip`. They have to include every page that
 // an entry since the last checkpoint has changed.
 pub fn CountsFile.save(edit self, changed: [Page], tip: Tip) {
+  // No page is written until the reach has moved to the tip, and that has been synced.
+  claim before write_page(_, _) {
+    write_reach(_, tip.position) returned _
+      and after write_reach(_, _) returned _ { io.File.sync returned _ }
+  }
+
   // The checkpoint only moves once the pages that were written have been synced.
   claim before Tip.write(_, _, _) {
     after io.File.write_at(_, _, _) returned _ { io.File.sync returned _ }
@@ -77,6 +100,9 @@ pub fn CountsFile.save(edit self, changed: [Page], tip: Tip) {
   // the whole file.
   kept_pages = pages.page_count(@checkpoint.meetings)
   file.resize(if kept_pages == 0 { 0 } else { offset_of(kept_pages) })
+  write_reach(file, tip.position)
+  file.sync()
+
   for page in changed { write_page(file, page) }
   file.sync()
 

@@ -51,3 +51,12 @@ test "a damaged checkpoint counts as the start of the log, and the pages are kep
   counts = open("counts")
   expect counts.checkpoint == Tip {} and counts.read_page(0) == sample_page(0)
 }
+
+test "the reach is the last tip that was saved, or without that, the furthest page's position" {
+  expect open("counts").reach() == 0
+  var counts = open("counts")
+  counts.save([sample_page(0, position: 75), sample_page(1, position: 78)], tip)
+  expect open("counts").reach() == 80
+  Fs.files["counts"][reach_at] ^= 1
+  expect open("counts").reach() == 78
+}

@@ -60,6 +60,9 @@ pub fn open(folder: Path, may_create: Bool = false) -> Store {
   }
 
   var store = Store { lock, log: change_log.open(log_path), counts: counts_file.open(counts_path) }
+
+  // This can't wait until a page is loaded, as by then new entries may have caught up with it.
+  if store.counts.reach() > store.log.tip.position { fail CountsMismatch {} }
   store.recover()
   if store.meetings() == 0 and not may_create { fail Refusal.no_record }
   store

@@ -86,7 +86,7 @@ fn traffic_of<E>(request: fn(edit Store) fails E) -> Traffic {
 // The record has 17 pages, and its log's headers would fill 64 more.
 test "a request touches only the pages that it needs, and doesn't scan the log" {
   _ = make_record(1024)
-  tips = 3 * 32  // two in the log, and the checkpoint
+  tips = 3 * 32 + 16  // two in the log, the checkpoint and the reach
   for (meeting, page_count) in [(1, 1), (63, 1), (1024, 1), (768, 2), (1023, 5)] {
     expect traffic_of((edit store) => _ = store.total(meeting))
       == Traffic { read: tips + 1024 * page_count, written: 0 }
@@ -147,7 +147,10 @@ test "a counts file that's ahead of the log is refused, and nothing is changed" 
   older_log = copy Fs.files["town/log"]
   correct_and_save(2, 40)
   if each(true, false) { io.save("town/log", older_log) } else { io.remove("town/log") }
-  if each(true, false) { Fs.files["town/counts"][0] ^= 1 }  // Then only the page shows it.
+  for at in [0, 512] {  // Without the checkpoint and the reach, only the page shows it.
+    if each(true, false) { Fs.files["town/counts"][at] ^= 1 }
+  }
+
   files = copy Fs.files
   expect open("town", may_create: true) fails CountsMismatch {}
   expect Fs.files == files
@@ -460,7 +463,7 @@ test "the record agrees with a plain list, through crashes and damage" (steps: S
       :normal => store.save_counts()
       :killed => {}
       :power_cut(changes, seed) => {
-        Disk.power_loss_after = changes % 8
+        Disk.power_loss_after = changes % 10
         store.save_counts() catch _ {}
         _ = take store
         Disk.restart(seed)
