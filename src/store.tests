@@ -293,6 +293,14 @@ test "a later page shows that a meeting's own page is stale" {
   expect_record(counts)
 }
 
+test "a correction back to the text that a stale page has is saved" {
+  counts = make_record(3)
+  correct_and_lose_page(2, text_of(10), page: 0)
+  expect open("town").correct(2, text_of(1)) == Receipt { is_new: true, words: 1, words_before: 10 }
+  io.remove("town/counts")
+  expect_record(counts)
+}
+
 test "a stale page is rebuilt before an append builds on it" {
   var counts = make_record(127)
   correct_and_lose_page(2, text_of(10), page: 1)
