@@ -364,10 +364,7 @@ test "no run of lost page writes gets past check, or outlives the counts file" (
     } else {
       meeting = picked_meetings[change.pick % picked_meetings.size]
       counts[meeting - 1] = change.words
-
-      // No text comes twice, since a stale page can pass for a repeat.
-      padding = " ".repeat(change_log.open("town/log").tip.position)
-      correct_and_lose_page(meeting, text_of(change.words) + padding, change.lost_page % 2)
+      correct_and_lose_page(meeting, text_of(change.words), change.lost_page % 2)
     }
   }
 
@@ -382,6 +379,28 @@ test "no run of lost page writes gets past check, or outlives the counts file" (
   var store = open("town")
   for i in 0..counts.size { expect store.total(i + 1) == counts[..=i].sum() }
   expect store.check() == counts.sum()
+}
+
+// Meeting 2 is in both pages, and meeting 65 only in the second. The first text is the one that
+// they start with, and the second has as many words.
+test "whichever page writes are lost, the log has the text of the last correction" {
+  _ = make_record(70)
+  (meeting, page) = each((2, 0), (2, 1), (65, 1))
+  texts: List<Text> = [text_of(1), "nay ", text_of(2)]
+  var latest = copy texts[0]
+  for _ in 0..3 {
+    latest = each(texts)
+    if each(true, false) {
+      correct_and_lose_page(meeting, latest, page)
+    } else {
+      var store = open("town")
+      _ = store.correct(meeting, latest)
+      store.save_counts()
+    }
+  }
+
+  io.remove("town/counts")
+  expect open("town").text(meeting) == latest
 }
 
 test "a wrong change in the log is found by check, and is gone once the counts are removed" {
