@@ -249,6 +249,20 @@ pub fn ChangeLog.text(self, at: Number) -> Text { @read_text(at) else fail Damag
 // Returns the word count that was saved with that text, or none if its header is damaged.
 pub fn ChangeLog.words(self, at: Number) -> Size? { (try @header_before(at)).entry.words }
 
+// Whether a later entry is found for that text's meeting. This reads each header from there to the
+// tip, or to one that's damaged.
+pub fn ChangeLog.is_replaced(self, text_at: Number) -> Bool {
+  own = @header_before(text_at) else return false
+  var at = text_at + own.text_size
+  while at < @tip.end {
+    later = Header.read(@file, at) else return false
+    if later.entry.meeting == own.entry.meeting { return true }
+    at = later.entry.text_at + later.text_size
+  }
+
+  false
+}
+
 fn ChangeLog.header_before(self, text_at: Number) -> Header? {
   Header.read(@file, try Size.of(text_at - header_size))
 }

@@ -25,6 +25,20 @@ test "entries and their texts read back" {
   expect saved_texts() == ["all present", "adjourned"]
 }
 
+test "a text is only replaced by a later entry for its own meeting" {
+  create("log")
+  var log = open("log")
+  written = [
+    log.append(1, 1, :append(1), "aye"),
+    log.append(2, 0, :append(1), ""),
+    log.append(1, 1, :correct(0), "nay"),
+  ]
+
+  expect written.map(entry => log.is_replaced(entry.text_at)) == [true, false, false]
+  damage(written[1].text_at - 1)  // The search can't get past this header.
+  expect not log.is_replaced(written[0].text_at)
+}
+
 test "what an unfinished change left is ignored, and then cut off" {
   _ = write_two_entries()
   Fs.files["log"].grow_by(500, 'x')

@@ -361,10 +361,20 @@ pub fn Store.correct(edit self, meeting: Number, text: Str) -> Receipt {
   @check_has(meeting)
   @mend_stale_pages(meeting)
 
-  // A text that's damaged isn't the same, so a correction can replace it.
-  is_same = (@text(meeting) == text) catch DamagedText(_) { false }
+  // A stale page may point to a text that was replaced, and then the correction would be dropped.
+  var is_same = @has_text(meeting, text)
+  if is_same and @log.is_replaced(@tree.slot(meeting).text_at) {
+    @rebuild()
+    is_same = @has_text(meeting, text)
+  }
+
   if is_same { return Receipt { is_new: false, words: words.count(text) } }
   @commit(meeting, text)
+}
+
+// A text that's damaged isn't the same, so a correction can replace it.
+fn Store.has_text(edit self, meeting: Number, text: Str) -> Bool {
+  (@text(meeting) == text) catch DamagedText(_) { false }
 }
 
 fn Store.commit(edit self, meeting: Number, text: Str) -> Receipt {

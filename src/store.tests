@@ -99,6 +99,10 @@ test "a request touches only the pages that it needs, and doesn't scan the log" 
   correction = traffic_of((edit store) => _ = store.correct(513, "nay nay"))
   expect correction.written / 1024 == 5 and correction.read / 1024 == 8
 
+  // Its repeat only has to look at the end of the log.
+  repeat = traffic_of((edit store) => _ = store.correct(513, "nay nay"))
+  expect repeat.written == 0 and repeat.read / 1024 == 8
+
   append = traffic_of((edit store) => _ = store.append(1025, "nay"))
   expect append.written / 1024 == 1 and append.read / 1024 == 5
 }
