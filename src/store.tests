@@ -202,20 +202,21 @@ test "whatever a change left in the counts, an older log gets its own totals or 
   io.save("town/log", older_log)
 
   // Either half of what comes before the pages may be gone too.
-  wiped_at = each(-1, 0, 512)
-  if wiped_at >= 0 {
-    io.open_to_write("town/counts").write_at(wiped_at, [u8(0); 512])
-  }
+  for wiped_at in [-1, 0, 512] {
+    for next in spread_meetings {
+      with Fs, Disk, FileInfo, FileControl = Disk.at_snapshot() {
+        if wiped_at >= 0 {
+          io.open_to_write("town/counts").write_at(wiped_at, [u8(0); 512])
+        }
 
-  for next in spread_meetings {
-    with Fs, Disk, FileInfo, FileControl = Disk.at_snapshot() {
-      files = copy Fs.files
-      open("town").set_text(next, text_of(9)) catch CountsMismatch(_) {
-        expect Fs.files == files
-        continue
+        files = copy Fs.files
+        open("town").set_text(next, text_of(9)) catch CountsMismatch(_) {
+          expect Fs.files == files
+          continue
+        }
+
+        expect open("town").check() == counts.sum() - (counts.get(next - 1) else 0) + 9
       }
-
-      expect open("town").check() == counts.sum() - (counts.get(next - 1) else 0) + 9
     }
   }
 }
