@@ -1,22 +1,11 @@
 # Notes
 
 ## Open questions about the spec
-- **Must every command notice a page whose synced write the disk lost?** The spec only asks about
-  crashes, so it's taken not to, and rule 9 limits the harm. To always notice, `counts` would need a
-  second record of each page's position, or each command would have to scan the log.
-- **Should there be a way to salvage a damaged log?** The spec doesn't ask, so there's only the
-  backup. Every command is refused if the log has lost even its last byte, or both copies of its
-  tip, or has one damaged header and no `counts`. The other minutes are still in the file.
-- **Must the tip survive three faults in a row?** It's taken not to. If a power cut garbles one
-  copy, the sync that repairs it fails, and a second cut garbles the other in the next run, both are
-  lost. To prevent that, the log would have to record which copy was written last.
-- **Must counts from a different log always be refused?** They pass if that log has an entry that
-  ends at the same place, with the same position and number of meetings. Totals and texts can then
-  be wrong until `check` is run. To always tell, the log would need a checksum of its history.
-- **Should a read-only backup of just the log be readable?** It isn't, since a recovery writes the
-  tip again. It has to be copied to a folder that can be written.
-- **Should a sector that can't be read count as damage?** It's reported as a failed disk, even where
-  the other copy of the tip or a rebuild of the page would do.
+- **Must salvage withstand minutes that were crafted to imitate the log's own entries?** It's taken
+  to, as far as the log's format allows. An imitation needs the right checksum for its place in the
+  file, is only seen if the entry around it is damaged, and is dropped if the rest of the log
+  contradicts it. Where nothing does, it passes for a saved change. To rule that out, a new format
+  would need a secret in each log's checksums.
 
 ## Rules that must always hold
 1. Anything that I was told is saved is still there after a kill or a power cut.
@@ -34,6 +23,11 @@
    removing `counts` makes them all right again.
 10. A total or a change touches only a few pages, unless `counts` has to be recovered or rebuilt.
 11. If I put back an older log, I get that log's totals and texts or a refusal, even after a crash.
+12. Salvage never changes the record that it reads, and what it makes passes `check`.
+13. Salvage gives a meeting only a text that was saved for that meeting, or an empty one. If that
+    isn't its latest text, the report warns me.
+14. Salvage keeps every saved change that is whole, in order, and every meeting keeps its number.
+15. An interrupted salvage leaves the whole record in NEW or none, and never replaces another.
 
 ## Other rules
 - Meetings are numbered from 1, with no dates. The clerk gives the number, so that a repeat is safe.
@@ -54,3 +48,15 @@
   the tip, which a power cut can leave. The next change writes both again.
 - If `counts` has no reach, as when an earlier version wrote it, each command reads every page
   until the next change.
+- Only `check` has to notice a stale page, or counts from another log with the same sizes.
+- Outside `salvage`, a sector that can't be read is a failed disk.
+- Salvage goes by the newest copy of the tip that it can read. With neither, a last change that
+  isn't whole may never have been saved, so it gets no meeting and no line of its own.
+- A change with a damaged header is lost, even if its text looks whole. Salvage tells lost appends
+  from the meeting numbers around them, and takes the meeting of any other to be unknown.
+- A meeting that has a whole text from after a lost change isn't out of date. If that's true of all
+  that the change could have been for, the report doesn't mention it.
+- Salvage also refuses a NEW that's inside FOLDER or shares a file with it, or that has any other
+  `log` or `counts`, even with no meetings. Other files in NEW are left alone.
+- If salvage reads a text, and then can't read it again to copy it, that's a failed disk. It makes
+  no record, and can be run again.
