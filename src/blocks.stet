@@ -27,8 +27,9 @@ pub fn encode(at: Size, numbers: [Int]) -> List<u8> {
 pub fn decode(at: Size, bytes: [u8]) -> List<Int>? {
   if bytes.size < trailer_size or bytes.size % 8 != 0 { return none }
   checked = bytes[..bytes.size - 4]
+  numbers = try checked.strip_suffix(tag)  // This comes first, as salvage tries every offset.
   if bytes.load_le32(checked.size) != checksum(at, checked) { return none }
-  (try checked.strip_suffix(tag)).load_le64s(bits => Int.wrap(bits))
+  numbers.load_le64s(bits => Int.wrap(bits))
 }
 
 // Reads a block of `count` numbers. Returns none if it's damaged, or the file ends too soon.

@@ -14,10 +14,11 @@ import ./entries { Change, Entry, counts_after, is_in_order }
 import ./fenwick { Number }
 
 // Each copy of the tip has a disk block to itself, so that one bad write can't spoil both.
-const tip_offsets = [0, 4096]
-const first_entry_at = 8192
+pub const tip_offsets = [0, 4096]
+pub const tip_size = blocks.size_for(3)
+pub const first_entry_at = 8192
 const header_numbers = 7
-const header_size = blocks.size_for(header_numbers)
+pub const header_size = blocks.size_for(header_numbers)
 
 // A point in the log, between two entries. The default is its start.
 pub data Tip {
@@ -41,14 +42,18 @@ pub type ChangeLog {
 }
   claim every at in tip_offsets { @tip_write_order.has(at) }
 
-data Header { entry: Entry, text_size: Size, text_checksum: u32 }
+pub data Header { entry: Entry, text_size: Size, text_checksum: u32 }
 
 pub fn Tip.write(self, file: io.File, at: Size) { blocks.write(file, at, @numbers()) }
 
 fn Tip.numbers(self) -> [Int; 3] { [@position, @meetings, @end] }
 
 pub fn Tip.read(file: io.File, at: Size) -> Tip? {
-  [position, meetings, end] = try blocks.read(file, at, 3) else return none
+  Tip.decode(at, try file.read_exact(at, tip_size))
+}
+
+pub fn Tip.decode(at: Size, bytes: [u8]) -> Tip? {
+  [position, meetings, end] = try blocks.decode(at, bytes) else return none
   if not (0 <= meetings <= position and end >= first_entry_at) { return none }
   Tip { position: try Size.of(position), meetings: try Size.of(meetings), end: try Size.of(end) }
 }
@@ -79,7 +84,11 @@ fn Header.numbers(self) -> [Int; header_numbers] {
 }
 
 fn Header.read(file: io.File, at: Size) -> Header? {
-  numbers = try blocks.read(file, at, header_numbers)
+  Header.decode(at, try file.read_exact(at, header_size))
+}
+
+pub fn Header.decode(at: Size, bytes: [u8]) -> Header? {
+  numbers = try blocks.decode(at, bytes)
   [position, meeting, words, kind, amount, text_size, text_checksum] = numbers else return none
   change: Change = match kind {
     1 => :append(amount)
@@ -96,6 +105,12 @@ fn Header.read(file: io.File, at: Size) -> Header? {
   }
 
   Header { entry, text_size: try Size.of(text_size), text_checksum: try u32.of(text_checksum) }
+}
+
+// Returns these bytes as the entry's text, or none if they aren't what was saved.
+pub fn Header.verify_text(self, take bytes: List<u8>) -> Text? {
+  if crc.crc32c(0, bytes) != @text_checksum { return none }
+  bytes.into_text()
 }
 
 // Whether nothing is waiting to reach the disk, from this run or from one that was killed. Only
@@ -270,7 +285,5 @@ fn ChangeLog.header_before(self, text_at: Number) -> Header? {
 fn ChangeLog.read_text(self, at: Number) -> Text? {
   header = try @header_before(at)
   if header.text_size > @tip.end - at { return none }
-  bytes = try @file.read_exact(at, header.text_size)
-  if crc.crc32c(0, bytes) != header.text_checksum { return none }
-  bytes.into_text()
+  header.verify_text(try @file.read_exact(at, header.text_size))
 }
