@@ -1,0 +1,110 @@
+import ./change_log { Header }
+import ./entries { Change, Entry }
+
+type Harm = whole | text | header
+
+// A history is the meeting of each change that was saved. This returns all those of one length.
+fn histories(length: Size) -> List<List<Int>> {
+  if length == 0 { return [[]] }
+  histories(length - 1).flat_map(past => List.filled_by(meetings_in(past) + 1, i => past + [i + 1]))
+}
+
+fn meetings_in(history: [Int]) -> Int { history.max() else 0 }
+
+fn tip_of(history: [Int]) -> Tip {
+  Tip { position: history.size, meetings: meetings_in(history) }
+}
+
+fn found_in(history: [Int], harms: [Harm]) -> List<Found> {
+  var found = List<Found>()
+  for i, meeting in history {
+    if harms[i] == :header { continue }
+    change: Change = if history[..i].has(meeting) { :correct(0) } else { :append(0) }
+    entry = Entry { position: i + 1, meeting, words: 1, change, text_at: i + 1 }
+    found.push(Found {
+      header: Header { entry, text_size: 0, text_checksum: 0 },
+      words: if harms[i] == :whole { 1 } else { none },
+    })
+  }
+
+  found
+}
+
+// Returns the position of a meeting's last whole change, or 0.
+fn last_whole(history: [Int], harms: [Harm], meeting: Int) -> Int {
+  for i in reverse 0..history.size {
+    if history[i] == meeting and harms[i] == :whole { return i + 1 }
+  }
+
+  0
+}
+
+fn is_out_of_date(history: [Int], harms: [Harm], meeting: Int) -> Bool {
+  history[last_whole(history, harms, meeting)..].has(meeting)
+}
+
+fn Step.old_position(self) -> Int {
+  @source.map(found => Int(found.header.entry.position)) else 0
+}
+
+fn every_harm(length: Size) -> List<Harm> { List.filled_by(length, _ => each(Harm.all)) }
+
+test "every whole change is kept, and a meeting has its latest text or there's a warning" {
+  harms = every_harm(6)
+  whole = [1, 2, 3, 4, 5, 6].filter(position => harms[position - 1] == :whole)
+  has_tip = each(true, false)
+  for history in histories(6) {
+    rescue = plan(found_in(history, harms), if has_tip { tip_of(history) } else { none })
+    expect rescue.steps.map(step => step.old_position()).filter(position => position > 0) == whole
+    expect rescue.is_end_known == has_tip and rescue.meetings.size <= meetings_in(history)
+    if has_tip { expect rescue.meetings.size == meetings_in(history) }
+
+    var latest = Map<Int, Int>()
+    for step in rescue.steps { latest[step.meeting] = step.old_position() }
+    expect latest.keys() == List.filled_by(rescue.meetings.size, i => i + 1)
+    for i, meeting in rescue.meetings {
+      expect latest[i + 1] == last_whole(history, harms, i + 1)
+      expect meeting.text_position == latest[i + 1]
+      if not is_out_of_date(history, harms, i + 1) {
+        expect not meeting.has_lost_latest
+      } else if has_tip {
+        expect meeting.has_lost_latest or rescue.doubtful_meetings().has(i + 1)
+      }
+    }
+  }
+}
+
+test "a meeting is only in doubt if some history that leaves the same entries has it out of date" {
+  harms = every_harm(5)
+  candidates = histories(5)
+  for history in candidates {
+    found = found_in(history, harms)
+    alike = candidates.filter(
+      other => tip_of(other) == tip_of(history) and found_in(other, harms) == found
+    )
+    for meeting in plan(found, tip_of(history)).doubtful_meetings() {
+      expect alike.any(other => is_out_of_date(other, harms, meeting))
+    }
+  }
+}
+
+test "with no tip, a last change that isn't whole only shows that those before it were saved" {
+  rescue = plan(found_in([1, 2, 3], [:whole, :header, :text]), none)
+  expect rescue.meetings == [Meeting { text_position: 1, has_lost_latest: false }, Meeting {}]
+  expect rescue.doubtful_meetings().is_empty()
+}
+
+test "with no tip, a lost change that nothing shows to be an append may be a correction" {
+  rescue = plan(found_in([1, 2, 3, 1], [:whole, :whole, :header, :whole]), none)
+  expect rescue.meetings.size == 2 and rescue.doubtful_meetings() == [2]
+}
+
+test "an entry whose meeting can't be right counts as lost" {
+  history = [1, 2, 1, 3]
+  (index, meeting) = each((1, 1), (1, 3), (2, 3), (3, 1 << 50))
+  var harms = List.filled(4, Harm.whole)
+  var found = found_in(history, harms)
+  found[index].header.entry.meeting = meeting
+  harms[index] = :header
+  expect plan(found, tip_of(history)) == plan(found_in(history, harms), tip_of(history))
+}
