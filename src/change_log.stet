@@ -74,6 +74,10 @@ fn Tip.after(self, header: Header) -> Tip? {
   }
 }
 
+pub fn Header.of(entry: Entry, text: Str) -> Header {
+  Header { entry, text_size: text.size, text_checksum: crc.crc32c(0, text) }
+}
+
 fn Header.numbers(self) -> [Int; header_numbers] {
   (kind, amount) = match @entry.change {
     :append(partial_sum) => (1, partial_sum)
@@ -120,15 +124,35 @@ spec fn is_all_synced() -> Bool {
 }
 
 // Makes a log with no entries. It appears whole or not at all.
-pub fn create(path: Path) {
+pub fn create(path: Path) { io.save_new(path, front_for(Tip {})) }
+
+// Makes a log with these entries, and asks for each one's text by its index. It appears whole or
+// not at all. The caller has to keep other runs away, and see that the name is free.
+pub fn create_with(path: Path, headers: [Header], text_of: fn(Size) -> Text fails io.Error) {
+  var tip = Tip {}
+  for header in headers {
+    tip = tip.after(header) else panic("an entry was added out of order")
+  }
+
+  io.save_with(path, add => {
+    add(front_for(tip))
+    for i, header in headers {
+      add(blocks.encode(header.entry.text_at - header_size, header.numbers()))
+      add(text_of(i))
+    }
+  })
+}
+
+// Returns all that comes before the first entry.
+fn front_for(tip: Tip) -> List<u8> {
   var bytes = List<u8>()
   for at in tip_offsets {
     bytes.grow_to(at, 0)
-    bytes.append(blocks.encode(at, Tip {}.numbers()))
+    bytes.append(blocks.encode(at, tip.numbers()))
   }
 
   bytes.grow_to(first_entry_at, 0)
-  io.save_new(path, bytes)
+  bytes
 }
 
 // The caller has to keep other runs away from the log for as long as it's open.
@@ -188,7 +212,7 @@ pub fn ChangeLog.append(
     text_at: @tip.end + header_size,
   }
 
-  header = Header { entry, text_size: text.size, text_checksum: crc.crc32c(0, text) }
+  header = Header.of(entry, text)
   tip = @tip.after(header) else panic("an entry was added out of order")
 
   // Whoever created the log may have been killed before its name was on the disk.

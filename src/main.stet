@@ -158,6 +158,8 @@ fn explain(refusal: Refusal) -> Text {
     :not_next(meeting, meetings) => "can't append meeting {meeting}. The next is {meetings + 1}"
     :has_other_text(meeting) =>
       "meeting {meeting} is already saved with other text. To replace it, use correct"
+    :not_separate => "the new record needs a folder and files of its own, outside the old one's"
+    :has_other_record => "the new folder already has another record. Choose a different folder"
   }
 }
 

@@ -49,6 +49,11 @@ pub fn Remains.text(self, header: Header) -> Text? {
   header.verify_text(try read_past_faults(@file, at, header.text_size))
 }
 
+// Returns a text that was found whole. If it no longer is, the disk is failing as it's being read.
+pub fn Remains.text_again(self, header: Header) -> Text {
+  @text(header) else fail @file.error(:other)
+}
+
 // Returns the first sound header at or after this offset.
 fn Remains.next_header(self, from: Size) -> Header? {
   var at: Int = from, offsets = 1  // It's usually right here, so the first read is only for that.

@@ -27,6 +27,8 @@ pub type Refusal =
   | no_such_meeting(meeting: Number, meetings: Size)
   | not_next(meeting: Number, meetings: Size)
   | has_other_text(meeting: Number)
+  | not_separate      // A salvage would write to the record that it reads.
+  | has_other_record  // A salvage would write over another record.
 
 // The counts file doesn't go with the log, as when the log was removed or an older one put back.
 pub data CountsMismatch {}
@@ -49,23 +51,31 @@ pub fn open(folder: Path, may_create: Bool = false) -> Store {
     if succeeds and opened_on(log) and reads_back(log) { is_in_step(result, log) }
   }
 
-  if may_create { io.make_folders(folder) }
-  lock = io.lock("{folder}/") catch io.Error { reason: :missing, .. } { fail Refusal.no_record }
-  log_path: Path = "{folder}/log"
-  counts_path: Path = "{folder}/counts"
-  if io.stat(log_path) is none {
-    if io.stat(counts_path) is not none { fail CountsMismatch {} }
-    if not may_create { fail Refusal.no_record }
-    change_log.create(log_path)
+  lock = lock_record(folder, may_create)
+  var store = Store {
+    lock,
+    log: change_log.open("{folder}/log"),
+    counts: counts_file.open("{folder}/counts"),
   }
-
-  var store = Store { lock, log: change_log.open(log_path), counts: counts_file.open(counts_path) }
 
   // This can't wait until a page is loaded, as by then new entries may have caught up with it.
   if store.counts.reach() > store.log.tip.position { fail CountsMismatch {} }
   store.recover()
   if store.meetings() == 0 and not may_create { fail Refusal.no_record }
   store
+}
+
+// Waits for any other run to end, and sees that the folder has a log.
+pub fn lock_record(folder: Path, may_create: Bool = false) -> io.Lock {
+  if may_create { io.make_folders(folder) }
+  lock = io.lock("{folder}/") catch io.Error { reason: :missing, .. } { fail Refusal.no_record }
+  if io.stat("{folder}/log") is none {
+    if io.stat("{folder}/counts") is not none { fail CountsMismatch {} }
+    if not may_create { fail Refusal.no_record }
+    change_log.create("{folder}/log")
+  }
+
+  lock
 }
 
 // Loads every page that an entry since the checkpoint may have changed.

@@ -1,0 +1,99 @@
+// Makes a sound record in a new folder from what can still be read of another's log.
+import io
+import ./change_log { Damaged, Header, Tip, first_entry_at, header_size }
+import ./entries { Entry }
+import ./remains { Remains }
+import ./rescue { Rescue, Step }
+import ./sifting
+import ./store { Refusal }
+
+// No text at all can be read from the log.
+pub data NothingLeft {}
+
+// Gives `new` its log, unless it has just that one already. Its counts are built when it's opened.
+pub fn make_log(folder: Path, new: Path) -> Rescue {
+  if overlaps(folder, new) { fail Refusal.not_separate }
+  lock = store.lock_record(folder)
+  source = remains.open("{folder}/log")
+  if source.tip == Tip {} { fail Refusal.no_record }
+  found = sifting.own_entries(source.find_entries(), source.tip, source.size)
+
+  // Saved texts never move, so they can be copied without the lock. If this held both locks at
+  // once, two salvages could wait for each other forever.
+  _ = take lock
+
+  plan = rescue.plan(found, source.tip)
+  if plan.steps.all(step => step.source is none) { fail NothingLeft {} }
+  put_log(new, plan.steps, source)
+  plan
+}
+
+// Whether writing in `new` could change something in `folder`.
+fn overlaps(folder: Path, new: Path) -> Bool {
+  io.is_within(new, folder)
+    or io.is_same_file(new, folder)
+    or io.is_same_file("{new}/log", "{folder}/log")
+    or io.is_same_file("{new}/counts", "{folder}/counts")
+}
+
+fn put_log(new: Path, steps: [Step], source: Remains) {
+  io.make_folders(new)
+  _lock = io.lock("{new}/")
+  path: Path = "{new}/log"
+  if io.stat_no_follow(path) is some(there) {
+    if there.kind != :file or not has_just(path, steps, source) { fail Refusal.has_other_record }
+  } else {
+    if io.stat_no_follow("{new}/counts") is not none { fail Refusal.has_other_record }
+    change_log.create_with(path, headers_for(steps), index => text_for(steps[index], source))
+  }
+}
+
+// Whether the log at this path is sound, and has these steps and no others.
+fn has_just(path: Path, steps: [Step], source: Remains) -> Bool {
+  {
+    log = change_log.open(path)
+    saved = log.entries_after(Tip {})
+    if saved != headers_for(steps).map(header => header.entry) { return false }
+    for i, entry in saved {
+      if log.text(entry.text_at) != text_for(steps[i], source) { return false }
+    }
+
+    true
+  } catch Damaged(_) {
+    false
+  }
+}
+
+// Lays the steps out as a log. The saved differences can't be reused, as they count lost texts.
+fn headers_for(steps: [Step]) -> List<Header> {
+  var headers = List<Header>(), end: Size = first_entry_at
+  for i, step in steps {
+    entry = Entry {
+      position: i + 1,
+      meeting: step.meeting,
+      words: step.source?.words else 0,
+      change: :append(0),  // It's worked out below.
+      text_at: end + header_size,
+    }
+
+    header = match step.source {
+      some(found) => Header { ..found.header, entry }
+      none => Header.of(entry, "")
+    }
+
+    end = entry.text_at + header.text_size
+    headers.push(header)
+  }
+
+  for i, entry in entries.with_right_changes(headers.map(header => header.entry)) {
+    headers[i].entry = entry
+  }
+
+  headers
+}
+
+// Texts are read a second time, so that only one has to fit in memory.
+fn text_for(step: Step, source: Remains) -> Text {
+  some(found) = step.source else return ""
+  source.text_again(found.header)
+}

@@ -1,0 +1,165 @@
+import file_details
+import system { FakeDisk }
+
+with Fs, Disk, FileInfo, FileControl = FakeDisk.new()
+
+data Saved { meeting: Int, text: Text }
+
+const changes: List<Saved> = [
+  Saved { meeting: 1, text: "all present" },
+  Saved { meeting: 2, text: "no quorum" },
+  Saved { meeting: 1, text: "adjourned" },
+]
+
+fn make_record(folder: Path, saved: [Saved]) {
+  var record = store.open(folder, may_create: true)
+  for change in saved {
+    _ = if change.meeting > record.meetings() {
+      record.append(change.meeting, change.text)
+    } else {
+      record.correct(change.meeting, change.text)
+    }
+  }
+
+  record.save_counts()
+}
+
+fn changes_in(folder: Path) -> List<Saved> {
+  log = change_log.open("{folder}/log")
+  log.entries_after(Tip {})
+    .map(entry => Saved { meeting: entry.meeting, text: log.text(entry.text_at) })
+}
+
+fn expect_refused(new: Path, refusal: Refusal) {
+  files = copy Fs.files
+  failure: Refusal? = {
+    _ = make_log("town", new)
+    none
+  } catch Refusal(reason) {
+    reason
+  }
+
+  expect failure == refusal and Fs.files == files
+}
+
+test "a sound log is copied exactly, without a change that never finished" {
+  make_record("town", changes)
+  sound = copy Fs.files["town/log"]
+  make_record("town", [Saved { meeting: 3, text: "unfinished" }])
+  Fs.files["town/log"][..first_entry_at].copy_from(sound[..first_entry_at])
+  _ = make_log("town", "new")
+  expect Fs.files["new/log"] == sound
+}
+
+type Damage = flip(at: u16) | wipe(at: u16, size: u8) | cut(size: u8) | lose_tip(is_first: Bool)
+type Damages = List<Damage> where it.size <= 4
+type Picks = List<(u8, u8)> where 1 <= it.size <= 10
+
+fn Damage.apply(self, edit log: List<u8>) {
+  room = log.size - first_entry_at
+  if room <= 0 { return }
+  match self {
+    :flip(at) => log[first_entry_at + at % room] ^= 1
+    :wipe(at, size) => {
+      from = first_entry_at + at % room
+      log[from..min(from + size, log.size)].fill(0)
+    }
+    :cut(size) => log.truncate(log.size - size)
+    :lose_tip(is_first) => log[if is_first { 0 } else { 4096 }..][..32].fill(0)
+  }
+}
+
+test "whatever the damage, the new record has the changes that it missed, and passes check" (
+  picks: Picks,
+  damages: Damages,
+) {
+  var saved = List<Saved>(), meetings = 0
+  for i, (pick, words) in picks {
+    saved.push(Saved {
+      meeting: meetings + 1 - pick % (meetings + 1),
+      text: "{i}" + " aye".repeat(words % 30),
+    })
+
+    meetings = max(meetings, saved[i].meeting)
+  }
+
+  make_record("town", saved)
+  sound = copy Fs.files["town/log"]
+  var log = copy sound
+  for damage in damages { damage.apply(edit log) }
+  io.save("town/log", log)
+
+  var whole = List<Saved>(), at = first_entry_at
+  for change in saved {
+    end = at + header_size + change.text.size
+    if end <= log.size and log[at..end] == sound[at..end] { whole.push(change) }
+    at = end
+  }
+
+  files = copy Fs.files
+  if whole.is_empty() {
+    expect make_log("town", "new") fails NothingLeft {}
+    expect Fs.files == files and not io.exists("new")
+    return
+  }
+
+  plan = make_log("town", "new")
+  expect changes_in("new").filter(change => change.text != "") == whole
+  _ = store.open("new").check()
+  if plan.is_end_known { expect store.open("new").meetings() == meetings }
+  expect make_log("town", "new") == plan
+  for name, bytes in files { expect Fs.files[name] == bytes }
+}
+
+test "the new folder can't be the old one, or be inside it, by any name" {
+  make_record("town", changes)
+  file_details.make_symlink("town", "alias")
+  names: List<Path> = ["town", "./town/", "town/new", "alias", "alias/new/newer"]
+  for new in names { expect_refused(new, :not_separate) }
+  expect not io.exists("town/new")
+}
+
+test "the new folder can't share a file with the old one" {
+  make_record("town", changes)
+  make_record("new", changes)
+  name = each("log", "counts")
+  io.remove("new/{name}")
+  file_details.make_hard_link("town/{name}", "new/{name}")
+  expect_refused("new", :not_separate)
+}
+
+test "any other record in the new folder is left alone" {
+  make_record("town", changes)
+  var other = copy changes
+  match each(0..4) {
+    0 => _ = other.pop()
+    1 => other.push(Saved { meeting: 3, text: "" })
+    2 => other[0].text = "one present"  // Only a text that was replaced is different.
+    else => other.swap(1, 2)
+  }
+
+  make_record("new", other)
+  expect_refused("new", :has_other_record)
+  io.save("new/log", "potholes")
+  expect_refused("new", :has_other_record)
+  io.remove("new/log")
+  expect_refused("new", :has_other_record)
+}
+
+test "a folder with no minutes is refused" {
+  expect_refused("new", :no_record)
+  io.make_folders("town")
+  expect_refused("new", :no_record)
+  make_record("town", [])
+  expect_refused("new", :no_record)
+  expect not io.exists("new")
+}
+
+test "a text that goes bad before it's copied leaves no record" {
+  make_record("town", changes)
+  source = remains.open("town/log")
+  plan = rescue.plan(source.find_entries(), source.tip)
+  io.open_to_write("town/log").write_at(source.size - 1, "?")
+  expect put_log("new", plan.steps, source) fails io.Error { reason: :other, .. }
+  expect io.list_names("new").is_empty()
+}
