@@ -5,6 +5,8 @@ import system
 import ./change_log { ChangeLog, Damaged, Unconfirmed }
 import ./counts_file { CountsFile }
 import ./entries { Entry, counts_after, is_right_change }
+import ./salvage { NothingLeft }
+import ./salvage_report
 import ./store { CountsMismatch, DamagedText, Receipt, Refusal, Store, opened_on, reads_back }
 
 // Only these functions write to the record, so no new code can get around their claims.
@@ -13,6 +15,7 @@ claim never uses files except [
   io.make_folders,
   io.lock,
   change_log.create,
+  change_log.create_with,
   ChangeLog.append,
   ChangeLog.confirm_tip,
   CountsFile.save,
@@ -38,6 +41,7 @@ type Command =
   | total(meeting: Meeting?)                         // count the words through a meeting, or in all
   | show(meeting: Meeting)                           // print a meeting's latest text
   | check                                            // recount every meeting, and verify the totals
+  | salvage(new: cli.File)                           // copy what can be read to a new folder
 
 type Meeting = Size where it >= 1, "meetings are numbered from 1"
 
@@ -45,6 +49,9 @@ Options is cli.Cli { folder as "FOLDER", command as "COMMAND" }
 
 // The minutes that were given couldn't be read.
 data BadInput { reason: Text }
+
+// What a command prints, and whether that tells of any loss.
+data Answer { text: Text, has_losses: Bool = false }
 
 table Exit    | code: u8 {
   refused     | 1
@@ -63,16 +70,35 @@ fn with_store<E>(
   folder: Path,
   may_create: Bool = false,
   request: fn(edit Store) -> Text fails E,
-) -> Text {
+) -> Answer {
   var record = store.open(folder, may_create)
-  answer = request(edit record)
+  text = request(edit record)
 
   // The log has everything by now, so the answer stands even if this fails.
   record.save_counts() catch e {
     io.print_error("minutes: warning: {e}. Nothing is lost, and the next run will write the counts")
   }
 
-  answer
+  Answer { text }
+}
+
+fn run_salvage(folder: Path, new: Path) -> Answer {
+  rescue = salvage.make_log(folder, new)
+
+  // This builds the counts. If there are some already, they could be another record's.
+  _ = run_check(new) catch CountsMismatch(_) { fail Refusal.has_other_record }
+
+  warnings = salvage_report.warnings(rescue)
+  Answer {
+    text: warnings.join("") + salvage_report.summary(rescue),
+    has_losses: not warnings.is_empty(),
+  }
+}
+
+fn run_check(folder: Path) -> Answer {
+  with_store(folder, (edit record) => {
+    "ok: {record.check().with_noun("word")} in {record.meetings().with_noun("meeting")}\n"
+  })
 }
 
 fn describe(meeting: Meeting, receipt: Receipt) -> Text {
@@ -85,8 +111,7 @@ fn describe(meeting: Meeting, receipt: Receipt) -> Text {
   "saved meeting {meeting}: {words}{was}\n"
 }
 
-// Returns what to print.
-fn run(folder: Path, command: Command) -> Text {
+fn run(folder: Path, command: Command) -> Answer {
   // These join the store's claims into ones about a whole run, whatever its command.
   claim store.open.calls.size <= 1 and ChangeLog.append.calls.size <= 1
   claim before ChangeLog.append(_, meeting, words, change, _) {
@@ -123,7 +148,7 @@ fn run(folder: Path, command: Command) -> Text {
 
   claim if succeeds and command is :show(meeting) {
     every log: List<Entry> {
-      if opened_on(log) and reads_back(log) { store.read_latest_text(log, meeting, result) }
+      if opened_on(log) and reads_back(log) { store.read_latest_text(log, meeting, result.text) }
     }
   }
 
@@ -145,9 +170,8 @@ fn run(folder: Path, command: Command) -> Text {
       "{record.total(last).with_noun("word")} through meeting {last}\n"
     })
     :show(meeting) => with_store(folder, (edit record) => record.text(meeting))
-    :check => with_store(folder, (edit record) => {
-      "ok: {record.check().with_noun("word")} in {record.meetings().with_noun("meeting")}\n"
-    })
+    :check => run_check(folder)
+    :salvage(new) => run_salvage(folder, new.path())
   }
 }
 
@@ -183,6 +207,8 @@ fn main() -> u8 {
         :damaged,
         "the text of meeting {damage.meeting} is damaged. To replace it, use correct",
       )
+      NothingLeft(_) =>
+        report(:damaged, "no text in the log can be read, so there's nothing to salvage")
       CountsMismatch(_) => report(
         :damaged,
         "the counts don't go with the log. Restore the right log, or if it is right, remove the file counts",
@@ -190,6 +216,6 @@ fn main() -> u8 {
     }
   }
 
-  io.write_stdout(answer) catch e { return report(:disk_failed, "the output was lost: {e}") }
-  0
+  io.write_stdout(answer.text) catch e { return report(:disk_failed, "the output was lost: {e}") }
+  if answer.has_losses { Exit.damaged.code } else { 0 }
 }

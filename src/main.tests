@@ -216,3 +216,101 @@ test "two commands at once act as if one ran after the other" (
 test "two first appends at once make one record" with scenarios {
   with_tool(() => check_concurrent("town append 1 january", "town append 1 fixed", reads: reads))
 }
+
+test "a sound record is salvaged whatever its counts hold, and a repeat says the same"
+    with scenarios {
+  with_tool(() => {
+    append_and_correct()
+    write_file("town/counts", "rubbish")
+    expect_prints("town salvage rescued", "salvaged 2 meetings: 5 words\n")
+    expect_prints("rescued show 1", "Called to order.\n")
+    expect_prints("town salvage rescued", "salvaged 2 meetings: 5 words\n")
+    expect_fails(
+      "town salvage town",
+      1,
+      "the new record needs a folder and files of its own, outside the old one's",
+    )
+    expect read_file_bytes("town/counts") == "rubbish".bytes
+  })
+}
+
+fn read_log() -> List<u8> { read_file_bytes("town/log") else panic("there's no log") }
+
+fn flip_bits(offsets: [Int]) {
+  var log = read_log()
+  for at in offsets { log[at] ^= 1 }
+  write_file("town/log", log)
+}
+
+// Where the headers are, once there are two meetings and a correction of the first.
+const header_offsets = [8192, 8290, 8365]
+
+fn append_and_correct() {
+  append_two_meetings()
+  expect_prints("town correct 1 fixed", "saved meeting 1: 3 words (was 5)\n")
+}
+
+fn expect_salvage(flipped: [Int], exit_code: Int, report: [Str]) {
+  with_tool(() => {
+    append_and_correct()
+    flip_bits(flipped)
+    for _ in 0..2 {
+      expect run_command("town salvage rescued")
+        == CommandResult { exit_code, stdout: report.join("\n") + "\n" }
+    }
+  })
+}
+
+test "salvage doesn't report a lost text that had been replaced" with scenarios {
+  expect_salvage([header_offsets[0] + each(3, 64)], 0, ["salvaged 2 meetings: 5 words"])
+}
+
+test "salvage reports each meeting that lost its latest text, in order" with scenarios {
+  expect_salvage([header_offsets[1] + each(3, 64), header_offsets[2] + 64], 4, [
+    "meeting 1: latest text lost, kept an earlier one",
+    "meeting 2: lost, left empty",
+    "salvaged 2 meetings: 5 words",
+  ])
+}
+
+test "salvage says which meetings a lost correction may have been for" with scenarios {
+  expect_salvage([header_offsets[2]], 4, [
+    "a lost change may have been a correction, so meetings 1 to 2 may be out of date",
+    "salvaged 2 meetings: 7 words",
+  ])
+}
+
+test "salvage says when both copies of the tip are lost" with scenarios {
+  expect_salvage([0, 4096], 4, [
+    "there's no telling where the log ended, so later meetings and corrections may be missing",
+    "salvaged 2 meetings: 5 words",
+  ])
+}
+
+test "salvage makes no record if no text can be read" with scenarios {
+  with_tool(() => {
+    write_file("town/log", each("", "not a log\n"))
+    expect_fails(
+      "town salvage rescued",
+      4,
+      "no text in the log can be read, so there's nothing to salvage",
+    )
+    expect read_file_bytes("rescued/log") is none
+  })
+}
+
+test "salvage refuses a folder that has the same log, but another record's counts" with scenarios {
+  with_tool(() => {
+    append_two_meetings()
+    expect_prints("town salvage rescued", "salvaged 2 meetings: 7 words\n")
+    expect_prints("rescued append 3 fixed", "saved meeting 3: 3 words\n")
+    write_file("rescued/log", read_log())
+    counts = read_file_bytes("rescued/counts")
+    expect_fails(
+      "town salvage rescued",
+      1,
+      "the new folder already has another record. Choose a different folder",
+    )
+    expect read_file_bytes("rescued/counts") == counts
+  })
+}

@@ -11,6 +11,7 @@ pub data Step {
 
 pub data Meeting {
   text_position: Size = 0,  // in the old log, of its latest whole text, or 0 if there's none
+  words: Size = 0,          // in that text
   has_lost_latest: Bool = true,
 }
 
@@ -88,12 +89,17 @@ fn Rescue.add(edit self, source: Found) {
   @position = entry.position
   is_new = entry.meeting > @meetings.size
   if is_new { @meetings.push(Meeting {}) }
-  if source.words is none {
+  if source.words is some(words) {
+    @meetings[entry.meeting - 1] = Meeting {
+      text_position: entry.position,
+      words,
+      has_lost_latest: false,
+    }
+
+    @steps.push(Step { meeting: entry.meeting, source })
+  } else {
     @meetings[entry.meeting - 1].has_lost_latest = true
     if is_new { @steps.push(Step { meeting: entry.meeting, source: none }) }
-  } else {
-    @meetings[entry.meeting - 1] = Meeting { text_position: entry.position, has_lost_latest: false }
-    @steps.push(Step { meeting: entry.meeting, source })
   }
 }
 

@@ -90,7 +90,8 @@ test "a meeting is only in doubt if some history that leaves the same entries ha
 
 test "with no tip, a last change that isn't whole only shows that those before it were saved" {
   rescue = plan(found_in([1, 2, 3], [:whole, :header, :text]), none)
-  expect rescue.meetings == [Meeting { text_position: 1, has_lost_latest: false }, Meeting {}]
+  expect rescue.meetings
+    == [Meeting { text_position: 1, words: 1, has_lost_latest: false }, Meeting {}]
   expect rescue.doubtful_meetings().is_empty()
 }
 

@@ -21,3 +21,5 @@ expect_prints 'Called to order.' town show 1
 rm town/counts
 expect_prints '5 words through meeting 2' town total
 expect_prints 'ok: 5 words in 2 meetings' town check
+expect_prints 'salvaged 2 meetings: 5 words' town salvage rescued/town
+expect_prints 'ok: 5 words in 2 meetings' rescued/town check
