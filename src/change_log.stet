@@ -237,7 +237,8 @@ pub fn ChangeLog.confirm_tip(self) {
   claim before Tip.write(_, _, _) { is_all_synced() }
 
   file = io.open_to_write(@path, create: false)
-  file.sync()  // That run may have written a copy, and been killed before it synced.
+  io.sync_parent(@path)  // A salvage may have been killed before this log's name was on the disk.
+  file.sync()            // That run may have written a copy, and been killed before it synced.
   @write_tip(file, @tip)
 }
 

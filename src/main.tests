@@ -314,3 +314,46 @@ test "salvage refuses a folder that has the same log, but another record's count
     expect read_file_bytes("rescued/counts") == counts
   })
 }
+
+const rescued_reads: [Text] = ["rescued check", "rescued show 1", "town check"]
+
+test "whatever fails, a salvage makes the whole record or none" with scenarios {
+  set_time_limit(120s)
+  with_tool(() => {
+    append_and_correct()
+    flip_bits([header_offsets[0]])
+    check_all_or_nothing("town salvage rescued", reads: rescued_reads)
+  })
+}
+
+test "what's saved in a salvaged record survives a power cut, however the salvage ended"
+    with scenarios {
+  set_time_limit(120s)
+  with_tool(() => {
+    append_two_meetings()
+    _ = simulate(() => run_command("town salvage rescued"))
+    if read_file_bytes("rescued/log") is none { return }
+    expect_prints("rescued append 3 fixed", "saved meeting 3: 3 words\n")
+
+    // The total depends on the faults, since bytes that can't be read are damage.
+    checked = run_command("rescued check").stdout
+    power_loss()
+    expect_prints("rescued check", checked)
+    expect_prints("rescued show 3", "Called to order.\n")
+  })
+}
+
+test "a salvage and another command at once act as if one ran after the other" with scenarios {
+  set_time_limit(120s)
+  other = each(
+    "town correct 1 fixed",
+    "town salvage rescued",
+    "rescued salvage town",
+    "rescued append 1 fixed",
+    "rescued append 3 fixed",
+  )
+  with_tool(() => {
+    append_two_meetings()
+    check_concurrent("town salvage rescued", other, reads: rescued_reads)
+  })
+}
