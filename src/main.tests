@@ -109,12 +109,14 @@ test "damage is reported by the commands that meet it" with scenarios {
 }
 
 // Makes a record with 126 meetings of one word each, which fill two pages.
-fn append_two_pages() {
+fn append_two_pages() { append_meetings(126, "aye") }
+
+fn append_meetings(count: Size, text: Str) {
   main_host()
     .run_function(
       () => {
         var record = store.open("town", may_create: true)
-        for meeting in 1..=126 { _ = record.append(meeting, "aye") }
+        for meeting in 1..=count { _ = record.append(meeting, text) }
         record.save_counts()
       } catch _ {
         panic("the record couldn't be made")
@@ -285,6 +287,23 @@ test "salvage says when both copies of the tip are lost" with scenarios {
     "there's no telling where the log ended, so later meetings and corrections may be missing",
     "salvaged 2 meetings: 5 words",
   ])
+}
+
+test "one bad byte costs only one of 240 meetings" with scenarios {
+  with_tool(() => {
+    append_meetings(240, "aye ".repeat(2000))
+    var log = read_log()
+    lost = each(240, 1)
+    if lost == 240 { _ = log.pop() } else { log[8195] ^= 1 }
+    write_file("copy/log", log)
+    expect run_command("copy show 200").exit_code == 4
+    stdout = "meeting {lost}: lost, left empty\nsalvaged 240 meetings: 478,000 words\n"
+    expect run_command("copy salvage rescued") == CommandResult { exit_code: 4, stdout }
+    expect_prints("rescued check", "ok: 478,000 words in 240 meetings\n")
+    expect_prints("rescued show {lost}", "")
+    expect_prints("rescued show 200", "aye ".repeat(2000))
+    expect read_file_bytes("copy/log") == log and read_file_bytes("copy/counts") is none
+  })
 }
 
 test "salvage makes no record if no text can be read" with scenarios {

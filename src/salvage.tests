@@ -1,5 +1,7 @@
+import crc
 import file_details
 import system { FakeDisk }
+import ./blocks
 
 with Fs, Disk, FileInfo, FileControl = FakeDisk.new()
 
@@ -162,4 +164,28 @@ test "a text that goes bad before it's copied leaves no record" {
   io.open_to_write("town/log").write_at(source.size - 1, "?")
   expect put_log("new", plan.steps, source) fails io.Error { reason: :other, .. }
   expect io.list_names("new").is_empty()
+}
+
+// Returns a text for this offset that reads as a whole entry, which corrects meeting 1.
+fn imitation(at: Size, position: Int) -> Text {
+  var attempt = 0
+  loop {
+    text = "forged {attempt}"
+    header = blocks.encode(at, [position, 1, 2, 2, 0, text.size, Int(crc.crc32c(0, text))])
+    if concat([header, text]).into_text() is some(valid) { return valid }
+    attempt += 1
+  }
+}
+
+test "minutes that imitate an entry don't become another meeting's text" {
+  make_record("town", changes[..1])
+  header_at = Fs.files["town/log"].size
+  text = "aye " + imitation(header_at + header_size + 4, each(1..=4)) + each("", " nay")
+  last = Saved { meeting: 3, text: "carried" }
+  make_record("town", [Saved { meeting: 2, text }, last])
+  damaged_at = header_at + each(0, header_size)
+  Fs.files["town/log"][damaged_at] ^= 1
+  if each(true, false) { Fs.files["town/log"][..first_entry_at].fill(0) }
+  _ = make_log("town", "new")
+  expect changes_in("new") == [changes[0], Saved { meeting: 2, text: "" }, last]
 }

@@ -44,17 +44,24 @@ def write_log():
     return totals
 
 
-def expect(arguments, expected, text=""):
+def expect(arguments, expected, text="", folder="town", exit_code=0):
     started = time.monotonic()
-    command = [os.environ["PROGRAM"], "town", *arguments.split()]
-    got = subprocess.run(command, input=text, stdout=subprocess.PIPE, text=True, check=True).stdout
-    assert got == expected, f"{arguments}: got {got[:200]!r}"
+    command = [os.environ["PROGRAM"], folder, *arguments.split()]
+    got = subprocess.run(command, input=text, stdout=subprocess.PIPE, text=True)
+    assert got.stdout == expected, f"{arguments}: got {got.stdout[:200]!r}"
+    assert got.returncode == exit_code, f"{arguments}: exited with {got.returncode}"
     print(f"{time.monotonic() - started:6.3f} s  {arguments}")
 
 
 def read_pages():
     with open("town/counts", "rb") as file:
         return list(iter(lambda: file.read(1024), b""))[1:]
+
+
+def damage_headers(offsets):
+    with open("town/log", "r+b") as file:
+        for at in offsets:
+            os.pwrite(file.fileno(), b"?", at + 7)
 
 
 totals = write_log()
@@ -73,7 +80,21 @@ expect("check", f"ok: {totals[-1] + 2:,} words in 100,000 meetings\n")
 assert read_pages() == after
 
 long_text = "moved " * 17_000_000
+long_header_at = os.path.getsize("town/log")
 expect("append 100001 -", "saved meeting 100001: 17,000,000 words\n", long_text)
 expect("show 100001", long_text)
 expect("correct 100001 -", "saved meeting 100001: 17,000,001 words (was 17,000,000)\n", long_text + "x")
 expect("check", f"ok: {totals[-1] + 17_000_003:,} words in 100,001 meetings\n")
+
+words = totals[-1] + 17_000_003
+for _ in range(2):
+    expect("salvage whole", f"salvaged 100,001 meetings: {words:,} words\n")
+
+# Every even meeting loses its header, and so does the first long text, which has to be searched.
+lost = range(2, MEETINGS + 1, 2)
+damage_headers(8192 + 64 * (n - 1) + 4 * totals[n - 1] for n in lost)
+damage_headers([long_header_at])
+words -= sum(meeting % 5 for meeting in lost)
+report = "".join(f"meeting {meeting}: lost, left empty\n" for meeting in lost)
+expect("salvage half", f"{report}salvaged 100,001 meetings: {words:,} words\n", exit_code=4)
+expect("show 100001", long_text + "x", folder="half")
