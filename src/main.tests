@@ -22,6 +22,10 @@ fn expect_fails(arguments: Str, exit_code: Int, message: Str) {
   expect run_command(arguments) == CommandResult { exit_code, stderr: "minutes: {message}\n" }
 }
 
+fn log_damage(at: Int) -> Text {
+  "the log is damaged at byte {at}. To copy what can still be read to a new folder, use salvage"
+}
+
 fn append_two_meetings() {
   expect_prints("town append 1 january", "saved meeting 1: 5 words\n")
   expect_prints("town append 2 february", "saved meeting 2: 2 words\n")
@@ -374,5 +378,16 @@ test "a salvage and another command at once act as if one ran after the other" w
   with_tool(() => {
     append_two_meetings()
     check_concurrent("town salvage rescued", other, reads: rescued_reads)
+  })
+}
+
+test "a damaged header gets the advice to salvage, and not to correct" with scenarios {
+  with_tool(() => {
+    append_two_meetings()
+    flip_bits([8195])
+    expect_fails("town show 1", 4, log_damage(8192))
+    expect_fails("town check", 4, log_damage(8192))
+    write_file("town/log", "not a log\n")
+    expect_fails("town total", 4, log_damage(0))
   })
 }
