@@ -391,3 +391,36 @@ test "a damaged header gets the advice to salvage, and not to correct" with scen
     expect_fails("town total", 4, log_damage(0))
   })
 }
+
+test "wherever the log is damaged, the advice that a command gives gets the clerk past check"
+    with scenarios {
+  set_time_limit(120s)
+  with_tool(() => {
+    append_and_correct()
+    sound = read_log()
+    counts = read_file_bytes("town/counts") else panic("there are no counts")
+    command = each("show 1", "show 2", "total", "check", "append 1 fixed", "append 2 february")
+    has_counts = each(true, false)
+    for at in header_offsets[0]..sound.size by 4 {  // That reaches every field of every header.
+      var log = copy sound
+      log[at] ^= 1
+      write_file("town/log", log)
+      write_file("town/counts", if has_counts { counts } else { [] })
+      answer = run_command("town {command}")
+      if answer.exit_code == 0 { continue }
+
+      expect answer.exit_code == 4
+      if header_offsets.first_where(start => start <= at < start + 64) is some(header_at) {
+        expect answer.stderr == "minutes: {log_damage(header_at)}\n"
+        _ = run_command("town salvage new{at}")
+        expect run_command("new{at} check").exit_code == 0
+      } else {
+        meeting = if at < header_offsets[2] { 2 } else { 1 }
+        expect answer.stderr
+          == "minutes: the text of meeting {meeting} is damaged. To replace it, use correct\n"
+        _ = run_command("town correct {meeting} january")
+        expect run_command("town check").exit_code == 0
+      }
+    }
+  })
+}
