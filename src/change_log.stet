@@ -283,8 +283,15 @@ pub fn ChangeLog.entries_after(self, start: Tip) -> List<Entry> {
   found
 }
 
-// Returns the text that an entry's `text_at` refers to.
-pub fn ChangeLog.text(self, at: Number) -> Text { @read_text(at) else fail Damaged { at } }
+// Returns the text that an entry's `text_at` refers to. Damage is only reported at that offset if
+// the header before it is sound.
+pub fn ChangeLog.text(self, at: Number) -> Text {
+  bad_header = Damaged { at: max(at - header_size, 0) }
+  header = @header_before(at) else fail bad_header
+  if header.text_size > @tip.end - at { fail bad_header }
+  bytes = @file.read_exact(at, header.text_size) else fail Damaged { at: @tip.end }
+  header.verify_text(bytes) else fail Damaged { at }
+}
 
 // Returns the word count that was saved with that text, or none if its header is damaged.
 pub fn ChangeLog.words(self, at: Number) -> Size? { (try @header_before(at)).entry.words }
@@ -305,10 +312,4 @@ pub fn ChangeLog.is_replaced(self, text_at: Number) -> Bool {
 
 fn ChangeLog.header_before(self, text_at: Number) -> Header? {
   Header.read(@file, try Size.of(text_at - header_size))
-}
-
-fn ChangeLog.read_text(self, at: Number) -> Text? {
-  header = try @header_before(at)
-  if header.text_size > @tip.end - at { return none }
-  header.verify_text(try @file.read_exact(at, header.text_size))
 }

@@ -7,7 +7,9 @@ import ./counts_file { CountsFile }
 import ./entries { Entry, counts_after, is_right_change }
 import ./salvage { NothingLeft }
 import ./salvage_report
-import ./store { CountsMismatch, DamagedText, Receipt, Refusal, Store, opened_on, reads_back }
+import ./store {
+  CountsMismatch, DamagedHeader, DamagedText, Receipt, Refusal, Store, opened_on, reads_back,
+}
 
 // Only these functions write to the record, so no new code can get around their claims.
 claim never uses files except [
@@ -191,6 +193,13 @@ fn report(exit: Exit, message: Str) -> u8 {
   io.report(exit.code, "minutes: {system.unquoted_line(message)}")
 }
 
+fn report_log_damage(damage: Damaged) -> u8 {
+  report(
+    :damaged,
+    "the log is damaged at byte {damage.at}. To copy what can still be read to a new folder, use salvage",
+  )
+}
+
 fn main() -> u8 {
   options = cli.read<Options>("minutes") catch e { return cli.report(e) }
   answer = run(options.folder.path(), options.command) catch failure {
@@ -202,7 +211,8 @@ fn main() -> u8 {
         :disk_failed,
         "{change.cause}. The change may or may not be saved, and it's safe to run this again",
       )
-      Damaged(damage) => report(:damaged, "the log is damaged at byte {damage.at}")
+      Damaged(damage) => report_log_damage(damage)
+      DamagedHeader(header) => report_log_damage(header.cause)
       DamagedText(damage) => report(
         :damaged,
         "the text of meeting {damage.meeting} is damaged. To replace it, use correct",

@@ -88,7 +88,7 @@ test "someone else's files are left alone" with scenarios {
   with_tool(() => {
     write_file("roads/log", "potholes")
     write_file("votes/counts", "5-2")
-    expect_fails("roads append 1 january", 4, "the log is damaged at byte 0")
+    expect_fails("roads append 1 january", 4, log_damage(0))
     expect run_command("votes append 1 january").exit_code == 4
     expect read_file_bytes("roads/log") == "potholes".bytes
     expect read_file_bytes("votes/counts") == "5-2".bytes
@@ -108,7 +108,7 @@ test "damage is reported by the commands that meet it" with scenarios {
     expect_prints("town check", "ok: 7 words in 2 meetings\n")
 
     write_file("town/log", log[..8200])
-    expect_fails("town total", 4, "the log is damaged at byte 8200")
+    expect_fails("town total", 4, log_damage(8200))
   })
 }
 

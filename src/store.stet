@@ -33,8 +33,11 @@ pub type Refusal =
 // The counts file doesn't go with the log, as when the log was removed or an older one put back.
 pub data CountsMismatch {}
 
-// A meeting's latest text doesn't read back from the log.
+// A meeting's latest text is damaged under a sound header, so a correction mends the record.
 pub data DamagedText { meeting: Number }
+
+// The header of a meeting's latest text is damaged. No correction makes that log sound again.
+pub data DamagedHeader { cause: Damaged }
 
 // What an append or a correction did.
 pub data Receipt {
@@ -303,7 +306,14 @@ pub fn Store.text(edit self, meeting: Number) -> Text {
 
   @check_has(meeting)
   @load([pages.page_of(meeting)])
-  @log.text(@tree.slot(meeting).text_at) catch Damaged(_) { fail DamagedText { meeting } }
+  @read_text(meeting, @tree.slot(meeting).text_at)
+}
+
+fn Store.read_text(self, meeting: Number, text_at: Number) -> Text {
+  @log.text(text_at) catch Damaged(cause) {
+    if cause.at == text_at { fail DamagedText { meeting } }
+    fail DamagedHeader { cause }
+  }
 }
 
 // Counts every meeting's latest text again, and compares each running total with the tree's.
@@ -319,8 +329,7 @@ pub fn Store.check(edit self) -> Int {
 
   var total = 0
   for meeting, text_at in latest {
-    text = @log.text(text_at) catch Damaged(_) { fail DamagedText { meeting } }
-    total += words.count(text)
+    total += words.count(@read_text(meeting, text_at))
     if @tree.total(meeting) != total or @tree.slot(meeting).text_at != text_at {
       fail CountsMismatch {}
     }
@@ -365,6 +374,7 @@ pub fn Store.correct(edit self, meeting: Number, text: Str) -> Receipt {
   // It's only saved if the latest text is different or damaged, so a repeat isn't recorded twice.
   claim before ChangeLog.append(_, _, _, _, _) {
     Store.text(_, meeting) failed DamagedText
+      or Store.text(_, meeting) failed DamagedHeader
       or (last Store.text(_, meeting) returned latest and latest != text)
   }
 
@@ -384,7 +394,7 @@ pub fn Store.correct(edit self, meeting: Number, text: Str) -> Receipt {
 
 // A text that's damaged isn't the same, so a correction can replace it.
 fn Store.has_text(edit self, meeting: Number, text: Str) -> Bool {
-  (@text(meeting) == text) catch DamagedText(_) { false }
+  (@text(meeting) == text) catch DamagedText(_) | DamagedHeader(_) { false }
 }
 
 fn Store.commit(edit self, meeting: Number, text: Str) -> Receipt {
