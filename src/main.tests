@@ -188,10 +188,7 @@ test "on a full disk a change is refused, and the record can still be read" with
 test "a change is saved and counted even if the counts can't be written" with scenarios {
   with_tool(() => {
     append_two_meetings()
-    main_host().run_function(() => file_details.chmod("town/counts", 0o444) catch _ {
-      panic("chmod failed")
-    })
-
+    set_mode("town/counts", 0o444)
     saved = run_command("town correct 1 fixed")
     expect saved.exit_code == 0 and saved.stdout == "saved meeting 1: 3 words (was 5)\n"
     expect saved.stderr.contains("minutes: warning:")
@@ -422,5 +419,20 @@ test "wherever the log is damaged, the advice that a command gives gets the cler
         expect run_command("town check").exit_code == 0
       }
     }
+  })
+}
+
+fn set_mode(path: Path, mode: Int) {
+  main_host().run_function(() => file_details.chmod(path, mode) catch _ { panic("chmod failed") })
+}
+
+test "a read-only folder with just the log can be read" with scenarios {
+  with_tool(() => {
+    append_and_correct()
+    write_file("backup/log", read_log())
+    set_mode("backup/log", 0o444)
+    set_mode("backup", 0o555)
+    total = run_command("backup total")
+    expect (total.exit_code, total.stdout) == (0, "5 words through meeting 2\n")
   })
 }
