@@ -436,3 +436,45 @@ test "a read-only folder with just the log can be read" with scenarios {
     expect (total.exit_code, total.stdout) == (0, "5 words through meeting 2\n")
   })
 }
+
+type Counts = missing | current | behind | ahead | rubbish | bad_page
+
+test "a read-only copy answers like a writable one, whatever its counts are" with scenarios {
+  set_time_limit(120s)
+  with_tool(() => {
+    append_two_meetings()
+    behind = read_file_bytes("town/counts")
+    expect_prints("town correct 1 fixed", "saved meeting 1: 3 words (was 5)\n")
+    log = read_log()
+    current = read_file_bytes("town/counts")
+    expect_prints("town append 3 fixed", "saved meeting 3: 3 words\n")
+    counts: List<u8>? = match each(Counts.all) {
+      :missing => none
+      :current => current
+      :behind => behind
+      :ahead => read_file_bytes("town/counts")
+      :rubbish => copy "rubbish".bytes
+      :bad_page => current.map(bytes => copy bytes[..1500])
+    }
+
+    for folder in ["writable", "backup"] {
+      write_file("{folder}/log", log)
+      if counts is some(bytes) { write_file("{folder}/counts", bytes) }
+    }
+
+    (file_mode, folder_mode) = each((0o444, 0o555), (0o444, 0o755), (0o644, 0o555))
+    set_mode("backup/log", file_mode)
+    if counts is not none { set_mode("backup/counts", file_mode) }
+    set_mode("backup", folder_mode)
+    for command in ["total", "total 1", "total 3", "show 1", "check", "salvage rescued"] {
+      answer = run_command("backup {command}")
+      usual = run_command("writable {command}")
+      expect answer.exit_code == usual.exit_code and answer.stdout == usual.stdout
+      expect answer.stderr == usual.stderr
+        or (answer.stderr.starts_with("minutes: warning:") and answer.stderr.lines().size == 1)
+    }
+
+    // No page may get ahead of a tip that couldn't be confirmed.
+    if file_mode == 0o444 { expect read_file_bytes("backup/counts") == counts }
+  })
+}
