@@ -38,6 +38,8 @@
 - An append is refused if it skips a number, or if the meeting already has other text.
 - A command waits for any other that's using the same folder.
 - A command that only reads may still write, to finish a recovery or to repair a page.
+- If a recovery can't write to the log, as in a read-only backup, `total`, `show` and `check` warn,
+  answer and write no counts. An append or a correction fails there, even if it's a repeat.
 - If `counts` can't be written, a command warns and still succeeds, since the log has the change.
 - If the disk fails just as a change is being saved, the command says that it may or may not be.
 - Counts that are ahead of the log, as after an older log is put back, are refused until the right

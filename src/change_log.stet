@@ -33,6 +33,9 @@ pub data Damaged { at: Size }
 // The disk failed while the tip was moving, so the entry may or may not have been saved.
 pub data Unconfirmed { cause: io.Error }
 
+// The log can't be written, as in a backup, so there's no making sure of its tip.
+pub data ReadOnly { cause: io.Error }
+
 pub type ChangeLog {
   path: Path,
   file: io.File,  // only open for reading, so that a read-only copy of the record can be used
@@ -236,7 +239,14 @@ pub fn ChangeLog.append(
 pub fn ChangeLog.confirm_tip(self) {
   claim before Tip.write(_, _, _) { is_all_synced() }
 
-  file = io.open_to_write(@path, create: false)
+  file = io.open_to_write(@path, create: false) catch cause {
+    if cause.reason is not (:denied | :read_only) { fail cause }
+
+    // This is the most that can be done. Some read-only disks, such as CDs, refuse even this.
+    @file.sync() catch _ {}
+    fail ReadOnly { cause }
+  }
+
   io.sync_parent(@path)  // A salvage may have been killed before this log's name was on the disk.
   file.sync()            // That run may have written a copy, and been killed before it synced.
   @write_tip(file, @tip)

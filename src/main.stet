@@ -2,7 +2,7 @@
 import cli
 import io
 import system
-import ./change_log { ChangeLog, Damaged, Unconfirmed }
+import ./change_log { ChangeLog, Damaged, ReadOnly, Unconfirmed }
 import ./counts_file { CountsFile }
 import ./entries { Entry, counts_after, is_right_change }
 import ./salvage { NothingLeft }
@@ -77,8 +77,13 @@ fn with_store<E>(
   text = request(edit record)
 
   // The log has everything by now, so the answer stands even if this fails.
-  record.save_counts() catch e {
-    io.print_error("minutes: warning: {e}. Nothing is lost, and the next run will write the counts")
+  record.save_counts() catch failure {
+    warning = match failure {
+      io.Error(cause) => "{cause}. Nothing is lost, and the next run will write the counts"
+      ReadOnly(_) => "the log is read-only, so the counts that were worked out from it weren't kept"
+    }
+
+    io.print_error("minutes: warning: {warning}")
   }
 
   Answer { text }
@@ -207,6 +212,7 @@ fn main() -> u8 {
       Refusal(refusal) => report(:refused, explain(refusal))
       BadInput(bad) => report(:bad_input, bad.reason)
       io.Error(cause) => report(:disk_failed, "{cause}")
+      ReadOnly(log) => report(:disk_failed, "{log.cause}")
       Unconfirmed(change) => report(
         :disk_failed,
         "{change.cause}. The change may or may not be saved, and it's safe to run this again",

@@ -426,7 +426,7 @@ fn set_mode(path: Path, mode: Int) {
   main_host().run_function(() => file_details.chmod(path, mode) catch _ { panic("chmod failed") })
 }
 
-test "a read-only folder with just the log can be read" with scenarios {
+test "a read-only folder with just the log can be read, but not changed" with scenarios {
   with_tool(() => {
     append_and_correct()
     write_file("backup/log", read_log())
@@ -434,6 +434,11 @@ test "a read-only folder with just the log can be read" with scenarios {
     set_mode("backup", 0o555)
     total = run_command("backup total")
     expect (total.exit_code, total.stdout) == (0, "5 words through meeting 2\n")
+
+    // Even a repeat is refused, since "already saved" promises that the tip is on the disk.
+    for change in ["append 3 fixed", "append 2 february", "correct 1 january", "correct 1 fixed"] {
+      expect_fails("backup {change}", 3, "\"backup/log\": access is denied")
+    }
   })
 }
 

@@ -5,7 +5,7 @@
 part store_model, store_proofs
 
 import io
-import ./change_log { ChangeLog, Damaged, Tip }
+import ./change_log { ChangeLog, Damaged, ReadOnly, Tip }
 import ./counts_file { CountsFile }
 import ./entries { Entry, counts_after, is_valid_log, texts_after }
 import ./fenwick { Number }
@@ -17,8 +17,9 @@ pub type Store {
   lock: io.Lock,  // keeps other runs out until the store is dropped
   log: ChangeLog,
   counts: CountsFile,
-  tree: Tree = Tree {},        // the pages loaded so far, each up to date with the whole log
-  unsaved: Set<Size> = Set(),  // the pages that `save_counts` has to write
+  tree: Tree = Tree {},         // the pages loaded so far, each up to date with the whole log
+  unsaved: Set<Size> = Set(),   // the pages that `save_counts` has to write
+  read_only: ReadOnly? = none,  // why a recovery couldn't confirm the tip
 }
 
 // A request that doesn't fit the record.
@@ -84,7 +85,7 @@ pub fn lock_record(folder: Path, may_create: Bool = false) -> io.Lock {
 // Loads every page that an entry since the checkpoint may have changed.
 fn Store.recover(edit self) {
   claim if succeeds and @counts.checkpoint.position < @log.tip.position {
-    ChangeLog.write_tip(_, _, @log.tip) returned _
+    ChangeLog.write_tip(_, _, @log.tip) returned _ or @read_only is not none
   }
 
   claim every log: List<Entry> {
@@ -98,8 +99,8 @@ fn Store.recover(edit self) {
 
   if tail.is_empty() { return }
 
-  // Nothing may be reported from these entries, or written to a page, while they could be lost.
-  @log.confirm_tip()
+  // These entries may not be reported as saved, or written to a page, while they could be lost.
+  @log.confirm_tip() catch ReadOnly(reason) { @read_only = reason }
 
   var changed = Set<Size>()
   for done, entry in tail {
@@ -129,6 +130,10 @@ fn Store.recover(edit self) {
   // Even a page that has absorbed them all is written again, as it may have met a failed sync.
   @load(changed.keys())
   @unsaved.add_all(changed)
+}
+
+fn Store.check_tip_confirmed(self) {
+  if @read_only is some(reason) { fail reason }
 }
 
 // Reads those of these pages that aren't in memory yet, and brings them up to date.
@@ -263,8 +268,10 @@ pub fn Store.save_counts(edit self) {
   }
 
   claim if succeeds { @unsaved.is_empty() }
+  claim if old @read_only is not none { CountsFile.save never called }
 
   if @unsaved.is_empty() { return }
+  @check_tip_confirmed()
   @counts.save(@unsaved.keys().sorted().map(number => copy @tree.pages[number]), @log.tip)
   @unsaved.clear()
 }
@@ -352,6 +359,7 @@ pub fn Store.append(edit self, meeting: Number, text: Str) -> Receipt {
   claim before ChangeLog.append(_, _, _, _, _) { meeting == old @log.tip.meetings + 1 }
 
   if meeting > @meetings() + 1 { fail Refusal.not_next(meeting, @meetings()) }
+  @check_tip_confirmed()
   @mend_stale_pages(meeting)
   if meeting <= @meetings() {
     if @text(meeting) != text { fail Refusal.has_other_text(meeting) }
@@ -379,6 +387,7 @@ pub fn Store.correct(edit self, meeting: Number, text: Str) -> Receipt {
   }
 
   @check_has(meeting)
+  @check_tip_confirmed()
   @mend_stale_pages(meeting)
 
   // A stale page may point to a text that was replaced, and then the correction would be dropped.
