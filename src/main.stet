@@ -24,6 +24,7 @@ claim never uses files except [
 ]
 
 claim never uses ChangeLog.append except [Store.append, Store.correct]
+claim never uses change_log.create_with except [salvage.make_log]
 claim never uses CountsFile.save except [Store.save_counts]
 
 // No change is saved until the pages behind it have been compared with the log.
@@ -90,6 +91,10 @@ fn with_store<E>(
 }
 
 fn run_salvage(folder: Path, new: Path) -> Answer {
+  // The old record is never opened as a store, which could write to it for a recovery.
+  claim before store.open(opened, _) { identical(opened, new) }
+  claim if succeeds { Store.check returned _ }
+
   rescue = salvage.make_log(folder, new)
 
   // This builds the counts. If there are some already, they could be another record's.

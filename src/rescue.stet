@@ -28,10 +28,24 @@ pub type Rescue {
   doubt: Doubt = Doubt {},
 }
 
+// Whether each step gives its meeting an empty text, or a whole one that was found for that
+// meeting.
+spec fn has_only_own_texts(steps: [Step], found: [Found]) -> Bool {
+  every step in steps {
+    if step.source is some(source) {
+      found.has(source) and source.words is not none and source.header.entry.meeting == step.meeting
+    }
+  }
+}
+
 // `found` is the log's own entries, in order.
 pub fn plan(found: [Found], tip: Tip?) -> Rescue {
+  claim has_only_own_texts(result.steps, found)
+
   var rescue = Rescue { is_end_known: tip is not none }
   for i, source in found {
+    invariant has_only_own_texts(rescue.steps, found)
+
     entry = source.header.entry
     rescue.lose_through(entry.position - 1)
     is_append = entry.change is :append(_)

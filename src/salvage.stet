@@ -12,9 +12,29 @@ pub data NothingLeft {}
 
 // Gives `new` its log, unless it has just that one already. Its counts are built when it's opened.
 pub fn make_log(folder: Path, new: Path) -> Rescue {
+  // It only writes in the new folder, and only once that's been found to be apart from the old one.
+  claim never uses files except [
+    files.read,
+    io.lock,
+    io.make_folders,
+    change_log.create,
+    change_log.create_with,
+  ]
+  claim change_log.create never called
+  claim before io.make_folders(made, _) {
+    identical(made, new) and overlaps(folder, new) returned false
+  }
+
+  // It never writes over a log.
+  claim before change_log.create_with(path, _, _) {
+    identical(path, store.log_in(new))
+      and overlaps(folder, new) returned false
+      and last io.stat_no_follow(path) returned none
+  }
+
   if overlaps(folder, new) { fail Refusal.not_separate }
   lock = store.lock_record(folder)
-  source = remains.open("{folder}/log")
+  source = remains.open(store.log_in(folder))
   if source.tip == Tip {} { fail Refusal.no_record }
   found = sifting.own_entries(source.find_entries(), source.tip, source.size)
 
@@ -32,18 +52,18 @@ pub fn make_log(folder: Path, new: Path) -> Rescue {
 fn overlaps(folder: Path, new: Path) -> Bool {
   io.is_within(new, folder)
     or io.is_same_file(new, folder)
-    or io.is_same_file("{new}/log", "{folder}/log")
-    or io.is_same_file("{new}/counts", "{folder}/counts")
+    or io.is_same_file(store.log_in(new), store.log_in(folder))
+    or io.is_same_file(store.counts_in(new), store.counts_in(folder))
 }
 
 fn put_log(new: Path, steps: [Step], source: Remains) {
   io.make_folders(new)
   _lock = io.lock("{new}/")
-  path: Path = "{new}/log"
+  path = store.log_in(new)
   if io.stat_no_follow(path) is some(there) {
     if there.kind != :file or not has_just(path, steps, source) { fail Refusal.has_other_record }
   } else {
-    if io.stat_no_follow("{new}/counts") is not none { fail Refusal.has_other_record }
+    if io.stat_no_follow(store.counts_in(new)) is not none { fail Refusal.has_other_record }
     change_log.create_with(path, headers_for(steps), index => text_for(steps[index], source))
   }
 }

@@ -47,6 +47,10 @@ pub data Receipt {
   words_before: Int? = none,  // in the text that it replaced
 }
 
+pub fn log_in(folder: Path) -> Path { "{folder}/log" }
+
+pub fn counts_in(folder: Path) -> Path { "{folder}/counts" }
+
 // Opens the record, and recovers it if a run was interrupted. It waits for any other run to end.
 pub fn open(folder: Path, may_create: Bool = false) -> Store {
   // Neither file is opened until other runs are kept out.
@@ -58,8 +62,8 @@ pub fn open(folder: Path, may_create: Bool = false) -> Store {
   lock = lock_record(folder, may_create)
   var store = Store {
     lock,
-    log: change_log.open("{folder}/log"),
-    counts: counts_file.open("{folder}/counts"),
+    log: change_log.open(log_in(folder)),
+    counts: counts_file.open(counts_in(folder)),
   }
 
   // This can't wait until a page is loaded, as by then new entries may have caught up with it.
@@ -73,10 +77,10 @@ pub fn open(folder: Path, may_create: Bool = false) -> Store {
 pub fn lock_record(folder: Path, may_create: Bool = false) -> io.Lock {
   if may_create { io.make_folders(folder) }
   lock = io.lock("{folder}/") catch io.Error { reason: :missing, .. } { fail Refusal.no_record }
-  if io.stat("{folder}/log") is none {
-    if io.stat("{folder}/counts") is not none { fail CountsMismatch {} }
+  if io.stat(log_in(folder)) is none {
+    if io.stat(counts_in(folder)) is not none { fail CountsMismatch {} }
     if not may_create { fail Refusal.no_record }
-    change_log.create("{folder}/log")
+    change_log.create(log_in(folder))
   }
 
   lock
@@ -355,6 +359,8 @@ pub fn Store.append(edit self, meeting: Number, text: Str) -> Receipt {
     is_safe_to_save(old self, number, saved_words, saved_change)
   }
 
+  claim if succeeds { old @read_only is none }
+
   // Only the next meeting is ever added, so a repeat isn't recorded twice.
   claim before ChangeLog.append(_, _, _, _, _) { meeting == old @log.tip.meetings + 1 }
 
@@ -378,6 +384,8 @@ pub fn Store.correct(edit self, meeting: Number, text: Str) -> Receipt {
   claim before ChangeLog.append(_, number, saved_words, saved_change, _) {
     is_safe_to_save(old self, number, saved_words, saved_change)
   }
+
+  claim if succeeds { old @read_only is none }
 
   // It's only saved if the latest text is different or damaged, so a repeat isn't recorded twice.
   claim before ChangeLog.append(_, _, _, _, _) {
