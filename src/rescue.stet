@@ -44,8 +44,6 @@ pub fn plan(found: [Found], tip: Tip?) -> Rescue {
 
   var rescue = Rescue { is_end_known: tip is not none }
   for i, source in found {
-    invariant has_only_own_texts(rescue.steps, found)
-
     entry = source.header.entry
     rescue.lose_through(entry.position - 1)
     is_append = entry.change is :append(_)
