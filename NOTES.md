@@ -45,8 +45,8 @@
 - Counts that are ahead of the log, as after an older log is put back, are refused until the right
   log is restored or `counts` is removed. So are counts with no log.
 - If a meeting's text is damaged, totals still work, and a correction replaces the text. Damage to
-  an entry's header stops `check` and any rebuilding of pages, and needs `salvage` or a backup. A
-  correction is still saved, but no message advises one.
+  an entry's header stops `check` and any rebuilding of pages, and needs `salvage` or a backup.
+  A correction is still saved, but no message advises one.
 - `check` doesn't verify texts that a correction has replaced. Nor does it report one bad copy of
   the tip, which a power cut can leave. The next change writes both again.
 - If `counts` has no reach, as when an earlier version wrote it, each command reads every page

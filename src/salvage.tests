@@ -189,3 +189,14 @@ test "minutes that imitate an entry don't become another meeting's text" {
   _ = make_log("town", "new")
   expect changes_in("new") == [changes[0], Saved { meeting: 2, text: "" }, last]
 }
+
+test "counts that can't even be looked up don't stop a salvage or its repeat" {
+  make_record("town", changes)
+  Fs.denied = ["town/counts"]
+  for _ in 0..2 {
+    _ = make_log("town", "new")
+    store.open("new").save_counts()
+  }
+
+  expect changes_in("new") == changes
+}
