@@ -1,11 +1,10 @@
 # Notes
 
 ## Open questions about the spec
-- **Must salvage withstand minutes that were crafted to imitate the log's own entries?** It's taken
-  to, as far as the log's format allows. An imitation needs the right checksum for its place in the
-  file, is only seen if the entry around it is damaged, and is dropped if the rest of the log
-  contradicts it. Where nothing does, it passes for a saved change. To rule that out, a new format
-  would need a secret in each log's checksums.
+- **What of a record that was salvaged before there were versions?** That salvage wrote a lost first
+  text just like an empty one, and left lost corrections out. Nothing in its log tells them apart,
+  and an empty text is never "lost", so `history` gives 0 words. Salvaging the damaged original
+  again, into another folder, marks what was lost.
 
 ## Rules that must always hold
 1. Anything that I was told is saved is still there after a kill or a power cut.
@@ -28,6 +27,12 @@
     isn't its latest text, the report warns me.
 14. Salvage keeps every saved change that is whole, in order, and every meeting keeps its number.
 15. An interrupted salvage leaves the whole record in NEW or none, and never replaces another.
+16. Within one record, a version's numbers and text never change, whatever is corrected, restored,
+    interrupted or rebuilt later.
+17. A total as of a change is the number of words that those meetings had just after it.
+18. Salvage never loses or renumbers a version without telling me, and never passes a lost one off
+    as real.
+19. With `--replaces`, nothing is saved unless that's the meeting's last version.
 
 ## Other rules
 - Meetings are numbered from 1, with no dates. The clerk gives the number, so that a repeat is safe.
@@ -38,8 +43,8 @@
 - An append is refused if it skips a number, or if the meeting already has other text.
 - A command waits for any other that's using the same folder.
 - A command that only reads may still write, to finish a recovery or to repair a page.
-- If a recovery can't write to the log, as in a read-only backup, `total`, `show` and `check` warn,
-  answer and write no counts. An append or a correction fails there, even if it's a repeat.
+- If a recovery can't write to the log, as in a read-only backup, the commands that only read warn,
+  answer and write no counts. An append, a correction or a restore fails there, even as a repeat.
 - If `counts` can't be written, a command warns and still succeeds, since the log has the change.
 - If the disk fails just as a change is being saved, the command says that it may or may not be.
 - Counts that are ahead of the log, as after an older log is put back, are refused until the right
@@ -47,18 +52,29 @@
 - If a meeting's text is damaged, totals still work, and a correction replaces the text. Damage to
   an entry's header stops `check` and any rebuilding of pages, and needs `salvage` or a backup.
   A correction is still saved, but no message advises one.
-- `check` doesn't verify texts that a correction has replaced. Nor does it report one bad copy of
-  the tip, which a power cut can leave. The next change writes both again.
+- Versions are counted from the log's start. So a damaged header stops `history` and `--replaces`
+  (exit 4), but only stops `show`, `restore` and `--as-of` for that change and later ones.
+- `restore` reads its text first. If that's damaged or lost it exits 4, whatever `--replaces` says.
+- A version or a change above 2^63 - 1 isn't taken for a number, and exits 2.
+- If a replaced text is damaged, `check` names the damaged latest texts along with it.
+- `check` doesn't report one bad copy of the tip, which a power cut can leave. The next change
+  writes both again.
 - If `counts` has no reach, as when an earlier version wrote it, each command reads every page
   until the next change.
 - Only `check` has to notice a stale page, or counts from another log with the same sizes.
 - Outside `salvage`, a sector that can't be read is a failed disk.
 - Salvage goes by the newest copy of the tip that it can read. With neither, a last change that
-  isn't whole may never have been saved, so it gets no meeting and no line of its own.
+  isn't whole may never have been saved, so it gets no meeting, number or line of its own.
 - A change with a damaged header is lost, even if its text looks whole. Salvage tells lost appends
   from the meeting numbers around them, and takes the meeting of any other to be unknown.
 - A meeting that has a whole text from after a lost change isn't out of date. If that's true of all
-  that the change could have been for, the report doesn't mention it.
+  that the change could have been for, the report only says that numbers may have shifted.
+- A lost append that could be any of several lost changes takes the earliest one's place. Numbers
+  "may have shifted" from the first change that could have been a correction to an unknown meeting.
+- A lost version can be a meeting's last, for `--replaces`. The text that it left in place is still
+  the latest text: it's "already saved", and if a later salvage loses it, the report has the
+  meeting's line as well as the version's.
+- If the header that marks a lost version is itself damaged, salvage reports that as a new loss.
 - Salvage also refuses a NEW that's inside FOLDER or shares a file with it, or that has any other
   `log` or `counts`, even with no meetings. Other files in NEW are left alone.
 - If salvage reads a text, and then can't read it again to copy it, that's a failed disk. It makes
