@@ -5,6 +5,7 @@ import system
 import ./change_log { ChangeLog, Damaged, ReadOnly, Unconfirmed }
 import ./counts_file { CountsFile }
 import ./entries { Entry, counts_after, is_right_change }
+import ./history { Version }
 import ./salvage { NothingLeft }
 import ./salvage_report
 import ./store {
@@ -43,6 +44,7 @@ type Command =
   | correct(meeting: Meeting, file: cli.FileOrDash)  // replace a meeting's text
   | total(meeting: Meeting?)                         // count the words through a meeting, or in all
   | show(meeting: Meeting)                           // print a meeting's latest text
+  | history(meeting: Meeting?)                       // list a meeting's changes, or all
   | check                                            // recount every meeting, and verify the totals
   | salvage(new: cli.File)                           // copy what can be read to a new folder
 
@@ -114,13 +116,24 @@ fn run_check(folder: Path) -> Answer {
 }
 
 fn describe(meeting: Meeting, receipt: Receipt) -> Text {
-  words = receipt.words.with_noun("word")
   if not receipt.is_new {
-    return "meeting {meeting} is already saved with this text: {words}\n"
+    return "meeting {meeting} is already saved with this text: {receipt.words.with_noun("word")}\n"
   }
 
-  was = if receipt.words_before is some(before) { " (was {before.with_commas()})" } else { "" }
-  "saved meeting {meeting}: {words}{was}\n"
+  "saved meeting {meeting}: {describe_words(receipt.words, receipt.words_before)}\n"
+}
+
+fn describe_words(words: Int, words_before: Int?) -> Text {
+  was = if words_before is some(before) { " (was {before.with_commas()})" } else { "" }
+  words.with_noun("word") + was
+}
+
+fn name_version(meeting: Int, version: Int) -> Text { "meeting {meeting}, version {version}" }
+
+fn history_line(version: Version) -> Text {
+  entry = version.entry
+  words = describe_words(entry.words, version.words_before)
+  "change {entry.position}: {name_version(entry.meeting, version.number)}: {words}\n"
 }
 
 fn run(folder: Path, command: Command) -> Answer {
@@ -182,6 +195,9 @@ fn run(folder: Path, command: Command) -> Answer {
       "{record.total(last).with_noun("word")} through meeting {last}\n"
     })
     :show(meeting) => with_store(folder, (edit record) => record.text(meeting))
+    :history(meeting) => with_store(folder, (edit record) => {
+      record.history(meeting).map(version => history_line(version)).join("")
+    })
     :check => run_check(folder)
     :salvage(new) => run_salvage(folder, new.path())
   }

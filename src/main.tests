@@ -442,6 +442,10 @@ test "a read-only folder with just the log can be read, but not changed" with sc
   })
 }
 
+const backup_commands: [Text] = [
+  "total", "total 1", "total 3", "show 1", "check", "salvage rescued", "history", "history 1",
+]
+
 type Counts = missing | current | behind | ahead | rubbish | bad_page
 
 test "a read-only copy answers like a writable one, whatever its counts are" with scenarios {
@@ -471,7 +475,7 @@ test "a read-only copy answers like a writable one, whatever its counts are" wit
     set_mode("backup/log", file_mode)
     if counts is not none { set_mode("backup/counts", file_mode) }
     set_mode("backup", folder_mode)
-    for command in ["total", "total 1", "total 3", "show 1", "check", "salvage rescued"] {
+    for command in backup_commands {
       answer = run_command("backup {command}")
       usual = run_command("writable {command}")
       expect answer.exit_code == usual.exit_code and answer.stdout == usual.stdout
@@ -482,4 +486,28 @@ test "a read-only copy answers like a writable one, whatever its counts are" wit
     // No page may get ahead of a tip that couldn't be confirmed.
     if file_mode == 0o444 { expect read_file_bytes("backup/counts") == counts }
   })
+}
+
+fn expect_lines(arguments: Str, lines: [Str]) { expect_prints(arguments, lines.join("\n") + "\n") }
+
+test "history lists the changes that were saved, and no repeats" with scenarios {
+  with_tool(() => {
+    append_and_correct()
+    expect_prints("town correct 1 fixed", "meeting 1 is already saved with this text: 3 words\n")
+    expect_lines("town history", [
+      "change 1: meeting 1, version 1: 5 words",
+      "change 2: meeting 2, version 1: 2 words",
+      "change 3: meeting 1, version 2: 3 words (was 5)",
+    ])
+    expect_prints("town history 2", "change 2: meeting 2, version 1: 2 words\n")
+    expect_fails("town history 3", 1, "there's no meeting 3. The last is 2")
+    flip_bits([header_offsets[2]])
+    expect_fails("town history 2", 4, log_damage(header_offsets[2]))
+  })
+}
+
+test "in the history, only word counts take commas" {
+  entry = Entry { position: 5000, meeting: 1213, words: 1187, change: :correct(-813), text_at: 1 }
+  expect history_line(Version { entry, number: 1001, words_before: 2000 })
+    == "change 5000: meeting 1213, version 1001: 1,187 words (was 2,000)\n"
 }

@@ -2,13 +2,14 @@
 //
 // A change is saved as soon as it's in the log. `save_counts` writes the pages afterward, and if it
 // doesn't finish, the next `open` does that work again.
-part store_model, store_proofs
+part store_model, store_proofs, store_versions
 
 import io
 import ./change_log { ChangeLog, Damaged, ReadOnly, Tip }
 import ./counts_file { CountsFile }
 import ./entries { Entry, counts_after, is_valid_log, texts_after }
 import ./fenwick { Number }
+import ./history { Version }
 import ./pages { Page }
 import ./tree { Tree }
 import ./words
