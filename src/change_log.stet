@@ -45,6 +45,9 @@ pub type ChangeLog {
 }
   claim every at in tip_offsets { @tip_write_order.has(at) }
 
+// The entries that could be read in a row, and what stopped that short of the tip.
+pub data Scan { entries: List<Entry>, damage: Damaged? }
+
 pub data Header { entry: Entry, text_size: Size, text_checksum: u32 }
 
 pub fn Tip.write(self, file: io.File, at: Size) { blocks.write(file, at, @numbers()) }
@@ -278,19 +281,26 @@ pub fn ChangeLog.entries_after(self, start: Tip) -> List<Entry> {
     is_in_order(result) and counts_after(result).size == @tip.meetings
   }
 
+  found = @scan(start)
+  if found.damage is some(damage) { fail damage }
+  found.entries
+}
+
+// Like `entries_after`, but if it meets damage, it still gives the entries before that.
+pub fn ChangeLog.scan(self, start: Tip) -> Scan {
   var found = List<Entry>(), reached = start
   while reached.end < @tip.end {
     invariant if start == Tip {} {
       is_in_order(found) and counts_after(found).size == reached.meetings
     }
 
-    header = Header.read(@file, reached.end) else fail Damaged { at: reached.end }
-    reached = reached.after(header) else fail Damaged { at: reached.end }
+    header = Header.read(@file, reached.end) else break
+    reached = reached.after(header) else break
     found.push(header.entry)
   }
 
-  if reached != @tip { fail Damaged { at: @tip.end } }
-  found
+  if reached == @tip { return Scan { entries: found, damage: none } }
+  Scan { entries: found, damage: Damaged { at: min(reached.end, @tip.end) } }
 }
 
 // Returns the text that an entry's `text_at` refers to. Damage is only reported at that offset if

@@ -2,6 +2,9 @@
 import ./entries { Entry }
 import ./fenwick { Number }
 
+// The number of a version or a change that's asked for, which may not exist.
+pub type Ordinal = Int where it >= 1, "versions and changes are numbered from 1"
+
 // A change, as a version of its meeting. The change's own number is the entry's position.
 pub data Version {
   entry: Entry,
@@ -23,4 +26,18 @@ pub fn versions(log: [Entry]) -> List<Version> {
   }
 
   made
+}
+
+// Returns the words that each meeting has after these entries.
+pub fn word_counts(log: [Entry]) -> List<Int> {
+  var counts = List<Int>()
+  for entry in log {
+    if entry.meeting <= counts.size {
+      counts[entry.meeting - 1] = entry.words
+    } else {
+      counts.push(entry.words)
+    }
+  }
+
+  counts
 }

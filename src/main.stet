@@ -5,11 +5,12 @@ import system
 import ./change_log { ChangeLog, Damaged, ReadOnly, Unconfirmed }
 import ./counts_file { CountsFile }
 import ./entries { Entry, counts_after, is_right_change }
-import ./history { Version }
+import ./history { Ordinal, Version }
 import ./salvage { NothingLeft }
 import ./salvage_report
 import ./store {
-  CountsMismatch, DamagedHeader, DamagedText, Receipt, Refusal, Store, opened_on, reads_back,
+  CountsMismatch, DamagedHeader, DamagedText, DamagedVersion, Receipt, Refusal, Store, Total,
+  opened_on, reads_back,
 }
 
 // Only these functions write to the record, so no new code can get around their claims.
@@ -42,15 +43,20 @@ data Options { folder: cli.File, command: Command }
 type Command =
   | append(meeting: Meeting, file: cli.FileOrDash)   // add the next meeting's minutes
   | correct(meeting: Meeting, file: cli.FileOrDash)  // replace a meeting's text
-  | total(meeting: Meeting?)                         // count the words through a meeting, or in all
-  | show(meeting: Meeting)                           // print a meeting's latest text
+  | total(meeting: Meeting?, Past)                   // count the words through a meeting, or in all
+  | show(meeting: Meeting, version: Ordinal?)        // print a meeting's latest text, or a version
   | history(meeting: Meeting?)                       // list a meeting's changes, or all
   | check                                            // recount every meeting, and verify the totals
   | salvage(new: cli.File)                           // copy what can be read to a new folder
 
+data Past {
+  as_of: Ordinal?,  // answer as just after this change
+}
+
 type Meeting = Size where it >= 1, "meetings are numbered from 1"
 
 Options is cli.Cli { folder as "FOLDER", command as "COMMAND" }
+Past is cli.Cli { as_of as "--as-of CHANGE" }
 
 // The minutes that were given couldn't be read.
 data BadInput { reason: Text }
@@ -128,6 +134,10 @@ fn describe_words(words: Int, words_before: Int?) -> Text {
   words.with_noun("word") + was
 }
 
+fn total_line(total: Total) -> Text {
+  "{total.words.with_noun("word")} through meeting {total.through}\n"
+}
+
 fn name_version(meeting: Int, version: Int) -> Text { "meeting {meeting}, version {version}" }
 
 fn history_line(version: Version) -> Text {
@@ -159,7 +169,7 @@ fn run(folder: Path, command: Command) -> Answer {
     }
   }
 
-  claim if succeeds and command is :total(asked) {
+  claim if succeeds and command is :total(asked, Past { as_of: none }) {
     any Store.total(_, last) returned total {
       every log: List<Entry> {
         if opened_on(log) and reads_back(log) {
@@ -171,7 +181,7 @@ fn run(folder: Path, command: Command) -> Answer {
     }
   }
 
-  claim if succeeds and command is :show(meeting) {
+  claim if succeeds and command is :show(meeting, none) {
     every log: List<Entry> {
       if opened_on(log) and reads_back(log) { store.read_latest_text(log, meeting, result.text) }
     }
@@ -190,11 +200,15 @@ fn run(folder: Path, command: Command) -> Answer {
       text = read_minutes(file)
       with_store(folder, (edit record) => describe(meeting, record.correct(meeting, text)))
     }
-    :total(meeting) => with_store(folder, (edit record) => {
-      last = meeting else record.meetings()
-      "{record.total(last).with_noun("word")} through meeting {last}\n"
+    :total(meeting, Past { as_of: none }) => with_store(folder, (edit record) => {
+      through = meeting else record.meetings()
+      total_line(Total { words: record.total(through), through })
     })
-    :show(meeting) => with_store(folder, (edit record) => record.text(meeting))
+    :total(meeting, Past { as_of: some(change) }) =>
+      with_store(folder, (edit record) => total_line(record.total_as_of(change, meeting)))
+    :show(meeting, none) => with_store(folder, (edit record) => record.text(meeting))
+    :show(meeting, some(version)) =>
+      with_store(folder, (edit record) => record.version_text(meeting, version))
     :history(meeting) => with_store(folder, (edit record) => {
       record.history(meeting).map(version => history_line(version)).join("")
     })
@@ -207,6 +221,9 @@ fn explain(refusal: Refusal) -> Text {
   match refusal {
     :no_record => "that folder has no minutes. To start a record there, append meeting 1"
     :no_such_meeting(meeting, meetings) => "there's no meeting {meeting}. The last is {meetings}"
+    :no_such_version(meeting, version, last) =>
+      "meeting {meeting} has no version {version}. The last is version {last}"
+    :no_such_change(change, last) => "there's no change {change}. The last is {last}"
     :not_next(meeting, meetings) => "can't append meeting {meeting}. The next is {meetings + 1}"
     :has_other_text(meeting) =>
       "meeting {meeting} is already saved with other text. To replace it, use correct"
@@ -219,11 +236,10 @@ fn report(exit: Exit, message: Str) -> u8 {
   io.report(exit.code, "minutes: {system.unquoted_line(message)}")
 }
 
+const salvage_advice = "To copy what can still be read to a new folder, use salvage"
+
 fn report_log_damage(damage: Damaged) -> u8 {
-  report(
-    :damaged,
-    "the log is damaged at byte {damage.at}. To copy what can still be read to a new folder, use salvage",
-  )
+  report(:damaged, "the log is damaged at byte {damage.at}. {salvage_advice}")
 }
 
 fn main() -> u8 {
@@ -243,6 +259,10 @@ fn main() -> u8 {
       DamagedText(damage) => report(
         :damaged,
         "the text of meeting {damage.meeting} is damaged. To replace it, use correct",
+      )
+      DamagedVersion(damage) => report(
+        :damaged,
+        "the text of {name_version(damage.meeting, damage.version)} is damaged. {salvage_advice}",
       )
       NothingLeft(_) =>
         report(:damaged, "no text in the log can be read, so there's nothing to salvage")

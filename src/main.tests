@@ -444,6 +444,7 @@ test "a read-only folder with just the log can be read, but not changed" with sc
 
 const backup_commands: [Text] = [
   "total", "total 1", "total 3", "show 1", "check", "salvage rescued", "history", "history 1",
+  "show 1 1", "total --as-of 2",
 ]
 
 type Counts = missing | current | behind | ahead | rubbish | bad_page
@@ -510,4 +511,54 @@ test "in the history, only word counts take commas" {
   entry = Entry { position: 5000, meeting: 1213, words: 1187, change: :correct(-813), text_at: 1 }
   expect history_line(Version { entry, number: 1001, words_before: 2000 })
     == "change 5000: meeting 1213, version 1001: 1,187 words (was 2,000)\n"
+}
+
+test "earlier texts and totals can be read" with scenarios {
+  with_tool(() => {
+    append_and_correct()
+    expect_prints("town show 1 1", "Called to order.\nBudget approved.\n")
+    expect_prints("town show 1 2", "Called to order.\n")
+    expect_prints("town total --as-of 1", "5 words through meeting 1\n")
+    expect_prints("town total --as-of 2", "7 words through meeting 2\n")
+    expect_prints("town total 1 --as-of 3", "3 words through meeting 1\n")
+    expect_fails("town total 2 --as-of 1", 1, "there's no meeting 2. The last is 1")
+    expect_fails("town show 3 1", 1, "there's no meeting 3. The last is 2")
+    for n in [4, Int.max_value()] {
+      expect_fails("town total --as-of {n}", 1, "there's no change {n}. The last is 3")
+      expect_fails("town show 1 {n}", 1, "meeting 1 has no version {n}. The last is version 2")
+    }
+
+    for bad in ["0", "-1", "first", "1.5"] {
+      expect run_command("town total --as-of {bad}").exit_code == 2
+      expect run_command("town show 1 {bad}").exit_code == 2
+    }
+  })
+}
+
+fn version_damage(meeting: Int, version: Int) -> Text {
+  "the text of meeting {meeting}, version {version} is damaged. {salvage_advice}"
+}
+
+test "a damaged text only stops showing that text" with scenarios {
+  with_tool(() => {
+    append_and_correct()
+    listed = run_command("town history").stdout
+    flip_bits([header_offsets[0] + 64])
+    expect_fails("town show 1 1", 4, version_damage(1, 1))
+    expect_prints("town show 1 2", "Called to order.\n")
+    expect_prints("town total --as-of 2", "7 words through meeting 2\n")
+    expect_prints("town history", listed)
+  })
+}
+
+test "a damaged header doesn't hide the texts and totals before it" with scenarios {
+  with_tool(() => {
+    append_and_correct()
+    flip_bits([header_offsets[1]])
+    expect_prints("town show 1 1", "Called to order.\nBudget approved.\n")
+    expect_prints("town total --as-of 1", "5 words through meeting 1\n")
+    for command in ["show 1 2", "show 1 3", "show 2 1", "total --as-of 2", "total 1 --as-of 3"] {
+      expect_fails("town {command}", 4, log_damage(header_offsets[1]))
+    }
+  })
 }

@@ -9,7 +9,7 @@ import ./change_log { ChangeLog, Damaged, ReadOnly, Tip }
 import ./counts_file { CountsFile }
 import ./entries { Entry, counts_after, is_valid_log, texts_after }
 import ./fenwick { Number }
-import ./history { Version }
+import ./history { Ordinal, Version }
 import ./pages { Page }
 import ./tree { Tree }
 import ./words
@@ -27,6 +27,8 @@ pub type Store {
 pub type Refusal =
   | no_record
   | no_such_meeting(meeting: Number, meetings: Size)
+  | no_such_version(meeting: Number, version: Int, last: Size)
+  | no_such_change(change: Int, last: Size)
   | not_next(meeting: Number, meetings: Size)
   | has_other_text(meeting: Number)
   | not_separate      // A salvage would write to the record that it reads.

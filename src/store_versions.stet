@@ -1,9 +1,44 @@
 // Requests about earlier versions. The pages only know the present, so these go by the log alone.
 part of store
 
+// A version's text is damaged under a sound header.
+pub data DamagedVersion { meeting: Number, version: Int }
+
+// The words in a meeting and all those before it.
+pub data Total { words: Int, through: Size }
+
 // Returns this meeting's versions, or every meeting's, oldest first.
 pub fn Store.history(self, meeting: Number?) -> List<Version> {
   if meeting is some(number) { @check_has(number) }
   log = @log.entries_after(Tip {})
   history.versions(log).filter(version => meeting is none or version.entry.meeting == meeting)
+}
+
+// Returns the text that a meeting had in this version.
+pub fn Store.version_text(self, meeting: Number, version: Ordinal) -> Text {
+  @check_has(meeting)
+  found = @log.scan(Tip {})
+  own = found.entries.filter(entry => entry.meeting == meeting)
+  if version > own.size {
+    if found.damage is some(damage) { fail damage }
+    fail Refusal.no_such_version(meeting, version, own.size)
+  }
+
+  @whole_text(own[version - 1]) else fail DamagedVersion { meeting, version }
+}
+
+// Returns none if the entry's text is damaged.
+fn Store.whole_text(self, entry: Entry) -> Text? {
+  some(@log.text(entry.text_at)) catch Damaged(_) { none }
+}
+
+// Returns the total just after this change, through this meeting or the last that there was then.
+pub fn Store.total_as_of(self, change: Ordinal, meeting: Number?) -> Total {
+  if change > @log.tip.position { fail Refusal.no_such_change(change, @log.tip.position) }
+  found = @log.scan(Tip {})
+  if change > found.entries.size and found.damage is some(damage) { fail damage }
+  counts = history.word_counts(found.entries[..change])
+  through = meeting else counts.size
+  if through > counts.size { fail Refusal.no_such_meeting(through, counts.size) }
+  Total { words: counts[..through].sum(), through }
 }
