@@ -9,8 +9,8 @@ import ./history { Ordinal, Version }
 import ./salvage { NothingLeft }
 import ./salvage_report
 import ./store {
-  CountsMismatch, DamagedHeader, DamagedText, DamagedVersion, Receipt, Refusal, Store, Total,
-  opened_on, reads_back,
+  Correction, CountsMismatch, DamagedHeader, DamagedText, DamagedVersion, Receipt, Refusal, Store,
+  Total, opened_on, reads_back,
 }
 
 // Only these functions write to the record, so no new code can get around their claims.
@@ -41,13 +41,18 @@ claim before CountsFile.read_page(_, _) { ChangeLog.append never called }
 data Options { folder: cli.File, command: Command }
 
 type Command =
-  | append(meeting: Meeting, file: cli.FileOrDash)   // add the next meeting's minutes
-  | correct(meeting: Meeting, file: cli.FileOrDash)  // replace a meeting's text
-  | total(meeting: Meeting?, Past)                   // count the words through a meeting, or in all
-  | show(meeting: Meeting, version: Ordinal?)        // print a meeting's latest text, or a version
-  | history(meeting: Meeting?)                       // list a meeting's changes, or all
-  | check                                            // recount every meeting, and verify the totals
-  | salvage(new: cli.File)                           // copy what can be read to a new folder
+  | append(meeting: Meeting, file: cli.FileOrDash)  // add the next meeting's minutes
+  | correct(meeting: Meeting, file: cli.FileOrDash, Guard)  // replace a meeting's text
+  | restore(meeting: Meeting, version: Ordinal, Guard)  // go back to a version's text
+  | total(meeting: Meeting?, Past)  // count the words through a meeting, or in all
+  | show(meeting: Meeting, version: Ordinal?)  // print a meeting's latest text, or a version
+  | history(meeting: Meeting?)  // list a meeting's changes, or all
+  | check  // recount every meeting, and verify the totals
+  | salvage(new: cli.File)  // copy what can be read to a new folder
+
+data Guard {
+  replaces: Ordinal?,  // change nothing unless this is the meeting's last version
+}
 
 data Past {
   as_of: Ordinal?,  // answer as just after this change
@@ -56,6 +61,7 @@ data Past {
 type Meeting = Size where it >= 1, "meetings are numbered from 1"
 
 Options is cli.Cli { folder as "FOLDER", command as "COMMAND" }
+Guard is cli.Cli { replaces as "--replaces VERSION" }
 Past is cli.Cli { as_of as "--as-of CHANGE" }
 
 // The minutes that were given couldn't be read.
@@ -129,6 +135,13 @@ fn describe(meeting: Meeting, receipt: Receipt) -> Text {
   "saved meeting {meeting}: {describe_words(receipt.words, receipt.words_before)}\n"
 }
 
+fn describe_correction(meeting: Meeting, correction: Correction) -> Text {
+  match correction {
+    :made(receipt) => describe(meeting, receipt)
+    :had_already(version) => "meeting {meeting} already had this correction, as version {version}\n"
+  }
+}
+
 fn describe_words(words: Int, words_before: Int?) -> Text {
   was = if words_before is some(before) { " (was {before.with_commas()})" } else { "" }
   words.with_noun("word") + was
@@ -196,10 +209,16 @@ fn run(folder: Path, command: Command) -> Answer {
         (edit record) => describe(meeting, record.append(meeting, text)),
       )
     }
-    :correct(meeting, file) => {
+    :correct(meeting, file, guard) => {
       text = read_minutes(file)
-      with_store(folder, (edit record) => describe(meeting, record.correct(meeting, text)))
+      with_store(folder, (edit record) => {
+        describe_correction(meeting, record.replace_version(meeting, text, guard.replaces))
+      })
     }
+    :restore(meeting, version, guard) => with_store(folder, (edit record) => {
+      text = record.version_text(meeting, version)
+      describe_correction(meeting, record.replace_version(meeting, text, guard.replaces))
+    })
     :total(meeting, Past { as_of: none }) => with_store(folder, (edit record) => {
       through = meeting else record.meetings()
       total_line(Total { words: record.total(through), through })
@@ -225,6 +244,8 @@ fn explain(refusal: Refusal) -> Text {
       "meeting {meeting} has no version {version}. The last is version {last}"
     :no_such_change(change, last) => "there's no change {change}. The last is {last}"
     :not_next(meeting, meetings) => "can't append meeting {meeting}. The next is {meetings + 1}"
+    :not_last_version(meeting, version, last) =>
+      "can't replace version {version} of meeting {meeting}. The last is version {last}"
     :has_other_text(meeting) =>
       "meeting {meeting} is already saved with other text. To replace it, use correct"
     :not_separate => "the new record needs a folder and files of its own, outside the old one's"

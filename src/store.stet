@@ -30,6 +30,7 @@ pub type Refusal =
   | no_such_version(meeting: Number, version: Int, last: Size)
   | no_such_change(change: Int, last: Size)
   | not_next(meeting: Number, meetings: Size)
+  | not_last_version(meeting: Number, version: Int, last: Size)
   | has_other_text(meeting: Number)
   | not_separate      // A salvage would write to the record that it reads.
   | has_other_record  // A salvage would write over another record.

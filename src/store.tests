@@ -507,3 +507,62 @@ test "the record agrees with a plain list, through crashes and damage" (steps: S
 
   expect_record(counts)
 }
+
+data Edit { meeting: u8, words: u8, replaces: u8?, loses_counts: Bool, cut_after: u8, seed: u8 }
+type Edits = List<Edit> where it.size <= 10
+
+// A plain list of the changes that were saved, each a meeting and its word count.
+type Past = List<(Number, Int)>
+
+fn versions_in(past: [(Number, Int)], meeting: Int) -> List<Int> {
+  past.filter(change => change.0 == meeting).map(change => change.1)
+}
+
+fn expect_past(past: Past) {
+  store = open("town")
+  listed = store.history(none)
+  expect listed.size == past.size
+  var latest = Map<Number, Int>()
+  for i, (meeting, count) in past {
+    earlier = versions_in(past[..i], meeting)
+    entry = listed[i].entry
+    expect entry.position == i + 1 and entry.meeting == meeting and entry.words == count
+    expect listed[i].number == earlier.size + 1 and listed[i].words_before == earlier.last()
+    expect store.history(meeting)[earlier.size] == listed[i]
+    expect store.version_text(meeting, earlier.size + 1) == text_of(count)
+    latest[meeting] = count
+    counts = latest.values()
+    expect store.total_as_of(i + 1, none) == Total { words: counts.sum(), through: counts.size }
+    expect store.total_as_of(i + 1, meeting).words == counts[..meeting].sum()
+  }
+}
+
+test "the past agrees with a plain list, through corrections, power cuts and rebuilds" (
+  edits: Edits,
+) {
+  var past: Past = []
+  for i, count in make_record(2) { past.push((i + 1, count)) }
+  for change in edits {
+    meeting: Number = change.meeting % 2 + 1
+    count: Int = change.words % 3
+    replaces: Ordinal? = change.replaces.map(n => Ordinal(n % 3 + 1))
+    if change.loses_counts { io.remove("town/counts") }
+    Disk.power_loss_after = change.cut_after % 32
+    var is_answered = false
+    {
+      var store = open("town")
+      _ = store.replace_version(meeting, text_of(count), replaces)
+      is_answered = true
+      store.save_counts()
+    } catch _ {}
+
+    Disk.restart(change.seed)
+    own = versions_in(past, meeting)
+    is_due = own.last() != count and (replaces is none or replaces == own.size)
+    if is_due and (is_answered or open("town").log.tip.position > past.size) {
+      past.push((meeting, count))
+    }
+
+    expect_past(past)
+  }
+}

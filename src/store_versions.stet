@@ -7,6 +7,11 @@ pub data DamagedVersion { meeting: Number, version: Int }
 // The words in a meeting and all those before it.
 pub data Total { words: Int, through: Size }
 
+// What a correction did that may have named the version to replace.
+pub type Correction =
+  | made(Receipt)
+  | had_already(version: Int)  // It's a repeat of the one that made this version.
+
 // Returns this meeting's versions, or every meeting's, oldest first.
 pub fn Store.history(self, meeting: Number?) -> List<Version> {
   if meeting is some(number) { @check_has(number) }
@@ -41,4 +46,23 @@ pub fn Store.total_as_of(self, change: Ordinal, meeting: Number?) -> Total {
   through = meeting else counts.size
   if through > counts.size { fail Refusal.no_such_meeting(through, counts.size) }
   Total { words: counts[..through].sum(), through }
+}
+
+// Like `correct`, but changes nothing if `replaces` isn't the meeting's last version.
+pub fn Store.replace_version(
+  edit self,
+  meeting: Number,
+  text: Str,
+  replaces: Ordinal?,
+) -> Correction {
+  some(version) = replaces else return :made(@correct(meeting, text))
+  @check_has(meeting)
+  @check_tip_confirmed()
+  own = @log.entries_after(Tip {}).filter(entry => entry.meeting == meeting)
+  if version == own.size { return :made(@correct(meeting, text)) }
+  if own.get(version) is some(next) and @whole_text(next) is some(saved) and saved == text {
+    return :had_already(version + 1)
+  }
+
+  fail Refusal.not_last_version(meeting, version, own.size)
 }
