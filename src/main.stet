@@ -9,8 +9,8 @@ import ./history { Ordinal, Version }
 import ./salvage { NothingLeft }
 import ./salvage_report
 import ./store {
-  Correction, CountsMismatch, DamagedHeader, DamagedText, DamagedVersion, Receipt, Refusal, Store,
-  Total, opened_on, reads_back,
+  Correction, CountsMismatch, DamagedHeader, DamagedHistory, DamagedText, DamagedVersion, Receipt,
+  Refusal, Store, Total, opened_on, reads_back,
 }
 
 // Only these functions write to the record, so no new code can get around their claims.
@@ -257,10 +257,18 @@ fn report(exit: Exit, message: Str) -> u8 {
   io.report(exit.code, "minutes: {system.unquoted_line(message)}")
 }
 
+const counts_advice = "the counts don't go with the log. Restore the right log, or if it is right, remove the file counts"
+
 const salvage_advice = "To copy what can still be read to a new folder, use salvage"
 
 fn report_log_damage(damage: Damaged) -> u8 {
   report(:damaged, "the log is damaged at byte {damage.at}. {salvage_advice}")
+}
+
+fn report_damaged_history(damage: DamagedHistory) -> u8 {
+  if damage.has_wrong_counts { _ = report(:damaged, counts_advice) }
+  names = damage.versions.map(version => name_version(version.entry.meeting, version.number))
+  report(:damaged, "the text is damaged in {names.join("; ")}. {salvage_advice}")
 }
 
 fn main() -> u8 {
@@ -279,18 +287,16 @@ fn main() -> u8 {
       DamagedHeader(header) => report_log_damage(header.cause)
       DamagedText(damage) => report(
         :damaged,
-        "the text of meeting {damage.meeting} is damaged. To replace it, use correct",
+        "the text of meeting {damage.meeting} is damaged. To replace it, use correct. Then use salvage, as the damaged version stays in the log",
       )
       DamagedVersion(damage) => report(
         :damaged,
         "the text of {name_version(damage.meeting, damage.version)} is damaged. {salvage_advice}",
       )
+      DamagedHistory(damage) => report_damaged_history(damage)
       NothingLeft(_) =>
         report(:damaged, "no text in the log can be read, so there's nothing to salvage")
-      CountsMismatch(_) => report(
-        :damaged,
-        "the counts don't go with the log. Restore the right log, or if it is right, remove the file counts",
-      )
+      CountsMismatch(_) => report(:damaged, counts_advice)
     }
   }
 

@@ -26,6 +26,10 @@ fn log_damage(at: Int) -> Text {
   "the log is damaged at byte {at}. To copy what can still be read to a new folder, use salvage"
 }
 
+fn latest_damage(meeting: Int) -> Text {
+  "the text of meeting {meeting} is damaged. To replace it, use correct. Then use salvage, as the damaged version stays in the log"
+}
+
 fn append_two_meetings() {
   expect_prints("town append 1 january", "saved meeting 1: 5 words\n")
   expect_prints("town append 2 february", "saved meeting 2: 2 words\n")
@@ -101,11 +105,13 @@ test "damage is reported by the commands that meet it" with scenarios {
     var log = read_file_bytes("town/log") else panic("there's no log")
     log[log.size - 1] ^= 1
     write_file("town/log", log)
-    message = "the text of meeting 2 is damaged. To replace it, use correct"
+    message = latest_damage(2)
     expect_fails("town show 2", 4, message)
     expect_fails("town check", 4, message)
     expect_prints("town correct 2 february", "saved meeting 2: 2 words (was 2)\n")
-    expect_prints("town check", "ok: 7 words in 2 meetings\n")
+    expect_fails("town check", 4, "the text is damaged in meeting 2, version 1. {salvage_advice}")
+    _ = run_command("town salvage rescued")
+    expect_prints("rescued check", "ok: 7 words in 2 meetings\n")
 
     write_file("town/log", log[..8200])
     expect_fails("town total", 4, log_damage(8200))
@@ -409,15 +415,19 @@ test "wherever the log is damaged, the advice that a command gives gets the cler
       expect answer.exit_code == 4
       if header_offsets.first_where(start => start <= at < start + 64) is some(header_at) {
         expect answer.stderr == "minutes: {log_damage(header_at)}\n"
-        _ = run_command("town salvage new{at}")
-        expect run_command("new{at} check").exit_code == 0
+      } else if at < header_offsets[1] {
+        expect command == "check"
+        expect answer.stderr
+          == "minutes: the text is damaged in meeting 1, version 1. {salvage_advice}\n"
       } else {
         meeting = if at < header_offsets[2] { 2 } else { 1 }
-        expect answer.stderr
-          == "minutes: the text of meeting {meeting} is damaged. To replace it, use correct\n"
-        _ = run_command("town correct {meeting} january")
-        expect run_command("town check").exit_code == 0
+        expect answer.stderr == "minutes: {latest_damage(meeting)}\n"
+        expect run_command("town correct {meeting} january").exit_code == 0
+        expect_prints("town show {meeting}", "Called to order.\nBudget approved.\n")
       }
+
+      _ = run_command("town salvage new{at}")
+      expect run_command("new{at} check").exit_code == 0
     }
   })
 }
@@ -659,5 +669,15 @@ test "of two commands at once that replace the same version, only one does" with
   with_tool(() => {
     append_and_correct()
     check_concurrent("town restore 1 1 --replaces 2", other, reads: reads + ["town history"])
+  })
+}
+
+test "check names every damaged version, in order" with scenarios {
+  with_tool(() => {
+    append_and_correct()
+    expect_prints("town restore 1 1", "saved meeting 1: 5 words (was 3)\n")
+    flip_bits(header_offsets.map(at => at + 64))
+    names = "meeting 1, version 1; meeting 1, version 2; meeting 2, version 1"
+    expect_fails("town check", 4, "the text is damaged in {names}. {salvage_advice}")
   })
 }

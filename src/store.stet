@@ -38,11 +38,17 @@ pub type Refusal =
 // The counts file doesn't go with the log, as when the log was removed or an older one put back.
 pub data CountsMismatch {}
 
-// A meeting's latest text is damaged under a sound header, so a correction mends the record.
+// A meeting's latest text is damaged under a sound header, so a correction can replace it.
 pub data DamagedText { meeting: Number }
 
 // The header of a meeting's latest text is damaged. No correction makes that log sound again.
 pub data DamagedHeader { cause: Damaged }
+
+// `check` found a damaged text that had been replaced. Only a salvage gets rid of that.
+pub data DamagedHistory {
+  versions: List<Version>,  // all whose texts are damaged, in order of meeting and version
+  has_wrong_counts: Bool,
+}
 
 // What an append or a correction did.
 pub data Receipt {
@@ -331,15 +337,33 @@ fn Store.read_text(self, meeting: Number, text_at: Number) -> Text {
   }
 }
 
-// Counts every meeting's latest text again, and compares each running total with the tree's.
-// Returns the total of them all.
+// Verifies every text and every running total. Returns the words in all the latest texts.
 pub fn Store.check(edit self) -> Int {
   claim every log: List<Entry> {
     if is_in_step(old self, log) and reads_back(log) { is_in_step(self, log) }
   }
 
-  var latest = Map<Number, Number>()  // where each meeting's text is, in the meetings' order
-  for entry in @log.entries_after(Tip {}) { latest[entry.meeting] = entry.text_at }
+  saved = @log.entries_after(Tip {})
+  var latest = Map<Number, Number>()
+  for entry in saved { latest[entry.meeting] = entry.text_at }
+  replaced = saved.filter(entry => latest[entry.meeting] != entry.text_at)
+  if not replaced.any(entry => @whole_text(entry) is none) { return @check_latest(latest) }
+
+  var has_wrong_counts = false
+  {
+    _ = @check_latest(latest) catch CountsMismatch(_) { has_wrong_counts = true }
+  } catch DamagedText(_) {}  // It's named with the others.
+
+  damaged = history.versions(saved).filter(version => @whole_text(version.entry) is none)
+  fail DamagedHistory {
+    versions: damaged.sorted_by(version => version.entry.meeting),
+    has_wrong_counts,
+  }
+}
+
+// Counts every meeting's latest text again, and compares each running total with the tree's.
+// `latest` has where those texts are, in the meetings' order.
+fn Store.check_latest(edit self, latest: Map<Number, Number>) -> Int {
   @load(@page_numbers())
 
   var total = 0

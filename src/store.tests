@@ -229,7 +229,7 @@ test "a damaged text is reported, and a correction replaces it" {
   expect open("town").check() fails DamagedText { meeting: 3 }
   correct_and_save(3, 2)
   expect_record(counts)
-  expect open("town").check() == counts.sum()
+  expect open("town").check() fails DamagedHistory { has_wrong_counts: false, .. }
 }
 
 // No crash leaves this, but a disk that lies about its syncs can.
@@ -264,6 +264,14 @@ test "check finds a stale page, even while it rebuilds a damaged one" {
   _ = open("town").append(72, "")
   correct_and_lose_page(65, "", page: 1)  // That page now lacks a slot, so it counts as damaged.
   expect open("town").check() fails CountsMismatch {}
+}
+
+test "a damaged text that was replaced doesn't hide a stale page from check" {
+  _ = make_record(3)
+  correct_and_lose_page(2, "nay nay", page: 0)
+  text_at = open("town").history(2)[0].entry.text_at
+  Fs.files["town/log"][text_at] ^= 1
+  expect open("town").check() fails DamagedHistory { has_wrong_counts: true, .. }
 }
 
 fn last_change() -> entries.Change? {
