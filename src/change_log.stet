@@ -86,8 +86,8 @@ pub fn Header.of(entry: Entry, text: Str) -> Header {
 
 fn Header.numbers(self) -> [Int; header_numbers] {
   (kind, amount) = match @entry.change {
-    :append(partial_sum) => (1, partial_sum)
-    :correct(difference) => (2, difference)
+    :append(partial_sum) => (if @entry.is_lost { 3 } else { 1 }, partial_sum)
+    :correct(difference) => (if @entry.is_lost { 4 } else { 2 }, difference)
   }
 
   [@entry.position, @entry.meeting, @entry.words, kind, amount, @text_size, Int(@text_checksum)]
@@ -101,8 +101,8 @@ pub fn Header.decode(at: Size, bytes: [u8]) -> Header? {
   numbers = try blocks.decode(at, bytes)
   [position, meeting, words, kind, amount, text_size, text_checksum] = numbers else return none
   change: Change = match kind {
-    1 => :append(amount)
-    2 => :correct(amount)
+    1 | 3 => :append(amount)
+    2 | 4 => :correct(amount)
     else => return none
   }
 
@@ -112,6 +112,7 @@ pub fn Header.decode(at: Size, bytes: [u8]) -> Header? {
     words: try Size.of(words),
     change,
     text_at: try Number.of(at + header_size),
+    is_lost: kind is 3 | 4,
   }
 
   Header { entry, text_size: try Size.of(text_size), text_checksum: try u32.of(text_checksum) }
@@ -316,14 +317,14 @@ pub fn ChangeLog.text(self, at: Number) -> Text {
 // Returns the word count that was saved with that text, or none if its header is damaged.
 pub fn ChangeLog.words(self, at: Number) -> Size? { (try @header_before(at)).entry.words }
 
-// Whether a later entry is found for that text's meeting. This reads each header from there to the
+// Whether a later text is found for that text's meeting. This reads each header from there to the
 // tip, or to one that's damaged.
 pub fn ChangeLog.is_replaced(self, text_at: Number) -> Bool {
   own = @header_before(text_at) else return false
   var at = text_at + own.text_size
   while at < @tip.end {
     later = Header.read(@file, at) else return false
-    if later.entry.meeting == own.entry.meeting { return true }
+    if later.entry.meeting == own.entry.meeting and not later.entry.is_lost { return true }
     at = later.entry.text_at + later.text_size
   }
 

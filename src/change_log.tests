@@ -111,14 +111,15 @@ fn rewrite(at: Size, count: Size, index: Size, number: Int) {
   blocks.write(io.open_to_write("log"), at, numbers)
 }
 
-table BadHeader    | index: Size | number: Int {
-  repeats_position | 0           | 1
-  skips_position   | 0           | 3
-  corrects_unknown | 1           | 2
-  negative_words   | 2           | -1
-  appends_again    | 3           | 1
-  unknown_kind     | 3           | 3
-  runs_past_tip    | 5           | 1 << 50
+table BadHeader     | index: Size | number: Int {
+  repeats_position  | 0           | 1
+  skips_position    | 0           | 3
+  corrects_unknown  | 1           | 2
+  negative_words    | 2           | -1
+  appends_again     | 3           | 1
+  lost_append_again | 3           | 3
+  unknown_kind      | 3           | 5
+  runs_past_tip     | 5           | 1 << 50
 }
 
 test "an entry that can't be right is reported, even with a good checksum" {

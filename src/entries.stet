@@ -5,9 +5,12 @@ import ./fenwick { Number }
 pub data Entry {
   position: Number,  // 1 for the log's first entry, 2 for its second, and so on
   meeting: Number,
-  words: Size,  // in the meeting's new text
+  words: Size,  // in the meeting's text after this change
   change: Change,
-  text_at: Number,  // where that text is in the log's file
+  text_at: Number,  // where its own text is in the log's file
+  // A salvage couldn't read its text, and has saved an empty one to keep its numbers. A meeting
+  // only gets that text if this is its first version.
+  is_lost: Bool = false,
 }
 
 // Each case has all that a page needs. A page mustn't work anything out from other pages, since
@@ -29,7 +32,13 @@ pub spec fn texts_after(log: [Entry]) -> [Int] {
   claim result.size == counts_after(log).size
 
   entry = log.last() else return []
-  with_meeting(texts_after(log[..log.size - 1]), entry.meeting, entry.text_at)
+  with_text(texts_after(log[..log.size - 1]), entry)
+}
+
+// Gives a meeting this entry's text, unless it's a lost correction.
+pub spec fn with_text(texts: [Int], entry: Entry) -> [Int] {
+  if entry.is_lost and entry.meeting <= texts.size { return texts }
+  with_meeting(texts, entry.meeting, entry.text_at)
 }
 
 // Gives a meeting this value, or adds it if it's new.

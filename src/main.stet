@@ -9,8 +9,8 @@ import ./history { Ordinal, Version }
 import ./salvage { NothingLeft }
 import ./salvage_report
 import ./store {
-  Correction, CountsMismatch, DamagedHeader, DamagedHistory, DamagedText, DamagedVersion, Receipt,
-  Refusal, Store, Total, opened_on, reads_back,
+  Correction, CountsMismatch, DamagedHeader, DamagedHistory, DamagedText, DamagedVersion,
+  LostVersion, Receipt, Refusal, Store, Total, opened_on, reads_back,
 }
 
 // Only these functions write to the record, so no new code can get around their claims.
@@ -155,7 +155,7 @@ fn name_version(meeting: Int, version: Int) -> Text { "meeting {meeting}, versio
 
 fn history_line(version: Version) -> Text {
   entry = version.entry
-  words = describe_words(entry.words, version.words_before)
+  words = if entry.is_lost { "lost" } else { describe_words(entry.words, version.words_before) }
   "change {entry.position}: {name_version(entry.meeting, version.number)}: {words}\n"
 }
 
@@ -294,6 +294,10 @@ fn main() -> u8 {
         "the text of {name_version(damage.meeting, damage.version)} is damaged. {salvage_advice}",
       )
       DamagedHistory(damage) => report_damaged_history(damage)
+      LostVersion(lost) => report(
+        :damaged,
+        "the text of {name_version(lost.meeting, lost.version)} was lost before this record was salvaged",
+      )
       NothingLeft(_) =>
         report(:damaged, "no text in the log can be read, so there's nothing to salvage")
       CountsMismatch(_) => report(:damaged, counts_advice)

@@ -1,5 +1,5 @@
 // One page of the Fenwick tree, and how it absorbs a log entry.
-import ./entries { Entry, counts_after, is_right_change, texts_after, with_meeting }
+import ./entries { Entry, counts_after, is_right_change, texts_after, with_meeting, with_text }
 import ./fenwick { Number }
 
 pub const slots_per_page = 63
@@ -57,7 +57,7 @@ pub spec fn has_absorbed(was: Page, now: Page, entry: Entry) -> Bool {
     if matches(was, counts) and is_right_change(counts, entry.meeting, entry.words, entry.change) {
       matches(now, with_meeting(counts, entry.meeting, entry.words)) and every texts: List<Int> {
         if texts.size == counts.size and points_to(was, texts) {
-          points_to(now, with_meeting(texts, entry.meeting, entry.text_at))
+          points_to(now, with_text(texts, entry))
         }
       }
     }
@@ -74,7 +74,7 @@ pub fn Page.absorb(edit self, entry: Entry) {
   match entry.change {
     :append(sum) => if is_here { @slots.push(Slot { sum, text_at: entry.text_at }) }
     :correct(difference) => {
-      if is_here { @slots[index_of(entry.meeting)].text_at = entry.text_at }
+      if is_here and not entry.is_lost { @slots[index_of(entry.meeting)].text_at = entry.text_at }
       @shift(entry.meeting, difference)
     }
   }

@@ -345,7 +345,10 @@ pub fn Store.check(edit self) -> Int {
 
   saved = @log.entries_after(Tip {})
   var latest = Map<Number, Number>()
-  for entry in saved { latest[entry.meeting] = entry.text_at }
+  for entry in saved {
+    if not (entry.is_lost and latest.has(entry.meeting)) { latest[entry.meeting] = entry.text_at }
+  }
+
   replaced = saved.filter(entry => latest[entry.meeting] != entry.text_at)
   if not replaced.any(entry => @whole_text(entry) is none) { return @check_latest(latest) }
 

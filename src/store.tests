@@ -574,3 +574,41 @@ test "the past agrees with a plain list, through corrections, power cuts and reb
     expect_past(past)
   }
 }
+
+// Makes a record in which meeting 1 has lost its second version, and meeting 2 its only one.
+fn make_record_with_losses() {
+  texts: List<Text> = ["all present", "", ""]
+  log = [
+    Entry { position: 1, meeting: 1, words: 2, change: :append(2), text_at: 8256 },
+    Entry { position: 2, meeting: 2, words: 0, change: :append(2), text_at: 8331, is_lost: true },
+    Entry { position: 3, meeting: 1, words: 2, change: :correct(0), text_at: 8395, is_lost: true },
+  ]
+
+  io.make_folders("town")
+  headers = log.map(entry => change_log.Header.of(entry, texts[entry.position - 1]))
+  change_log.create_with("town/log", headers, i => copy texts[i])
+  open("town").save_counts()
+}
+
+test "a lost version can't be read, and leaves its meeting's text as it was" {
+  make_record_with_losses()
+  var store = open("town")
+  expect store.version_text(1, 2) fails LostVersion { meeting: 1, version: 2 }
+  expect store.version_text(2, 1) fails LostVersion { meeting: 2, version: 1 }
+  expect store.text(1) == "all present" and store.text(2) == ""
+  expect store.total(2) == 2 and store.total_as_of(3, none).words == 2 and store.check() == 2
+  expect not store.correct(1, "all present").is_new
+  expect store.unsaved.is_empty()  // So the pages weren't taken to be stale.
+}
+
+test "a lost version counts for --replaces, but doesn't pass for any text" {
+  make_record_with_losses()
+  var store = open("town")
+  for text in ["", "all present"] {
+    expect store.replace_version(1, text, 1) fails Refusal.not_last_version(1, 1, 2)
+  }
+
+  expect store.replace_version(1, "", 2)
+    == :made(Receipt { is_new: true, words: 0, words_before: 2 })
+  expect store.version_text(1, 3) == ""
+}

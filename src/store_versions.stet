@@ -4,6 +4,9 @@ part of store
 // A version's text is damaged under a sound header.
 pub data DamagedVersion { meeting: Number, version: Int }
 
+// A version's text was lost before the salvage that made this record.
+pub data LostVersion { meeting: Number, version: Int }
+
 // The words in a meeting and all those before it.
 pub data Total { words: Int, through: Size }
 
@@ -29,7 +32,9 @@ pub fn Store.version_text(self, meeting: Number, version: Ordinal) -> Text {
     fail Refusal.no_such_version(meeting, version, own.size)
   }
 
-  @whole_text(own[version - 1]) else fail DamagedVersion { meeting, version }
+  entry = own[version - 1]
+  if entry.is_lost { fail LostVersion { meeting, version } }
+  @whole_text(entry) else fail DamagedVersion { meeting, version }
 }
 
 // Returns none if the entry's text is damaged.
@@ -60,7 +65,10 @@ pub fn Store.replace_version(
   @check_tip_confirmed()
   own = @log.entries_after(Tip {}).filter(entry => entry.meeting == meeting)
   if version == own.size { return :made(@correct(meeting, text)) }
-  if own.get(version) is some(next) and @whole_text(next) is some(saved) and saved == text {
+  if own.get(version) is some(next)
+      and not next.is_lost
+      and @whole_text(next) is some(saved)
+      and saved == text {
     return :had_already(version + 1)
   }
 
