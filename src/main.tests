@@ -270,8 +270,11 @@ fn expect_salvage(flipped: [Int], exit_code: Int, report: [Str]) {
   })
 }
 
-test "salvage doesn't report a lost text that had been replaced" with scenarios {
-  expect_salvage([header_offsets[0] + each(3, 64)], 0, ["salvaged 2 meetings: 5 words"])
+test "salvage reports a lost text that had been replaced" with scenarios {
+  expect_salvage([header_offsets[0] + each(3, 64)], 4, [
+    "meeting 1, version 1: earlier text lost",
+    "salvaged 2 meetings: 5 words",
+  ])
 }
 
 test "salvage reports each meeting that lost its latest text, in order" with scenarios {
@@ -679,5 +682,51 @@ test "check names every damaged version, in order" with scenarios {
     flip_bits(header_offsets.map(at => at + 64))
     names = "meeting 1, version 1; meeting 1, version 2; meeting 2, version 1"
     expect_fails("town check", 4, "the text is damaged in {names}. {salvage_advice}")
+  })
+}
+
+test "a salvaged record keeps the numbers of its lost versions" with scenarios {
+  with_tool(() => {
+    append_and_correct()
+    expect run_command("town append 3 -", input: "").exit_code == 0
+    flip_bits([header_offsets[1] + each(3, 64), header_offsets[2] + 64])
+    expect run_command("town salvage rescued").exit_code == 4
+    for command in ["show 1 2", "restore 1 2"] {
+      expect_fails(
+        "rescued {command}",
+        4,
+        "the text of meeting 1, version 2 was lost before this record was salvaged",
+      )
+    }
+
+    expect_prints("rescued show 1", "Called to order.\nBudget approved.\n")
+    expect_prints("rescued correct 1 fixed --replaces 2", "saved meeting 1: 3 words (was 5)\n")
+    expect_prints("rescued salvage again", "salvaged 3 meetings: 3 words\n")
+    expect_lines("again history", [
+      "change 1: meeting 1, version 1: 5 words",
+      "change 2: meeting 2, version 1: lost",
+      "change 3: meeting 1, version 2: lost",
+      "change 4: meeting 3, version 1: 0 words",
+      "change 5: meeting 1, version 3: 3 words (was 5)",
+    ])
+  })
+}
+
+test "the text that a lost version left in place still counts as the latest" with scenarios {
+  with_tool(() => {
+    append_and_correct()
+    flip_bits([header_offsets[2] + 64])
+    expect run_command("town salvage rescued").exit_code == 4
+    var log = read_file_bytes("rescued/log") else panic("there's no log")
+    log[header_offsets[0] + 64] ^= 1
+    write_file("rescued/log", log)
+    expect_fails("rescued check", 4, latest_damage(1))
+    answer = run_command("rescued salvage again")
+    expect answer.exit_code == 4
+      and answer.stdout.lines() == [
+        "meeting 1, version 1: earlier text lost",
+        "meeting 1: lost, left empty",
+        "salvaged 2 meetings: 2 words",
+      ]
   })
 }

@@ -5,14 +5,19 @@ import ./remains { Found }
 
 // One entry of the new log.
 pub data Step {
+  position: Size,  // in the old log
   meeting: Number,
-  source: Found?,  // none if it only holds the place of a meeting whose first text is lost
+  words: Size,     // that the meeting has after it
+  source: Found?,  // none for a lost version
 }
 
 pub data Meeting {
-  text_position: Size = 0,  // in the old log, of its latest whole text, or 0 if there's none
-  words: Size = 0,          // in that text
-  has_lost_latest: Bool = true,
+  text_position: Size = 0,        // in the old log, of its latest whole text, or 0 if there's none
+  words: Size = 0,                // in that text
+  has_lost_latest: Bool = false,  // whether the old record had a later text than that
+  versions: Size = 0,
+  // its lost versions, but for those that a salvage had marked already
+  newly_lost: List<Size> = [],
 }
 
 // The last change that may have been a correction to an unknown meeting.
@@ -22,18 +27,19 @@ pub type Rescue {
   pub readonly steps: List<Step> = [],
   pub readonly meetings: List<Meeting> = [],
   pub readonly is_end_known: Bool,
-  position: Size = 0,     // how far it has got in the old log
-  unexplained: Size = 0,  // lost changes that may yet turn out to be appends
-  last_lost: Size = 0,    // the position of the last lost change
+  position: Size = 0,                  // how far it has got in the old log
+  unexplained: Deque<Size> = Deque(),  // the lost changes that may yet turn out to be appends
   doubt: Doubt = Doubt {},
 }
 
-// Whether each step gives its meeting an empty text, or a whole one that was found for that
-// meeting.
+// Whether each step is a lost version, or has a whole text that was found for its meeting.
 spec fn has_only_own_texts(steps: [Step], found: [Found]) -> Bool {
   every step in steps {
     if step.source is some(source) {
-      found.has(source) and source.words is not none and source.header.entry.meeting == step.meeting
+      found.has(source)
+        and source.words is not none
+        and source.header.entry.meeting == step.meeting
+        and not source.header.entry.is_lost
     }
   }
 }
@@ -62,57 +68,65 @@ pub fn plan(found: [Found], tip: Tip?) -> Rescue {
   }
 
   rescue.rule_out_more_appends()
+  rescue.steps.sort_by(step => step.position)  // A lost append only comes to light afterward.
   rescue
 }
 
 // An entry whose meeting can't be right counts as lost, even though its checksum is good.
 fn Rescue.can_come_next(self, meeting: Number, is_append: Bool) -> Bool {
-  most = @meetings.size + @unexplained
+  most = @meetings.size + @unexplained.size
   if is_append { @meetings.size < meeting <= most + 1 } else { meeting <= most }
 }
 
 fn Rescue.lose_through(edit self, position: Size) {
-  if position <= @position { return }
-  @unexplained += position - @position
-  @last_lost = position
-  @position = position
+  while @position < position {
+    @position += 1
+    @unexplained.push_back(@position)
+  }
 }
 
 // Takes the earliest unexplained changes for the appends that made this many meetings. That's the
 // worst case, since a later correction could be for more meetings.
 fn Rescue.add_lost_meetings(edit self, count: Size) {
-  while @meetings.size < count and @unexplained > 0 {
+  while @meetings.size < count and @unexplained.pop_front() is some(position) {
     @meetings.push(Meeting {})
-    @steps.push(Step { meeting: @meetings.size, source: none })
-    @unexplained -= 1
+    @lose_version(position, @meetings.size)
   }
 }
 
 fn Rescue.rule_out_more_appends(edit self) {
-  if @unexplained > 0 {
-    @doubt = Doubt { position: @last_lost, meetings: @meetings.size }
-  }
-
-  @unexplained = 0
+  position = @unexplained.last() else return
+  @doubt = Doubt { position, meetings: @meetings.size }
+  @unexplained.clear()
 }
 
 fn Rescue.add(edit self, source: Found) {
   entry = source.header.entry
   @position = entry.position
-  is_new = entry.meeting > @meetings.size
-  if is_new { @meetings.push(Meeting {}) }
-  if source.words is some(words) {
-    @meetings[entry.meeting - 1] = Meeting {
-      text_position: entry.position,
-      words,
-      has_lost_latest: false,
-    }
-
-    @steps.push(Step { meeting: entry.meeting, source })
+  if entry.meeting > @meetings.size { @meetings.push(Meeting {}) }
+  if entry.is_lost {
+    @add_version(entry.position, entry.meeting, none)
+  } else if source.words is some(words) {
+    edit meeting = @meetings[entry.meeting - 1]
+    meeting.text_position = entry.position
+    meeting.words = words
+    meeting.has_lost_latest = false
+    @add_version(entry.position, entry.meeting, source)
   } else {
-    @meetings[entry.meeting - 1].has_lost_latest = true
-    if is_new { @steps.push(Step { meeting: entry.meeting, source: none }) }
+    @lose_version(entry.position, entry.meeting)
   }
+}
+
+fn Rescue.add_version(edit self, position: Size, meeting: Number, source: Found?) {
+  @meetings[meeting - 1].versions += 1
+  @steps.push(Step { position, meeting, words: @meetings[meeting - 1].words, source })
+}
+
+fn Rescue.lose_version(edit self, position: Size, number: Number) {
+  @add_version(position, number, none)
+  edit meeting = @meetings[number - 1]
+  meeting.has_lost_latest = true
+  meeting.newly_lost.push(meeting.versions)
 }
 
 // Returns the meetings whose text may have been replaced by a lost correction.

@@ -60,7 +60,11 @@ test "every whole change is kept, and a meeting has its latest text or there's a
     if has_tip { expect rescue.meetings.size == meetings_in(history) }
 
     var latest = Map<Int, Int>()
-    for step in rescue.steps { latest[step.meeting] = step.old_position() }
+    for step in rescue.steps {
+      if step.source is none and latest.has(step.meeting) { continue }
+      latest[step.meeting] = step.old_position()
+    }
+
     expect latest.keys() == List.filled_by(rescue.meetings.size, i => i + 1)
     for i, meeting in rescue.meetings {
       expect latest[i + 1] == last_whole(history, harms, i + 1)
@@ -90,8 +94,10 @@ test "a meeting is only in doubt if some history that leaves the same entries ha
 
 test "with no tip, a last change that isn't whole only shows that those before it were saved" {
   rescue = plan(found_in([1, 2, 3], [:whole, :header, :text]), none)
-  expect rescue.meetings
-    == [Meeting { text_position: 1, words: 1, has_lost_latest: false }, Meeting {}]
+  expect rescue.meetings == [
+    Meeting { text_position: 1, words: 1, versions: 1 },
+    Meeting { has_lost_latest: true, versions: 1, newly_lost: [1] },
+  ]
   expect rescue.doubtful_meetings().is_empty()
 }
 
@@ -108,4 +114,10 @@ test "an entry whose meeting can't be right counts as lost" {
   found[index].header.entry.meeting = meeting
   harms[index] = :header
   expect plan(found, tip_of(history)) == plan(found_in(history, harms), tip_of(history))
+}
+
+test "a lost append keeps its place, though only a later change shows what it was" {
+  history = [1, 2, 1, 3]
+  rescue = plan(found_in(history, [:whole, :header, :whole, :whole]), tip_of(history))
+  expect rescue.steps.map(step => Int(step.meeting)) == history
 }

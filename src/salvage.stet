@@ -93,9 +93,10 @@ fn headers_for(steps: [Step]) -> List<Header> {
     entry = Entry {
       position: i + 1,
       meeting: step.meeting,
-      words: step.source?.words else 0,
+      words: step.words,
       change: :append(0),  // It's worked out below.
       text_at: end + header_size,
+      is_lost: step.source is none,
     }
 
     header = match step.source {

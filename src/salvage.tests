@@ -2,6 +2,7 @@ import crc
 import file_details
 import system { FakeDisk }
 import ./blocks
+import ./salvage_report
 
 with Fs, Disk, FileInfo, FileControl = FakeDisk.new()
 
@@ -110,6 +111,11 @@ test "whatever the damage, the new record has the changes that it missed, and pa
   _ = store.open("new").check()
   if plan.is_end_known { expect store.open("new").meetings() == meetings }
   expect make_log("town", "new") == plan
+  expect store.open("new").history(none).count(version => not version.entry.is_lost) == whole.size
+
+  // A second salvage keeps the lost versions, and has nothing to report.
+  expect salvage_report.warnings(make_log("new", "newer")).is_empty()
+  expect Fs.files["newer/log"] == Fs.files["new/log"]
   for name, bytes in files { expect Fs.files[name] == bytes }
 }
 

@@ -6,6 +6,12 @@ import ./rescue { Rescue }
 pub fn warnings(rescue: Rescue) -> List<Text> {
   var lines = List<Text>()
   for i, meeting in rescue.meetings {
+    for version in meeting.newly_lost {
+      if version < meeting.versions {
+        lines.push("meeting {i + 1}, version {version}: earlier text lost\n")
+      }
+    }
+
     if not meeting.has_lost_latest { continue }
     fate = if meeting.text_position == 0 {
       "lost, left empty"

@@ -96,5 +96,6 @@ damage_headers(8192 + 64 * (n - 1) + 4 * totals[n - 1] for n in lost)
 damage_headers([long_header_at])
 words -= sum(meeting % 5 for meeting in lost)
 report = "".join(f"meeting {meeting}: lost, left empty\n" for meeting in lost)
+report += "meeting 100001, version 1: earlier text lost\n"
 expect("salvage half", f"{report}salvaged 100,001 meetings: {words:,} words\n", exit_code=4)
 expect("show 100001", long_text + "x", folder="half")
