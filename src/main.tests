@@ -259,6 +259,10 @@ fn append_and_correct() {
   expect_prints("town correct 1 fixed", "saved meeting 1: 3 words (was 5)\n")
 }
 
+fn shift_warning(change: Int) -> Text {
+  "a lost change couldn't be placed, so change and version numbers may have shifted from change {change} on"
+}
+
 fn expect_salvage(flipped: [Int], exit_code: Int, report: [Str]) {
   with_tool(() => {
     append_and_correct()
@@ -288,6 +292,7 @@ test "salvage reports each meeting that lost its latest text, in order" with sce
 test "salvage says which meetings a lost correction may have been for" with scenarios {
   expect_salvage([header_offsets[2]], 4, [
     "a lost change may have been a correction, so meetings 1 to 2 may be out of date",
+    shift_warning(3),
     "salvaged 2 meetings: 7 words",
   ])
 }
@@ -728,5 +733,22 @@ test "the text that a lost version left in place still counts as the latest" wit
         "meeting 1: lost, left empty",
         "salvaged 2 meetings: 2 words",
       ]
+  })
+}
+
+test "salvage says that numbers may have shifted, even if no text is out of date" with scenarios {
+  with_tool(() => {
+    append_and_correct()
+    for meeting in 1..=2 {
+      expect run_command("town correct {meeting} january").exit_code == 0
+    }
+
+    flip_bits([header_offsets[2]])
+    stdout = "{shift_warning(3)}\nsalvaged 2 meetings: 10 words\n"
+    expect run_command("town salvage rescued") == CommandResult { exit_code: 4, stdout }
+    expect_lines("rescued history 1", [
+      "change 1: meeting 1, version 1: 5 words",
+      "change 3: meeting 1, version 2: 5 words (was 5)",
+    ])
   })
 }

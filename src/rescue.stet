@@ -27,8 +27,10 @@ pub type Rescue {
   pub readonly steps: List<Step> = [],
   pub readonly meetings: List<Meeting> = [],
   pub readonly is_end_known: Bool,
-  position: Size = 0,                  // how far it has got in the old log
-  unexplained: Deque<Size> = Deque(),  // the lost changes that may yet turn out to be appends
+  pub readonly shifted_from: Size? = none,  // the first change that may not have kept its numbers
+  position: Size = 0,                       // how far it has got in the old log
+  unexplained: Deque<Size> = Deque(),       // the lost changes that may yet turn out to be appends
+  explained: Size = 0,                      // how far it had got when there were last none of those
   doubt: Doubt = Doubt {},
 }
 
@@ -80,8 +82,10 @@ fn Rescue.can_come_next(self, meeting: Number, is_append: Bool) -> Bool {
 
 fn Rescue.lose_through(edit self, position: Size) {
   while @position < position {
+    if @unexplained.is_empty() { @explained = @position }
     @position += 1
     @unexplained.push_back(@position)
+    if @position == 1 { @add_lost_meetings(1) }  // There was nothing to correct yet.
   }
 }
 
@@ -98,6 +102,9 @@ fn Rescue.rule_out_more_appends(edit self) {
   position = @unexplained.last() else return
   @doubt = Doubt { position, meetings: @meetings.size }
   @unexplained.clear()
+
+  // Any of the changes that were taken for appends since then could be the correction instead.
+  if @shifted_from is none { @shifted_from = @explained + 1 }
 }
 
 fn Rescue.add(edit self, source: Found) {

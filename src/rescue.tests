@@ -121,3 +121,37 @@ test "a lost append keeps its place, though only a later change shows what it wa
   rescue = plan(found_in(history, [:whole, :header, :whole, :whole]), tip_of(history))
   expect rescue.steps.map(step => Int(step.meeting)) == history
 }
+
+test "no version is lost or renumbered without a warning" {
+  harms = every_harm(6)
+  for history in histories(6) {
+    rescue = plan(found_in(history, harms), tip_of(history))
+    expect (rescue.shifted_from is none) == (rescue.steps.size == history.size)
+    for i, step in rescue.steps {
+      is_warned = rescue.shifted_from is some(change) and change <= i + 1
+      expect is_warned or (step.position == i + 1 and step.meeting == history[i])
+      expect (step.source is none) == (harms[step.position - 1] != :whole)
+      version = rescue.steps[..=i].count(other => other.meeting == step.meeting)
+      expect rescue.meetings[step.meeting - 1].newly_lost.has(version) == (step.source is none)
+    }
+
+    for i, harm in harms {
+      if harm != :header { expect rescue.steps.any(step => step.position == i + 1) }
+    }
+  }
+}
+
+test "numbers are only said to shift from a lost change that could have been a correction" {
+  harms = every_harm(5)
+  candidates = histories(5)
+  for history in candidates {
+    found = found_in(history, harms)
+    change = plan(found, tip_of(history)).shifted_from else continue
+    expect harms[change - 1] == :header
+    expect candidates.any(other => {
+      tip_of(other) == tip_of(history)
+        and found_in(other, harms) == found
+        and other[..change - 1].has(other[change - 1])
+    })
+  }
+}

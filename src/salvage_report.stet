@@ -29,6 +29,12 @@ pub fn warnings(rescue: Rescue) -> List<Text> {
     )
   }
 
+  if rescue.shifted_from is some(change) {
+    lines.push(
+      "a lost change couldn't be placed, so change and version numbers may have shifted from change {change} on\n"
+    )
+  }
+
   if not rescue.is_end_known {
     lines.push(
       "there's no telling where the log ended, so later meetings and corrections may be missing\n"
