@@ -26,6 +26,14 @@ def block(at, *numbers):
     return body + struct.pack("<I", crc32c(struct.pack("<q", at) + body))
 
 
+def save_log(folder, log, changes, meetings):
+    for at in (0, 4096):
+        log[at : at + 32] = block(at, changes, meetings, len(log))
+    os.mkdir(folder)
+    with open(f"{folder}/log", "wb") as file:
+        file.write(log)
+
+
 def write_log():
     """Returns the running totals."""
     log, totals = bytearray(8192), [0]
@@ -36,11 +44,7 @@ def write_log():
         partial_sum = totals[meeting] - totals[meeting & (meeting - 1)]
         log += block(len(log), meeting, meeting, words, 1, partial_sum, len(text), crc32c(text))
         log += text
-    for at in (0, 4096):
-        log[at : at + 32] = block(at, MEETINGS, MEETINGS, len(log))
-    os.mkdir("town")
-    with open("town/log", "wb") as file:
-        file.write(log)
+    save_log("town", log, MEETINGS, MEETINGS)
     return totals
 
 
@@ -89,6 +93,37 @@ expect("check", f"ok: {totals[-1] + 17_000_003:,} words in 100,001 meetings\n")
 words = totals[-1] + 17_000_003
 for _ in range(2):
     expect("salvage whole", f"salvaged 100,001 meetings: {words:,} words\n")
+
+lines = [
+    f"change {n}: meeting {n}, version 1: {n % 5} word{'' if n % 5 == 1 else 's'}\n"
+    for n in range(1, MEETINGS + 1)
+] + [
+    "change 100001: meeting 1, version 2: 3 words (was 1)\n",
+    "change 100002: meeting 100001, version 1: 17,000,000 words\n",
+    "change 100003: meeting 100001, version 2: 17,000,001 words (was 17,000,000)\n",
+]
+for arguments, expected in [
+    ("history", "".join(lines)),
+    ("history 100001", "".join(lines[-2:])),
+    ("show 100001 1", long_text),
+    ("total --as-of 100001", f"{totals[-1] + 2:,} words through meeting {MEETINGS}\n"),
+    ("restore 1 1 --replaces 2", "saved meeting 1: 1 word (was 3)\n"),
+    ("restore 1 1 --replaces 2", "meeting 1 already had this correction, as version 3\n"),
+    ("correct 2 - --replaces 1", "saved meeting 2: 0 words (was 2)\n"),
+    ("restore 100001 1", "saved meeting 100001: 17,000,000 words (was 17,000,001)\n"),
+]:
+    expect(arguments, expected, folder="whole")
+
+# However many replaced texts are damaged, the error names them all.
+log = bytearray(8192)
+for version in range(1, 20_002):
+    log += block(len(log), version, 1, 1, min(version, 2), int(version == 1), 3, crc32c(b"aye"))
+    log += b"nay" if version <= 20_000 else b"aye"
+save_log("worn", log, 20_001, 1)
+checked = subprocess.run([os.environ["PROGRAM"], "worn", "check"], capture_output=True, text=True)
+names = "; ".join(f"meeting 1, version {version}" for version in range(1, 20_001))
+assert checked.returncode == 4 and names in checked.stderr, checked.stderr[-200:]
+assert checked.stderr.endswith("use salvage\n")
 
 # Every even meeting loses its header, and so does the first long text, which has to be searched.
 lost = range(2, MEETINGS + 1, 2)
