@@ -289,6 +289,12 @@ pub fn ChangeLog.entries_after(self, start: Tip) -> List<Entry> {
 
 // Like `entries_after`, but if it meets damage, it still gives the entries before that.
 pub fn ChangeLog.scan(self, start: Tip) -> Scan {
+  claim if succeeds and start == Tip {} { is_in_order(result.entries) }
+  claim if succeeds and result.damage is none {
+    start.position + result.entries.size == @tip.position
+      and if start == Tip {} { counts_after(result.entries).size == @tip.meetings }
+  }
+
   var found = List<Entry>(), reached = start
   while reached.end < @tip.end {
     invariant if start == Tip {} {

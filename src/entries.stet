@@ -130,13 +130,25 @@ pub proof fn correction_shifts_later_totals(log: [Entry], entry: Entry, meetings
   claim counts_after(log + [entry])[..meetings].sum() == was[..meetings].sum() + shift
 }
 
-// A meeting's text and its count both come from the last entry for it, and never from one that was
-// replaced or from another meeting's.
+// A meeting's count comes from the last entry for it, and never from one that was replaced or from
+// another meeting's.
 pub proof fn last_entry_wins(log: [Entry], at: Int) {
   require is_in_order(log), 0 <= at < log.size
   require every later in at + 1..log.size { log[later].meeting != log[at].meeting }
-  claim texts_after(log).get(log[at].meeting - 1) == log[at].text_at
-    and counts_after(log).get(log[at].meeting - 1) == log[at].words
+  claim counts_after(log).get(log[at].meeting - 1) == log[at].words
 
   if at < log.size - 1 { last_entry_wins(log[..log.size - 1], at) }
+}
+
+// So does its text, leaving aside any lost corrections.
+pub proof fn last_text_wins(log: [Entry], at: Int) {
+  require is_in_order(log), 0 <= at < log.size
+  require not log[at].is_lost or log[at].meeting > counts_after(log[..at]).size
+  require every later in at + 1..log.size {
+    log[later].meeting != log[at].meeting or log[later].is_lost
+  }
+
+  claim texts_after(log).get(log[at].meeting - 1) == log[at].text_at
+
+  if at < log.size - 1 { last_text_wins(log[..log.size - 1], at) }
 }

@@ -1,5 +1,5 @@
 // What a log's entries say about the past. Each `log` here begins with the record's first change.
-import ./entries { Entry }
+import ./entries { Entry, counts_after }
 import ./fenwick { Number }
 
 // The number of a version or a change that's asked for, which may not exist.
@@ -12,10 +12,43 @@ pub data Version {
   words_before: Int?,  // none for version 1
 }
 
+// A meeting's entries. The first is its version 1, the second its version 2, and so on.
+pub spec fn entries_for(log: [Entry], meeting: Int) -> [Entry] {
+  log.filter(entry => entry.meeting == meeting)
+}
+
+// Whether this is the version that the log's entry at this index made.
+pub spec fn is_version_at(version: Version, log: [Entry], at: Int) -> Bool {
+  entry = log.get(at) else return false
+  earlier = entries_for(log[..at], entry.meeting)
+  version.entry == entry and version.number == earlier.size + 1 and match earlier.last() {
+    some(last) => version.words_before is some(words) and words == last.words
+    none => version.words_before is none
+  }
+}
+
+// Whatever is saved later, a change stays the same version, and a version stays the same entry.
+pub proof fn versions_never_change(log: [Entry], later: [Entry], version: Version, at: Int) {
+  require is_version_at(version, log, at)
+  claim is_version_at(version, log + later, at)
+  claim entries_for(log + later, version.entry.meeting).get(version.number - 1) == version.entry
+}
+
 // Returns the version that each entry made.
 pub fn versions(log: [Entry]) -> List<Version> {
+  claim result.size == log.size and every at in 0..log.size { is_version_at(result[at], log, at) }
+
   var made = List<Version>(), latest = Map<Number, Version>()
-  for entry in log {
+  for done, entry in log {
+    invariant made.size == done and every at in 0..done { is_version_at(made[at], log, at) }
+    invariant every meeting: Number {
+      own = entries_for(log[..done], meeting)
+      match latest.get(meeting) {
+        some(last) => last.number == own.size and own.last() == last.entry
+        none => own.size == 0
+      }
+    }
+
     version = match latest.get(entry.meeting) {
       some(last) => Version { entry, number: last.number + 1, words_before: last.entry.words }
       none => Version { entry, number: 1, words_before: none }
@@ -30,8 +63,12 @@ pub fn versions(log: [Entry]) -> List<Version> {
 
 // Returns the words that each meeting has after these entries.
 pub fn word_counts(log: [Entry]) -> List<Int> {
+  claim result == counts_after(log)
+
   var counts = List<Int>()
-  for entry in log {
+  for done, entry in log {
+    invariant counts == counts_after(log[..done])
+
     if entry.meeting <= counts.size {
       counts[entry.meeting - 1] = entry.words
     } else {

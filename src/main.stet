@@ -200,6 +200,15 @@ fn run(folder: Path, command: Command) -> Answer {
     }
   }
 
+  // A restore saves nothing but the text of the version that was asked for.
+  claim before Store.replace_version(_, corrected, text, _) {
+    if command is :restore(meeting, version, _) {
+      corrected == meeting
+        and last Store.version_text(_, meeting, version) returned found
+        and found == text
+    }
+  }
+
   match command {
     :append(meeting, file) => {
       text = read_minutes(file)

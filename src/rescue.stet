@@ -52,6 +52,8 @@ pub fn plan(found: [Found], tip: Tip?) -> Rescue {
 
   var rescue = Rescue { is_end_known: tip is not none }
   for i, source in found {
+    invariant has_only_own_texts(rescue.steps, found)
+
     entry = source.header.entry
     rescue.lose_through(entry.position - 1)
     is_append = entry.change is :append(_)
@@ -81,6 +83,10 @@ fn Rescue.can_come_next(self, meeting: Number, is_append: Bool) -> Bool {
 }
 
 fn Rescue.lose_through(edit self, position: Size) {
+  claim every found: List<Found> {
+    if has_only_own_texts(old @steps, found) { has_only_own_texts(@steps, found) }
+  }
+
   while @position < position {
     if @unexplained.is_empty() { @explained = @position }
     @position += 1
@@ -92,6 +98,10 @@ fn Rescue.lose_through(edit self, position: Size) {
 // Takes the earliest unexplained changes for the appends that made this many meetings. That's the
 // worst case, since a later correction could be for more meetings.
 fn Rescue.add_lost_meetings(edit self, count: Size) {
+  claim every found: List<Found> {
+    if has_only_own_texts(old @steps, found) { has_only_own_texts(@steps, found) }
+  }
+
   while @meetings.size < count and @unexplained.pop_front() is some(position) {
     @meetings.push(Meeting {})
     @lose_version(position, @meetings.size)

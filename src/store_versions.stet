@@ -24,6 +24,16 @@ pub fn Store.history(self, meeting: Number?) -> List<Version> {
 
 // Returns the text that a meeting had in this version.
 pub fn Store.version_text(self, meeting: Number, version: Ordinal) -> Text {
+  // It's read from that version's own entry, which is never a lost one.
+  claim if succeeds {
+    any ChangeLog.scan(_, start) returned scanned {
+      start == Tip {}
+        and history.entries_for(scanned.entries, meeting).get(version - 1) is some(saved)
+        and not saved.is_lost
+        and any ChangeLog.text(_, at) returned text { at == saved.text_at and text == result }
+    }
+  }
+
   @check_has(meeting)
   found = @log.scan(Tip {})
   own = found.entries.filter(entry => entry.meeting == meeting)
@@ -42,8 +52,24 @@ fn Store.whole_text(self, entry: Entry) -> Text? {
   some(@log.text(entry.text_at)) catch Damaged(_) { none }
 }
 
+spec fn is_total_after(total: Total, log: [Entry], meeting: Number?) -> Bool {
+  counts = counts_after(log)
+  total.through == (meeting else counts.size)
+    and total.through <= counts.size
+    and total.words == counts[..total.through].sum()
+}
+
 // Returns the total just after this change, through this meeting or the last that there was then.
 pub fn Store.total_as_of(self, change: Ordinal, meeting: Number?) -> Total {
+  // This is what `total` is claimed to give for a log that ends with that change.
+  claim if succeeds {
+    any ChangeLog.scan(_, start) returned scanned {
+      start == Tip {}
+        and change <= scanned.entries.size
+        and is_total_after(result, scanned.entries[..change], meeting)
+    }
+  }
+
   if change > @log.tip.position { fail Refusal.no_such_change(change, @log.tip.position) }
   found = @log.scan(Tip {})
   if change > found.entries.size and found.damage is some(damage) { fail damage }
@@ -60,6 +86,25 @@ pub fn Store.replace_version(
   text: Str,
   replaces: Ordinal?,
 ) -> Correction {
+  claim ChangeLog.append.calls.size <= 1
+  claim if succeeds and result is :made(receipt) { is_true(receipt, meeting, text, old self, self) }
+  claim if succeeds and result is :had_already(_) {
+    ChangeLog.append never called and every log: List<Entry> {
+      if is_in_step(old self, log) { is_in_step(self, log) }
+    }
+  }
+
+  claim if succeeds { old @read_only is none }
+
+  // An old correction never undoes a newer one.
+  claim before ChangeLog.append(_, _, _, _, _) {
+    if replaces is some(named) {
+      any ChangeLog.entries_after(_, start) returned log {
+        start == Tip {} and history.entries_for(log, meeting).size == named
+      }
+    }
+  }
+
   some(version) = replaces else return :made(@correct(meeting, text))
   @check_has(meeting)
   @check_tip_confirmed()

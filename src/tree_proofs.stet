@@ -41,7 +41,7 @@ proof fn other_pages_stay_right(
   require is_right_change(counts, entry.meeting, entry.words, entry.change)
   require pages.points_to(page, texts), texts.size == counts.size
   claim matches(page, entries.with_meeting(counts, entry.meeting, entry.words))
-  claim pages.points_to(page, entries.with_meeting(texts, entry.meeting, entry.text_at))
+  claim pages.points_to(page, entries.with_text(texts, entry))
 }
 
 proof fn applying_keeps_pages_current(
