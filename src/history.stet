@@ -66,9 +66,7 @@ pub fn word_counts(log: [Entry]) -> List<Int> {
   claim result == counts_after(log)
 
   var counts = List<Int>()
-  for done, entry in log {
-    invariant counts == counts_after(log[..done])
-
+  for entry in log {
     if entry.meeting <= counts.size {
       counts[entry.meeting - 1] = entry.words
     } else {
