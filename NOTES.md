@@ -1,10 +1,10 @@
 # Notes
 
 ## Open questions about the spec
-- **What of a record that was salvaged before there were versions?** That salvage wrote a lost first
-  text just like an empty one, and left lost corrections out. Nothing in its log tells them apart,
-  and an empty text is never "lost", so `history` gives 0 words. Salvaging the damaged original
-  again, into another folder, marks what was lost.
+- **Should a second `undo` take back the first?** The ticket doesn't say whether an undo is itself a
+  "last correction". If it were, running an interrupted undo again could put the slip back, against
+  rule 4. So an undo of a meeting whose last version is an undo is a repeat, and is "already saved".
+  `restore` takes an undo back, or goes back further.
 
 ## Rules that must always hold
 1. Anything that I was told is saved is still there after a kill or a power cut.
@@ -33,6 +33,9 @@
 18. Salvage never loses or renumbers a version without telling me, and never passes a lost one off
     as real.
 19. With `--replaces`, nothing is saved unless that's the meeting's last version.
+20. An undo gives the meeting, byte for byte, the text that it had before the correction, and my
+    totals agree with that text.
+21. An undo removes no version, and changes no other meeting.
 
 ## Other rules
 - Meetings are numbered from 1, with no dates. The clerk gives the number, so that a repeat is safe.
@@ -44,7 +47,7 @@
 - A command waits for any other that's using the same folder.
 - A command that only reads may still write, to finish a recovery or to repair a page.
 - If a recovery can't write to the log, as in a read-only backup, the commands that only read warn,
-  answer and write no counts. An append, a correction or a restore fails there, even as a repeat.
+  answer and write no counts. An append, correction, restore or undo fails there, even as a repeat.
 - If `counts` can't be written, a command warns and still succeeds, since the log has the change.
 - If the disk fails just as a change is being saved, the command says that it may or may not be.
 - Counts that are ahead of the log, as after an older log is put back, are refused until the right
@@ -52,9 +55,13 @@
 - If a meeting's text is damaged, totals still work, and a correction replaces the text. Damage to
   an entry's header stops `check` and any rebuilding of pages, and needs `salvage` or a backup.
   A correction is still saved, but no message advises one.
-- Versions are counted from the log's start. So a damaged header stops `history` and `--replaces`
-  (exit 4), but only stops `show`, `restore` and `--as-of` for that change and later ones.
+- Versions are counted from the log's start. So a damaged header stops `history`, `undo` and
+  `--replaces` (exit 4), but only stops `show`, `restore` and `--as-of` for that change and later ones.
 - `restore` reads its text first. If that's damaged or lost it exits 4, whatever `--replaces` says.
+- `undo` reads its text first too, so "nothing to undo" and damage come before "read-only". A repeat
+  reads the text that the undo saved, and exits 4 if that's damaged.
+- A lost correction left the text as it was, so undoing it is "already saved". A lost undo took
+  nothing back, so the next undo passes over it. Salvage keeps which versions are undos.
 - A version or a change above 2^63 - 1 isn't taken for a number, and exits 2.
 - If a replaced text is damaged, `check` names the damaged latest texts along with it.
 - `check` doesn't report one bad copy of the tip, which a power cut can leave. The next change
