@@ -87,6 +87,7 @@ pub fn Header.of(entry: Entry, text: Str) -> Header {
 fn Header.numbers(self) -> [Int; header_numbers] {
   (kind, amount) = match @entry.change {
     :append(partial_sum) => (if @entry.is_lost { 3 } else { 1 }, partial_sum)
+    :correct(difference) if @entry.is_undo => (if @entry.is_lost { 6 } else { 5 }, difference)
     :correct(difference) => (if @entry.is_lost { 4 } else { 2 }, difference)
   }
 
@@ -102,7 +103,7 @@ pub fn Header.decode(at: Size, bytes: [u8]) -> Header? {
   [position, meeting, words, kind, amount, text_size, text_checksum] = numbers else return none
   change: Change = match kind {
     1 | 3 => :append(amount)
-    2 | 4 => :correct(amount)
+    2 | 4 | 5 | 6 => :correct(amount)
     else => return none
   }
 
@@ -112,7 +113,8 @@ pub fn Header.decode(at: Size, bytes: [u8]) -> Header? {
     words: try Size.of(words),
     change,
     text_at: try Number.of(at + header_size),
-    is_lost: kind is 3 | 4,
+    is_lost: kind is 3 | 4 | 6,
+    is_undo: kind is 5 | 6,
   }
 
   Header { entry, text_size: try Size.of(text_size), text_checksum: try u32.of(text_checksum) }
@@ -182,6 +184,7 @@ pub fn ChangeLog.append(
   words: Size,
   change: Change,
   text: Str,
+  is_undo: Bool = false,
 ) -> Entry {
   // The tip only moves once all that was written has been synced.
   claim before Tip.write(_, _, _) { is_all_synced() }
@@ -203,7 +206,7 @@ pub fn ChangeLog.append(
 
   // The entry is the one that was asked for, and its text goes after all that's saved.
   claim if succeeds {
-    result == Entry { ..result, meeting, words, change }
+    result == Entry { ..result, meeting, words, change, is_undo }
       and result.position == @tip.position
       and @tip.meetings == max(old @tip.meetings, meeting)
       and old @tip.end < result.text_at
@@ -217,6 +220,7 @@ pub fn ChangeLog.append(
     words,
     change,
     text_at: @tip.end + header_size,
+    is_undo,
   }
 
   header = Header.of(entry, text)

@@ -25,6 +25,13 @@ test "entries and their texts read back" {
   expect saved_texts() == ["all present", "adjourned"]
 }
 
+test "an undo reads back as one" {
+  var written = write_two_entries()
+  written.push(open("log").append(1, 2, :correct(1), "all present", is_undo: true))
+  expect written.map(entry => entry.is_undo) == [false, false, true]
+  expect open("log").entries_after(Tip {}) == written
+}
+
 test "a text is only replaced by a later entry for its own meeting" {
   create("log")
   var log = open("log")
@@ -118,7 +125,7 @@ table BadHeader     | index: Size | number: Int {
   negative_words    | 2           | -1
   appends_again     | 3           | 1
   lost_append_again | 3           | 3
-  unknown_kind      | 3           | 5
+  unknown_kind      | 3           | 7
   runs_past_tip     | 5           | 1 << 50
 }
 

@@ -11,6 +11,8 @@ pub data Entry {
   // A salvage couldn't read its text, and has saved an empty one to keep its numbers. A meeting
   // only gets that text if this is its first version.
   is_lost: Bool = false,
+  // An undo saved it. Only this tells a repeated undo from the undo of a restore.
+  is_undo: Bool = false,
 }
 
 // Each case has all that a page needs. A page mustn't work anything out from other pages, since

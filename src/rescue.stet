@@ -9,6 +9,7 @@ pub data Step {
   meeting: Number,
   words: Size,     // that the meeting has after it
   source: Found?,  // none for a lost version
+  is_undo: Bool,
 }
 
 pub data Meeting {
@@ -104,7 +105,7 @@ fn Rescue.add_lost_meetings(edit self, count: Size) {
 
   while @meetings.size < count and @unexplained.pop_front() is some(position) {
     @meetings.push(Meeting {})
-    @lose_version(position, @meetings.size)
+    @lose_version(position, @meetings.size, is_undo: false)
   }
 }
 
@@ -122,25 +123,25 @@ fn Rescue.add(edit self, source: Found) {
   @position = entry.position
   if entry.meeting > @meetings.size { @meetings.push(Meeting {}) }
   if entry.is_lost {
-    @add_version(entry.position, entry.meeting, none)
+    @add_version(entry.position, entry.meeting, none, entry.is_undo)
   } else if source.words is some(words) {
     edit meeting = @meetings[entry.meeting - 1]
     meeting.text_position = entry.position
     meeting.words = words
     meeting.has_lost_latest = false
-    @add_version(entry.position, entry.meeting, source)
+    @add_version(entry.position, entry.meeting, source, entry.is_undo)
   } else {
-    @lose_version(entry.position, entry.meeting)
+    @lose_version(entry.position, entry.meeting, entry.is_undo)
   }
 }
 
-fn Rescue.add_version(edit self, position: Size, meeting: Number, source: Found?) {
+fn Rescue.add_version(edit self, position: Size, meeting: Number, source: Found?, is_undo: Bool) {
   @meetings[meeting - 1].versions += 1
-  @steps.push(Step { position, meeting, words: @meetings[meeting - 1].words, source })
+  @steps.push(Step { position, meeting, words: @meetings[meeting - 1].words, source, is_undo })
 }
 
-fn Rescue.lose_version(edit self, position: Size, number: Number) {
-  @add_version(position, number, none)
+fn Rescue.lose_version(edit self, position: Size, number: Number, is_undo: Bool) {
+  @add_version(position, number, none, is_undo)
   edit meeting = @meetings[number - 1]
   meeting.has_lost_latest = true
   meeting.newly_lost.push(meeting.versions)

@@ -97,6 +97,7 @@ fn headers_for(steps: [Step]) -> List<Header> {
       change: :append(0),  // It's worked out below.
       text_at: end + header_size,
       is_lost: step.source is none,
+      is_undo: step.is_undo,
     }
 
     header = match step.source {

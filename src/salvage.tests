@@ -206,3 +206,19 @@ test "counts that can't even be looked up don't stop a salvage or its repeat" {
 
   expect changes_in("new") == changes
 }
+
+test "an undo is still one after two salvages, even if its text is lost" {
+  io.make_folders("town")
+  change_log.create("town/log")
+  var log = change_log.open("town/log")
+  _ = log.append(1, 1, :append(1), "aye")
+  _ = log.append(1, 1, :correct(0), "nay")
+  undo = log.append(1, 1, :correct(0), "aye", is_undo: true)
+  is_lost = each(true, false)
+  if is_lost { Fs.files["town/log"][undo.text_at] ^= 1 }
+  _ = make_log("town", "new")
+  _ = make_log("new", "newer")
+  saved = change_log.open("newer/log").entries_after(Tip {})
+  expect saved.map(entry => entry.is_undo) == [false, false, true]
+  expect saved[2] == Entry { ..undo, is_lost }
+}
