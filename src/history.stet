@@ -61,6 +61,15 @@ pub fn versions(log: [Entry]) -> List<Version> {
   made
 }
 
+// Returns the version whose text an undo gives the meeting with these entries, or none if it has
+// never been corrected. After an undo that's the undo's own, so a repeat can't put the slip back.
+pub fn version_for_undo(own: [Entry]) -> Ordinal? {
+  // An undo that was lost took nothing back.
+  last = try own.find_last_where(entry => not (entry.is_undo and entry.is_lost))
+  version = last + 1
+  Ordinal.of(if own[last].is_undo { version } else { version - 1 })
+}
+
 // Returns the words that each meeting has after these entries.
 pub fn word_counts(log: [Entry]) -> List<Int> {
   claim result == counts_after(log)

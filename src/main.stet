@@ -44,6 +44,7 @@ type Command =
   | append(meeting: Meeting, file: cli.FileOrDash)  // add the next meeting's minutes
   | correct(meeting: Meeting, file: cli.FileOrDash, Guard)  // replace a meeting's text
   | restore(meeting: Meeting, version: Ordinal, Guard)  // go back to a version's text
+  | undo(meeting: Meeting)  // take back a meeting's last correction
   | total(meeting: Meeting?, Past)  // count the words through a meeting, or in all
   | show(meeting: Meeting, version: Ordinal?)  // print a meeting's latest text, or a version
   | history(meeting: Meeting?)  // list a meeting's changes, or all
@@ -228,6 +229,7 @@ fn run(folder: Path, command: Command) -> Answer {
       text = record.version_text(meeting, version)
       describe_correction(meeting, record.replace_version(meeting, text, guard.replaces))
     })
+    :undo(meeting) => with_store(folder, (edit record) => describe(meeting, record.undo(meeting)))
     :total(meeting, Past { as_of: none }) => with_store(folder, (edit record) => {
       through = meeting else record.meetings()
       total_line(Total { words: record.total(through), through })
@@ -257,6 +259,8 @@ fn explain(refusal: Refusal) -> Text {
       "can't replace version {version} of meeting {meeting}. The last is version {last}"
     :has_other_text(meeting) =>
       "meeting {meeting} is already saved with other text. To replace it, use correct"
+    :nothing_to_undo(meeting) =>
+      "meeting {meeting} has never been corrected, so there's nothing to undo"
     :not_separate => "the new record needs a folder and files of its own, outside the old one's"
     :has_other_record => "the new folder already has another record. Choose a different folder"
   }

@@ -32,6 +32,7 @@ pub type Refusal =
   | not_next(meeting: Number, meetings: Size)
   | not_last_version(meeting: Number, version: Int, last: Size)
   | has_other_text(meeting: Number)
+  | nothing_to_undo(meeting: Number)
   | not_separate      // A salvage would write to the record that it reads.
   | has_other_record  // A salvage would write over another record.
 
@@ -407,7 +408,7 @@ pub fn Store.append(edit self, meeting: Number, text: Str) -> Receipt {
 }
 
 // Replaces a meeting's text. To repeat a correction that was saved does nothing.
-pub fn Store.correct(edit self, meeting: Number, text: Str) -> Receipt {
+pub fn Store.correct(edit self, meeting: Number, text: Str, is_undo: Bool = false) -> Receipt {
   claim ChangeLog.append.calls.size <= 1
   claim if succeeds { result.words == words.count(text) }
   claim if succeeds { is_true(result, meeting, text, old self, self) }
@@ -437,7 +438,7 @@ pub fn Store.correct(edit self, meeting: Number, text: Str) -> Receipt {
   }
 
   if is_same { return Receipt { is_new: false, words: words.count(text) } }
-  @commit(meeting, text)
+  @commit(meeting, text, is_undo)
 }
 
 // A text that's damaged isn't the same, so a correction can replace it.
@@ -445,7 +446,7 @@ fn Store.has_text(edit self, meeting: Number, text: Str) -> Bool {
   (@text(meeting) == text) catch DamagedText(_) | DamagedHeader(_) { false }
 }
 
-fn Store.commit(edit self, meeting: Number, text: Str) -> Receipt {
+fn Store.commit(edit self, meeting: Number, text: Str, is_undo: Bool = false) -> Receipt {
   claim ChangeLog.append.calls.size <= 1
   claim if succeeds { result.words == words.count(text) }
   claim if succeeds { is_true(result, meeting, text, old self, self) }
@@ -470,7 +471,7 @@ fn Store.commit(edit self, meeting: Number, text: Str) -> Receipt {
     }
   }
 
-  entry = @log.append(meeting, count, change, text)
+  entry = @log.append(meeting, count, change, text, is_undo)
   @tree.replay([entry], @meetings())
   @unsaved.extend(changed)
   prove every log: List<Entry> {

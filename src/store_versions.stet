@@ -42,9 +42,12 @@ pub fn Store.version_text(self, meeting: Number, version: Ordinal) -> Text {
     fail Refusal.no_such_version(meeting, version, own.size)
   }
 
-  entry = own[version - 1]
-  if entry.is_lost { fail LostVersion { meeting, version } }
-  @whole_text(entry) else fail DamagedVersion { meeting, version }
+  @read_version(own[version - 1], version)
+}
+
+fn Store.read_version(self, entry: Entry, version: Int) -> Text {
+  if entry.is_lost { fail LostVersion { meeting: entry.meeting, version } }
+  @whole_text(entry) else fail DamagedVersion { meeting: entry.meeting, version }
 }
 
 // Returns none if the entry's text is damaged.
@@ -118,4 +121,13 @@ pub fn Store.replace_version(
   }
 
   fail Refusal.not_last_version(meeting, version, own.size)
+}
+
+// Takes back a meeting's last correction. To repeat an undo that was saved does nothing.
+pub fn Store.undo(edit self, meeting: Number) -> Receipt {
+  @check_has(meeting)
+  own = @log.entries_after(Tip {}).filter(entry => entry.meeting == meeting)
+  version = history.version_for_undo(own) else fail Refusal.nothing_to_undo(meeting)
+  text = @read_version(own[version - 1], version)
+  @correct(meeting, text, is_undo: true)
 }
