@@ -865,3 +865,19 @@ test "a repeated undo goes no further back once salvage has dropped the slip" wi
     expect_prints("rescued undo 1", "meeting 1 is already saved with this text: 3 words\n")
   })
 }
+
+test "whatever fails, an undo happens completely or not at all" with scenarios {
+  set_time_limit(120s)
+  with_tool(() => {
+    append_and_correct()
+    check_all_or_nothing("town undo 1", reads: reads + ["town history"])
+  })
+}
+
+test "an undo and another change at once act as if one ran after the other" with scenarios {
+  other = each("town undo 1", "town correct 1 february", "town restore 1 1")
+  with_tool(() => {
+    append_and_correct()
+    check_concurrent("town undo 1", other, reads: reads + ["town history"])
+  })
+}

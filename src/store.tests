@@ -612,3 +612,50 @@ test "a lost version counts for --replaces, but doesn't pass for any text" {
     == :made(Receipt { is_new: true, words: 0, words_before: 2 })
   expect store.version_text(1, 3) == ""
 }
+
+// What the clerk remembers of a meeting: all its texts, and the one before her last correction.
+data Remembered { texts: List<Text>, before_correction: Text? = none }
+
+// A correction to one of `few_texts`, or else an undo.
+data Amendment { meeting: u8, text: u8?, writes_counts: Bool }
+type Amendments = List<Amendment> where it.size <= 12
+
+const few_texts: [Text] = ["", "aye ", "\u{feff}aye\r\n", "all opposed"]
+
+fn expect_remembered(meetings: [Remembered]) {
+  var store = open("town"), total = 0
+  for i, meeting in meetings {
+    expect store.history(i + 1).size == meeting.texts.size
+    for at, text in meeting.texts { expect store.version_text(i + 1, at + 1) == text }
+    latest = store.text(i + 1)
+    total += words.count(latest)
+    expect meeting.texts.last() == latest and store.total(i + 1) == total
+  }
+}
+
+test "undos agree with what the clerk remembers" (amendments: Amendments) {
+  var meetings = make_record(2).map(count => Remembered { texts: [text_of(count)] })
+  for amendment in amendments {
+    number: Number = amendment.meeting % 2 + 1
+    edit meeting = meetings[number - 1]
+    var store = open("town")
+    if amendment.text is some(pick) {
+      text = few_texts[pick % few_texts.size]
+      _ = store.correct(number, text)
+      if meeting.texts.last() != text {
+        meeting.before_correction = meeting.texts.last()
+        meeting.texts.push(text)
+      }
+    } else if meeting.before_correction is some(text) {
+      is_new = meeting.texts.last() != text
+      expect store.undo(number).is_new == is_new
+      if is_new { meeting.texts.push(text) }
+    } else {
+      expect store.undo(number) fails Refusal.nothing_to_undo(_)
+    }
+
+    if amendment.writes_counts { store.save_counts() }
+    _ = take store
+    expect_remembered(meetings)
+  }
+}

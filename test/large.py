@@ -111,6 +111,9 @@ for arguments, expected in [
     ("restore 1 1 --replaces 2", "meeting 1 already had this correction, as version 3\n"),
     ("correct 2 - --replaces 1", "saved meeting 2: 0 words (was 2)\n"),
     ("restore 100001 1", "saved meeting 100001: 17,000,000 words (was 17,000,001)\n"),
+    ("undo 1", "saved meeting 1: 3 words (was 1)\n"),
+    ("undo 1", "meeting 1 is already saved with this text: 3 words\n"),
+    ("undo 100001", "saved meeting 100001: 17,000,001 words (was 17,000,000)\n"),
 ]:
     expect(arguments, expected, folder="whole")
 
