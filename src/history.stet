@@ -61,9 +61,23 @@ pub fn versions(log: [Entry]) -> List<Version> {
   made
 }
 
+// Whether an undo is to use this version: the one just before the meeting's last correction, or the
+// undo that has taken that back already. Lost undos don't count.
+pub spec fn is_version_for_undo(own: [Entry], version: Int) -> Bool {
+  any at in 0..own.size {
+    (every later in at + 1..own.size { own[later].is_undo and own[later].is_lost })
+      and if own[at].is_undo { not own[at].is_lost and version == at + 1 } else { version == at }
+  }
+}
+
 // Returns the version whose text an undo gives the meeting with these entries, or none if it has
 // never been corrected. After an undo that's the undo's own, so a repeat can't put the slip back.
 pub fn version_for_undo(own: [Entry]) -> Ordinal? {
+  claim if result is some(found) { is_version_for_undo(own, found) }
+  claim if result is none {
+    every at in 1..own.size { own[at].is_undo and own[at].is_lost }
+  }
+
   // An undo that was lost took nothing back.
   last = try own.find_last_where(entry => not (entry.is_undo and entry.is_lost))
   version = last + 1

@@ -210,6 +210,11 @@ fn run(folder: Path, command: Command) -> Answer {
     }
   }
 
+  // Only an undo is marked as one, so a restore can always be undone.
+  claim before ChangeLog.append(_, meeting, _, _, _, is_undo) {
+    if command is :undo(asked) { is_undo and meeting == asked } else { not is_undo }
+  }
+
   match command {
     :append(meeting, file) => {
       text = read_minutes(file)

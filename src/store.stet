@@ -395,6 +395,7 @@ pub fn Store.append(edit self, meeting: Number, text: Str) -> Receipt {
 
   // Only the next meeting is ever added, so a repeat isn't recorded twice.
   claim before ChangeLog.append(_, _, _, _, _) { meeting == old @log.tip.meetings + 1 }
+  claim before ChangeLog.append(is_undo: marked) { not marked }
 
   if meeting > @meetings() + 1 { fail Refusal.not_next(meeting, @meetings()) }
   @check_tip_confirmed()
@@ -426,6 +427,10 @@ pub fn Store.correct(edit self, meeting: Number, text: Str, is_undo: Bool = fals
       or (last Store.text(_, meeting) returned latest and latest != text)
   }
 
+  claim before ChangeLog.append(_, number, is_undo: marked) {
+    number == meeting and marked == is_undo
+  }
+
   @check_has(meeting)
   @check_tip_confirmed()
   @mend_stale_pages(meeting)
@@ -455,6 +460,10 @@ fn Store.commit(edit self, meeting: Number, text: Str, is_undo: Bool = false) ->
   claim before ChangeLog.append(_, number, saved_words, saved_change, saved_text) {
     saved_words == words.count(saved_text)
       and is_safe_to_save(old self, number, saved_words, saved_change)
+  }
+
+  claim before ChangeLog.append(_, number, is_undo: marked) {
+    number == meeting and marked == is_undo
   }
 
   count = words.count(text)

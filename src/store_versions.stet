@@ -98,6 +98,7 @@ pub fn Store.replace_version(
   }
 
   claim if succeeds { old @read_only is none }
+  claim before ChangeLog.append(is_undo: marked) { not marked }
 
   // An old correction never undoes a newer one.
   claim before ChangeLog.append(_, _, _, _, _) {
@@ -125,6 +126,26 @@ pub fn Store.replace_version(
 
 // Takes back a meeting's last correction. To repeat an undo that was saved does nothing.
 pub fn Store.undo(edit self, meeting: Number) -> Receipt {
+  // The meeting ends up with the very text that was read from that version, which isn't a lost one.
+  claim if succeeds {
+    any ChangeLog.entries_after(_, start) returned log {
+      versions = history.entries_for(log, meeting)
+      start == Tip {} and any i in 0..versions.size {
+        history.is_version_for_undo(versions, i + 1)
+          and not versions[i].is_lost
+          and any ChangeLog.text(_, at) returned found {
+            at == versions[i].text_at and is_true(result, meeting, found, old self, self)
+          }
+      }
+    }
+  }
+
+  // However it ends, it adds at most one entry. That's for no other meeting, and is marked so that
+  // a repeat won't take it for a correction.
+  claim ChangeLog.append.calls.size <= 1
+  claim before ChangeLog.append(_, changed, _, _, _, is_undo) { changed == meeting and is_undo }
+  claim if succeeds { old @read_only is none }
+
   @check_has(meeting)
   own = @log.entries_after(Tip {}).filter(entry => entry.meeting == meeting)
   version = history.version_for_undo(own) else fail Refusal.nothing_to_undo(meeting)
