@@ -56,7 +56,8 @@
   an entry's header stops `check` and any rebuilding of pages, and needs `salvage` or a backup.
   A correction is still saved, but no message advises one.
 - Versions are counted from the log's start. So a damaged header stops `history`, `undo` and
-  `--replaces` (exit 4), but only stops `show`, `restore` and `--as-of` for that change and later ones.
+  `--replaces` (exit 4), but only stops `show`, `restore` and `--as-of` for that change and later
+  ones.
 - `restore` reads its text first. If that's damaged or lost it exits 4, whatever `--replaces` says.
 - `undo` reads its text first too, so "nothing to undo" and damage come before "read-only". A repeat
   reads the text that the undo saved, and exits 4 if that's damaged.
