@@ -87,3 +87,93 @@ Each was tried, and is as README.md or NOTES.md says.
 In a scratch copy, all the claims were still proved with three slips: an append wrote the old tip in
 place of the new one, the minutes were trimmed as they were read, and the `undo` command saved a
 made-up text for one meeting. README.md now says that those parts are only tested.
+
+## 2027-01-06, a second review
+
+It looked where the first didn't: power cuts, a backup put back after a crash, and links between the
+files. It found three more bugs, worst first. Each needs a log that was put back or linked by hand.
+The code hasn't changed, so bugs 1 and 2 are still open.
+
+### Bug 3: a backup put back after a crash gives another meeting's text, a wrong total or a panic
+
+The clerk goes back to Monday's backup, is interrupted in a correction, and then goes to Tuesday's.
+Unlike bug 2, no command is running when the log is replaced.
+
+    printf 'budget was approved' | minutes town append 1 -
+    printf 'no quorum' | minutes town append 2 -
+    cp town/log monday
+    printf 'adjourned' | minutes town correct 2 -
+    cp town/log tuesday
+    cp monday town/log; rm town/counts; minutes town total
+    printf 'the budget was sent back to committee' > fix.txt
+    # This kills it just before its last write.
+    strace -o /dev/null -e inject=pwrite64:signal=KILL:when=7 minutes town correct 1 fix.txt
+    cp tuesday town/log
+    minutes town show 1; minutes town show 2; minutes town total
+
+- **Right:** `budget was approved`, `adjourned` and 4 words, or else exit 4. Rule 11 promises "that
+  log's totals and texts or a refusal, even after a crash". Without the kill, all three exit 4.
+- **Seen:** `show 1` prints `adjourned`, which is meeting 2's text. `show 2` prints the replaced
+  `no quorum`, and `total` says 9 words. All three exit 0, with no warning. `check` exits 4, and
+  removing `counts` mends it.
+- With `append 3` in place of `correct 2`, and `total` run first, it panics: `The index is out of
+  range`, at src/tree.stet:235, and exit 101.
+- A disk error in place of the kill (`error=EIO` for `signal=KILL`) gives the same wrong answers.
+  Killing a salvage just before its last write, and then putting a sound backup of the original log
+  into NEW, also gives a wrong total and an old text.
+
+README.md advises removing `counts` when a log is put back, but rule 11 doesn't depend on that. The
+owner only excused counts from another log "with the same sizes", and these logs' sizes differ.
+
+### Bug 4: two folders that share a log by a hard link lose a saved correction
+
+Take `town` with two meetings of one word each, and files `x` and `y` of two words each.
+
+    cp -al town linked
+    minutes town correct 1 x & minutes linked correct 2 y; wait
+    minutes town history; minutes town check
+
+- **Right:** both corrections are on record, or one is refused, by rules 6 and 7.
+- **Seen:** both said "saved" in all ten tries, but in nine the log had only one of them. `check`
+  said `ok: 3 words in 2 meetings` in six of those, and exited 4 in three. Two loops of such
+  corrections left the log damaged.
+
+### Bug 5: if `counts` is a link to `log`, `total` erases the record
+
+This takes an unlikely slip, but nothing survives it.
+
+    printf 'a b c' | minutes town append 1 -
+    ln -sf log town/counts
+    minutes town total
+
+- **Right:** an answer or a refusal, with the minutes still there, by rule 6.
+- **Seen:** `3 words through meeting 1` and exit 0, with no warning. The log is then 2,048 bytes
+  long, and `salvage` says that no text in it can be read.
+
+### More gaps that could hurt, for the owner to decide
+
+Each was tried, and the first two are as README.md or NOTES.md says.
+
+- After a salvage, a past total that rests on a lost version changes, and exits 0 with no warning.
+  With change 3 lost, `total --as-of 3` said 5 words where the record had had 12. The change keeps
+  its number, so a total that was cited looks wrong. Rule 17 names no such exception.
+- If both tips go back to an older state, as when a log is only partly copied over another, salvage
+  drops the later changes and exits 0. It kept 1 meeting of 4, though all were whole in the file.
+- Salvaging a private record (modes 700 and 600) makes one that anyone can read (755 and 644).
+- UTF-16 with no byte-order mark can pass for UTF-8. Five words on two lines were saved as 10 words.
+- If a log is copied into a folder that has an unrelated file named `counts`, `total` writes over
+  that file without a word.
+
+### Tried, with nothing found
+
+- About 17,900 power cuts and 9,500 kills, in chains of up to 150, on 183 records of up to about 500
+  meetings. They were simulated from the built program's traced writes and syncs, with each unsynced
+  write kept, lost, torn or garbled. History, totals and texts were compared with a separate model
+  after each. Losing a file's name wasn't simulated.
+- Putting back an earlier state of the same log after about 8,200 of those steps.
+- About 18,600 salvages with whole sectors zeroed, garbled or copied from elsewhere, both tips lost,
+  or the log cut short. Each was checked for the changes kept, their numbers and the warnings.
+- 200,000 versions of one meeting, and 100,000 meetings with 100,000 corrections. Each command took
+  under a second, as did salvaging with every other header damaged, or past a lost text of 100 MB.
+- Odd folder names, `..` and dangling links in NEW, minutes from links and from slow, named or
+  non-blocking pipes, huge numbers, and repeated or misplaced options.
