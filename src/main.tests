@@ -881,3 +881,47 @@ test "an undo and another change at once act as if one ran after the other" with
     check_concurrent("town undo 1", other, reads: reads + ["town history"])
   })
 }
+
+fn save_text(arguments: Str, text: Str) {
+  expect run_command("{arguments} -", input: text).exit_code == 0
+}
+
+fn read_counts(folder: Str) -> List<u8> {
+  read_file_bytes("{folder}/counts") else panic("there are no counts")
+}
+
+// Leaves the counts as a kill just before a command's last write does.
+fn put_checkpoint_back(folder: Str, earlier_counts: [u8]) {
+  write_file("{folder}/counts", concat([earlier_counts[..32], read_counts(folder)[32..]]))
+}
+
+const usual_reads: [Text] = ["total", "show 1", "show 2", "check"]
+
+test "a backup with another history is refused after a correction was killed" with scenarios {
+  with_tool(() => {
+    save_text("town append 1", "budget was approved")
+    save_text("town append 2", "no quorum")
+    (monday, monday_counts) = (read_log(), read_counts("town"))
+    save_text(each("town correct 2", "town append 3"), "adjourned")
+    tuesday = read_log()
+
+    write_file("town/log", monday)
+    write_file("town/counts", monday_counts)
+    save_text("town correct 1", "the budget was sent back to committee")
+    put_checkpoint_back("town", monday_counts)
+    write_file("town/log", tuesday)
+    for command in usual_reads { expect_fails("town {command}", 4, counts_advice) }
+  })
+}
+
+test "the sound original is refused in the folder of a salvage that was killed" with scenarios {
+  with_tool(() => {
+    append_and_correct()
+    sound = read_log()
+    flip_bits([header_offsets[2] + 64])
+    expect run_command("town salvage rescued").exit_code == 4
+    put_checkpoint_back("rescued", [u8(0); 32])
+    write_file("rescued/log", sound)
+    for command in usual_reads { expect_fails("rescued {command}", 4, counts_advice) }
+  })
+}
