@@ -659,3 +659,73 @@ test "undos agree with what the clerk remembers" (amendments: Amendments) {
     expect_remembered(meetings)
   }
 }
+
+// Meeting 65 is only in the second page, and 0 stands for an append, which soon starts a third.
+const forked_meetings = [0, 2, 65, 125]
+
+// Makes a change, and keeps a plain list of the word counts up to date.
+fn Store.change_one(edit self, edit counts: List<Int>, pick: u8, count: Int) {
+  meeting = forked_meetings[pick % forked_meetings.size]
+  if meeting == 0 { counts.push(count) } else { counts[meeting - 1] = count }
+  @set_text(if meeting == 0 { counts.size } else { meeting }, text_of(count))
+}
+
+// A power cut or a disk error, after a few changes to the counts file. It may come too late.
+data Mishap { is_power_cut: Bool, changes: u8, seed: u8 }
+
+fn Store.save_counts_until(take self, mishap: Mishap) {
+  changes = (Int(mishap.changes) + 4) % 10  // The smallest draws come just after a page is written.
+  if mishap.is_power_cut { Disk.power_loss_after = changes } else { Fs.failing_changes = [changes] }
+  @save_counts() catch _ {}
+  _ = take self
+  if mishap.is_power_cut { Disk.restart(mishap.seed) } else { Fs.failing_changes = [] }
+}
+
+type FrontDamage = nothing | checkpoint | reach | both
+
+fn FrontDamage.apply(self) {
+  file = io.open_to_write("town/counts")
+  if self is :checkpoint | :both { file.write_at(0, [u8(0); 512]) }
+  if self is :reach | :both { file.write_at(512, [u8(0); 512]) }
+  file.sync()
+}
+
+type Picks = List<u8> where it.size <= 4
+type Mishaps = List<(u8, Mishap)> where 1 <= it.size <= 3
+
+// All of one history's texts are longer than the other's, so the two never have the same sizes.
+test "whatever another history left in the counts, a backup gets its own answers or is refused" (
+  backed_up: Picks,
+  interrupted: Mishaps,
+  is_backup_longer: Bool,
+  recovery: Mishap,
+) {
+  set_time_limit(120s)
+  at_fork = make_record(125)
+  (log, counts) = (copy Fs.files["town/log"], copy Fs.files["town/counts"])
+  var expected = copy at_fork
+  for i, pick in backed_up {
+    open("town").change_one(edit expected, pick, i + if is_backup_longer { 20 } else { 10 })
+  }
+
+  backup = copy Fs.files["town/log"]
+  io.save("town/log", log)
+  io.save("town/counts", counts)
+  var other = copy at_fork
+  for i, (pick, mishap) in interrupted {
+    var store = open("town")
+    store.change_one(edit other, pick, i + if is_backup_longer { 10 } else { 20 })
+    store.save_counts_until(mishap)
+  }
+
+  each(FrontDamage.all).apply()
+  io.save("town/log", backup)
+  files = copy Fs.files
+  store = open("town") catch CountsMismatch(_) {
+    expect Fs.files == files
+    return
+  }
+
+  store.save_counts_until(recovery)
+  expect_record(expected)
+}
