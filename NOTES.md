@@ -21,7 +21,8 @@
 9. Even if the disk loses a page's synced write, `check` tells me of any wrong total or text, and
    removing `counts` makes them all right again.
 10. A total or a change touches only a few pages, unless `counts` has to be recovered or rebuilt.
-11. If I put back an older log, I get that log's totals and texts or a refusal, even after a crash.
+11. Whichever backup I put back, even after a crash, I get its totals and texts or a refusal, within
+    the settled limit on logs of the same sizes.
 12. Salvage never changes the record that it reads, and what it makes passes `check`.
 13. Salvage gives a meeting only a text that was saved for that meeting, or an empty one. If that
     isn't its latest text, the report warns me.
@@ -50,8 +51,8 @@
   answer and write no counts. An append, correction, restore or undo fails there, even as a repeat.
 - If `counts` can't be written, a command warns and still succeeds, since the log has the change.
 - If the disk fails just as a change is being saved, the command says that it may or may not be.
-- Counts that are ahead of the log, as after an older log is put back, are refused until the right
-  log is restored or `counts` is removed. So are counts with no log.
+- Counts that may have a change which the log doesn't, as after a backup is put back, are refused
+  until the right log is restored or `counts` is removed. So are counts with no log.
 - If a meeting's text is damaged, totals still work, and a correction replaces the text. Damage to
   an entry's header stops `check` and any rebuilding of pages, and needs `salvage` or a backup.
   A correction is still saved, but no message advises one.
@@ -67,8 +68,9 @@
 - If a replaced text is damaged, `check` names the damaged latest texts along with it.
 - `check` doesn't report one bad copy of the tip, which a power cut can leave. The next change
   writes both again.
-- If `counts` has no reach, as when an earlier version wrote it, each command reads every page
-  until the next change.
+- If `counts` has no reach that can be used, as when an earlier version crashed while writing it,
+  each command reads every page until the next change. Pages past the checkpoint are then worked out
+  again from the log's start, so a damaged header stops it.
 - Only `check` has to notice a stale page, or counts from another log with the same sizes.
 - Outside `salvage`, a sector that can't be read is a failed disk.
 - Salvage goes by the newest copy of the tip that it can read. With neither, a last change that

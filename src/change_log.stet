@@ -52,7 +52,7 @@ pub data Header { entry: Entry, text_size: Size, text_checksum: u32 }
 
 pub fn Tip.write(self, file: io.File, at: Size) { blocks.write(file, at, @numbers()) }
 
-fn Tip.numbers(self) -> [Int; 3] { [@position, @meetings, @end] }
+pub fn Tip.numbers(self) -> [Int; 3] { [@position, @meetings, @end] }
 
 pub fn Tip.read(file: io.File, at: Size) -> Tip? {
   Tip.decode(at, try file.read_exact(at, tip_size))

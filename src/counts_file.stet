@@ -1,7 +1,7 @@
 // The file that has the Fenwick tree's pages.
 //
 //     0                the checkpoint: a point in the log up to which every page is up to date
-//     512              the reach: a position in the log that no page is beyond
+//     512              the reach: a point in the log that no page is beyond
 //     1024 * (n + 1)   page n: its position in the log, and then its slots
 import io
 import ./blocks
@@ -47,20 +47,30 @@ pub fn CountsFile.read_page(self, number: Size) -> Page? {
   Page { number, position: try Size.of(numbers[0]), slots }
 }
 
-// Returns a position in the log that no page is beyond. After a crash, it can be past the
-// checkpoint. If it wasn't saved or is damaged, every page is read to find it.
-pub fn CountsFile.reach(self) -> Int {
-  some(file) = @file else return 0
-  if blocks.read(file, reach_at, 1) is some([position]) { return position }
-  var furthest = 0
-  for number in 0..file.size() / page_size - 1 {
-    if @read_page(number) is some(page) { furthest = max(furthest, page.position) }
-  }
+// Returns the tip that the log had when pages were last written. After a crash, it can be past the
+// checkpoint. Returns none if it wasn't saved or is damaged.
+pub fn CountsFile.reach(self) -> Tip? {
+  some(file) = @file else return Tip {}
+  if Tip.read(file, reach_at) is some(point) { return point }
 
-  furthest
+  // An earlier version saved only its position, which isn't enough to tell two logs apart.
+  [position] = try blocks.read(file, reach_at, 1) else return none
+  if position == @checkpoint.position { @checkpoint } else { none }
 }
 
-fn write_reach(file: io.File, position: Size) { blocks.write(file, reach_at, [position]) }
+// Reads every page, and returns those that have absorbed an entry since the checkpoint.
+pub fn CountsFile.pages_past_checkpoint(self) -> List<Page> {
+  some(file) = @file else return []
+  var found = List<Page>()
+  for number in 0..file.size() / page_size - 1 {
+    page = @read_page(number) else continue
+    if page.position > @checkpoint.position { found.push(page) }
+  }
+
+  found
+}
+
+fn write_reach(file: io.File, tip: Tip) { blocks.write(file, reach_at, tip.numbers()) }
 
 fn write_page(file: io.File, page: Page) {
   require page.slots.size <= slots_per_page
@@ -76,7 +86,7 @@ fn write_page(file: io.File, page: Page) {
 pub fn CountsFile.save(edit self, changed: [Page], tip: Tip) {
   // No page is written until the reach has moved to the tip, and that has been synced.
   claim before write_page(_, _) {
-    write_reach(_, tip.position) returned _
+    write_reach(_, tip) returned _
       and after write_reach(_, _) returned _ { io.File.sync returned _ }
   }
 
@@ -100,7 +110,7 @@ pub fn CountsFile.save(edit self, changed: [Page], tip: Tip) {
   // the whole file.
   kept_pages = pages.page_count(@checkpoint.meetings)
   file.resize(if kept_pages == 0 { 0 } else { offset_of(kept_pages) })
-  write_reach(file, tip.position)
+  write_reach(file, tip)
   file.sync()
 
   for page in changed { write_page(file, page) }

@@ -52,11 +52,24 @@ test "a damaged checkpoint counts as the start of the log, and the pages are kep
   expect counts.checkpoint == Tip {} and counts.read_page(0) == sample_page(0)
 }
 
-test "the reach is the last tip that was saved, or without that, the furthest page's position" {
-  expect open("counts").reach() == 0
-  var counts = open("counts")
-  counts.save([sample_page(0, position: 75), sample_page(1, position: 78)], tip)
-  expect open("counts").reach() == 80
+test "the reach is the last tip that was saved, unless it's damaged" {
+  expect open("counts").reach() == Tip {}
+  save_samples()
+  expect open("counts").reach() == tip
   Fs.files["counts"][reach_at] ^= 1
-  expect open("counts").reach() == 78
+  expect open("counts").reach() is none
+}
+
+test "an earlier version's reach is only known if it's at the checkpoint" {
+  save_samples()
+  for (position, reach) in [(80, some(tip)), (81, none)] {
+    blocks.write(io.open_to_write("counts"), reach_at, [position])
+    expect open("counts").reach() == reach
+  }
+}
+
+test "the pages that are past the checkpoint can be found" {
+  expect open("counts").pages_past_checkpoint().is_empty()
+  open("counts").save([sample_page(0), sample_page(1, position: 81)], tip)
+  expect open("counts").pages_past_checkpoint() == [sample_page(1, position: 81)]
 }

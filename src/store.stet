@@ -78,7 +78,7 @@ pub fn open(folder: Path, may_create: Bool = false) -> Store {
   }
 
   // This can't wait until a page is loaded, as by then new entries may have caught up with it.
-  if store.counts.reach() > store.log.tip.position { fail CountsMismatch {} }
+  store.check_reach()
   store.recover()
   if store.meetings() == 0 and not may_create { fail Refusal.no_record }
   store
@@ -95,6 +95,27 @@ pub fn lock_record(folder: Path, may_create: Bool = false) -> io.Lock {
   }
 
   lock
+}
+
+// Refuses counts with a page that may have absorbed an entry which this log doesn't have. Its
+// position doesn't show that, since a backup can have another entry at the same one.
+fn Store.check_reach(self) {
+  some(reach) = @counts.reach() else return @check_pages_past_checkpoint()
+  if reach.position > @log.tip.position { fail CountsMismatch {} }
+  if reach == @counts.checkpoint { return }  // The recovery looks for that point in the log.
+  if @log.scan(reach).damage is none { return }
+  _ = @log.entries_after(Tip {})  // This fails if the log itself is at fault.
+  fail CountsMismatch {}
+}
+
+// With no reach, only working them out again shows that they came from this log.
+fn Store.check_pages_past_checkpoint(self) {
+  stored = @counts.pages_past_checkpoint()
+  if stored.is_empty() { return }
+  if stored.any(page => page.position > @log.tip.position)
+      or not tree.came_from(stored, entries_to_replay(@log, Tip {}), @meetings()) {
+    fail CountsMismatch {}
+  }
 }
 
 // Loads every page that an entry since the checkpoint may have changed.

@@ -1,4 +1,5 @@
 import system { FakeDisk }
+import ./blocks
 
 with Fs, Disk, FileInfo, FileControl = FakeDisk.new()
 
@@ -86,7 +87,7 @@ fn traffic_of<E>(request: fn(edit Store) fails E) -> Traffic {
 // The record has 17 pages, and its log's headers would fill 64 more.
 test "a request touches only the pages that it needs, and doesn't scan the log" {
   _ = make_record(1024)
-  tips = 3 * 32 + 16  // two in the log, the checkpoint and the reach
+  tips = 4 * 32  // two in the log, the checkpoint and the reach
   for (meeting, page_count) in [(1, 1), (63, 1), (1024, 1), (768, 2), (1023, 5)] {
     expect traffic_of((edit store) => _ = store.total(meeting))
       == Traffic { read: tips + 1024 * page_count, written: 0 }
@@ -681,12 +682,17 @@ fn Store.save_counts_until(take self, mishap: Mishap) {
   if mishap.is_power_cut { Disk.restart(mishap.seed) } else { Fs.failing_changes = [] }
 }
 
-type FrontDamage = nothing | checkpoint | reach | both
+// `old_reach` isn't damage, but the reach as an earlier version saved it.
+type FrontDamage = nothing | checkpoint | reach | both | old_reach
 
 fn FrontDamage.apply(self) {
   file = io.open_to_write("town/counts")
   if self is :checkpoint | :both { file.write_at(0, [u8(0); 512]) }
   if self is :reach | :both { file.write_at(512, [u8(0); 512]) }
+  if self is :old_reach and Tip.read(file, 512) is some(reach) {
+    blocks.write(file, 512, [Int(reach.position)])
+  }
+
   file.sync()
 }
 
@@ -728,4 +734,25 @@ test "whatever another history left in the counts, a backup gets its own answers
 
   store.save_counts_until(recovery)
   expect_record(expected)
+}
+
+test "whatever a log's own changes left in the counts, it isn't refused" (interrupted: Mishaps) {
+  set_time_limit(120s)
+  var counts = make_record(125)
+  for i, (pick, mishap) in interrupted {
+    var store = open("town")
+    store.change_one(edit counts, pick, 10 + i)
+    store.save_counts_until(mishap)
+  }
+
+  each(FrontDamage.all).apply()
+  expect_record(counts)
+}
+
+test "recovering a page that's past the checkpoint doesn't scan the log" {
+  _ = make_record(1024)
+  checkpoint = copy Fs.files["town/counts"][..32]
+  correct_and_save(1024, 40)
+  Fs.files["town/counts"][..32].copy_from(checkpoint)
+  expect traffic_of((edit store) => _ = store.total(1024)).read / 1024 == 1
 }

@@ -165,6 +165,21 @@ pub fn Tree.replay(edit self, tail: [Entry], meetings: Size) {
   }
 }
 
+// Whether each page has just the slots that this whole log gives it, as of the page's own position.
+pub fn came_from(stored: [Page], log: [Entry], meetings: Size) -> Bool {
+  require stored.all(page => page.position <= log.size)
+
+  var rebuilt = Tree { pages: Map.of(stored, page => (page.number, Page { number: page.number })) }
+  var done: Size = 0
+  for page in stored.sorted_by(page => page.position) {
+    rebuilt.replay(log[done..page.position], meetings)
+    done = page.position
+    if rebuilt.pages[page.number].slots != page.slots { return false }
+  }
+
+  true
+}
+
 // Has each page that the entry may change absorb it.
 fn Tree.apply(edit self, entry: Entry, meetings: Size) {
   claim is_applied(old self, self, entry, meetings)
