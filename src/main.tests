@@ -925,3 +925,56 @@ test "the sound original is refused in the folder of a salvage that was killed" 
     for command in usual_reads { expect_fails("rescued {command}", 4, counts_advice) }
   })
 }
+
+fn undo_doubt(meeting: Int) -> Text {
+  "a change that salvage couldn't place may have corrected meeting {meeting}, so there's no telling what to undo. To go back to a version, use restore"
+}
+
+test "an undo is refused where a change that salvage couldn't place may matter" with scenarios {
+  with_tool(() => {
+    save_text("town append 1", "Draft 1008.\n")
+    save_text("town append 2", "No quorum, 1152.\n")
+    approved_at = read_log().size
+    save_text("town correct 1", "Motion 1057 was approved.\n")
+    save_text("town correct 1", "These are the wrong minutes, 1104.\n")
+    save_text("town append 3", "Adjourned 1329.\n")
+    save_text("town correct 3", "Adjourned at nine, 1838.\n\n\n")
+    flip_bits([approved_at])
+    report: List<Text> = [
+      "a lost change may have been a correction, so meeting 2 may be out of date",
+      shift_warning(3),
+      "salvaged 3 meetings: 13 words\n",
+    ]
+
+    expect run_command("town salvage rescued")
+      == CommandResult { exit_code: 4, stdout: report.join("\n") }
+    log = read_file_bytes("rescued/log")
+    for meeting in 1..=2 {
+      expect_fails("rescued undo {meeting}", 4, undo_doubt(meeting))
+    }
+
+    expect read_file_bytes("rescued/log") == log
+    expect_prints("rescued undo 3", "saved meeting 3: 2 words (was 4)\n")
+
+    expect_prints("rescued salvage again", "salvaged 3 meetings: 11 words\n")
+    expect_fails("again undo 1", 4, undo_doubt(1))
+    expect run_command("again correct 2 -", input: "Slip.\n").stdout
+      == "saved meeting 2: 1 word (was 3)\n"
+    expect_prints("again undo 2", "saved meeting 2: 3 words (was 1)\n")
+  })
+}
+
+test "an undo doesn't take back a good correction in place of a slip that was lost" with scenarios {
+  with_tool(() => {
+    append_and_correct()
+    slip_at = read_log().size
+    save_text("town correct 1", "the wrong minutes")
+    flip_bits(if each(true, false) { [slip_at] } else { [0, 4096, slip_at] })
+    expect run_command("town salvage rescued").exit_code == 4
+    expect_fails("rescued undo 1", 4, undo_doubt(1))
+
+    // The advice works, and can be undone.
+    expect_prints("rescued restore 1 1", "saved meeting 1: 5 words (was 3)\n")
+    expect_prints("rescued undo 1", "saved meeting 1: 3 words (was 5)\n")
+  })
+}
