@@ -222,3 +222,70 @@ test "an undo is still one after two salvages, even if its text is lost" {
   expect saved.map(entry => entry.is_undo) == [false, false, true]
   expect saved[2] == Entry { ..undo, is_lost }
 }
+
+type Act = append | correct | undo
+
+// The clerk makes some changes. Then some entries lose their headers or texts, and she salvages.
+data Round { acts: Acts, lost_headers: Losses, lost_texts: Losses, loses_tips: u8 }
+type Acts = List<(Act, u8)> where it.size <= 6
+type Losses = List<u8> where it.size <= 2
+type Rounds = List<Round> where 1 <= it.size <= 3
+
+fn Round.spoil(self, folder: Path) {
+  saved = change_log.open("{folder}/log").entries_after(Tip {})
+  file = io.open_to_write("{folder}/log")
+  for pick in @lost_headers { file.write_at(saved[pick % saved.size].text_at - 8, "?") }
+  for pick in @lost_texts {
+    entry = saved[pick % saved.size]
+    if not entry.is_lost { file.write_at(entry.text_at, "?") }
+  }
+
+  if @loses_tips % 8 == 7 { file.write_at(0, [u8(0); first_entry_at]) }
+}
+
+// What the clerk knows of a meeting, whatever the record has lost.
+data Known { before_correction: Text? = none }
+
+// An undo may be refused, but has to be right if it isn't.
+fn expect_right_undo(edit record: store.Store, meeting: Int, known: Known) {
+  changes_before = record.history(none).size
+  _ = record.undo(meeting) catch failure {
+    expect record.history(none).size == changes_before
+    if failure is Refusal(_) { expect known.before_correction is none }
+    return
+  }
+
+  expect known.before_correction == record.text(meeting)
+}
+
+test "whatever salvages lose, an undo gives no text but the one from before the last correction" (
+  rounds: Rounds,
+) {
+  make_record("0", changes)
+  var known: List<Known> = [Known { before_correction: changes[0].text }, Known {}]
+  for i, round in rounds {
+    var record = store.open("./{i}")
+    for j, (act, pick) in round.acts {
+      meeting = pick % known.size + 1
+      match act {
+        :append => {
+          known.push(Known {})
+          _ = record.append(known.size, "text {i}.{j}")
+        }
+        :correct => {
+          known[meeting - 1].before_correction = record.text(meeting)
+          _ = record.correct(meeting, "text {i}.{j}")
+        }
+        :undo => expect_right_undo(edit record, meeting, known[meeting - 1])
+      }
+    }
+
+    _ = take record
+    round.spoil("./{i}")
+    plan = make_log("./{i}", "./{i + 1}") catch NothingLeft(_) { return }
+    known.truncate(plan.meetings.size)  // With no tip, the last ones may be missing.
+  }
+
+  var record = store.open("./{rounds.size}")
+  for i, meeting in known { expect_right_undo(edit record, i + 1, meeting) }
+}
