@@ -1,10 +1,10 @@
 # Notes
 
 ## Open questions about the spec
-- **Should a second `undo` take back the first?** The ticket doesn't say whether an undo is itself a
-  "last correction". If it were, running an interrupted undo again could put the slip back, against
-  rule 4. So an undo of a meeting whose last version is an undo is a repeat, and is "already saved".
-  `restore` takes an undo back, or goes back further.
+- **Should `undo` be refused after a salvage that couldn't tell where the log ended?** The ticket
+  speaks of "a change that salvage couldn't place". With both tips lost there may be none, but a
+  last correction that was cut off would look just the same. So by rule 22, every meeting's undo is
+  refused there until its next correction, as if such a change had come last.
 
 ## Rules that must always hold
 1. Anything that I was told is saved is still there after a kill or a power cut.
@@ -37,6 +37,7 @@
 20. An undo gives the meeting, byte for byte, the text that it had before the correction, and my
     totals agree with that text.
 21. An undo removes no version, and changes no other meeting.
+22. An undo never saves an older text in place of one that was lost.
 
 ## Other rules
 - Meetings are numbered from 1, with no dates. The clerk gives the number, so that a repeat is safe.
@@ -64,6 +65,8 @@
   reads the text that the undo saved, and exits 4 if that's damaged.
 - A lost correction left the text as it was, so undoing it is "already saved". A lost undo took
   nothing back, so the next undo passes over it. Salvage keeps which versions are undos.
+- A repeated undo goes back to that undo's own version, so only a change that salvage couldn't place
+  after it stops the repeat. That refusal comes before any other about the meeting's versions.
 - A version or a change above 2^63 - 1 isn't taken for a number, and exits 2.
 - If a replaced text is damaged, `check` names the damaged latest texts along with it.
 - `check` doesn't report one bad copy of the tip, which a power cut can leave. The next change

@@ -1,7 +1,8 @@
 // The log: every change ever saved, with its text. Everything else can be rebuilt from it.
 //
 //     0      the tip, which says where the saved entries end
-//     4096   a second copy of the tip
+//     32     the greatest `doubted_through` of any entry, if a salvage has marked some
+//     4096   a second copy of both
 //     8192   the entries, each a header and then its text
 //
 // An entry is saved once the tip includes it, and the tip only moves after the entry is on the
@@ -16,9 +17,13 @@ import ./fenwick { Number }
 // Each copy of the tip has a disk block to itself, so that one bad write can't spoil both.
 pub const tip_offsets = [0, 4096]
 pub const tip_size = blocks.size_for(3)
+pub const doubt_size = blocks.size_for(1)
 pub const first_entry_at = 8192
 const header_numbers = 7
 pub const header_size = blocks.size_for(header_numbers)
+
+// An entry's kind shares a number with its `doubted_through`, which has all but these low bits.
+const kind_bits = 3
 
 // A point in the log, between two entries. The default is its start.
 pub data Tip {
@@ -91,7 +96,8 @@ fn Header.numbers(self) -> [Int; header_numbers] {
     :correct(difference) => (if @entry.is_lost { 4 } else { 2 }, difference)
   }
 
-  [@entry.position, @entry.meeting, @entry.words, kind, amount, @text_size, Int(@text_checksum)]
+  marks = kind + (@entry.doubted_through << kind_bits)
+  [@entry.position, @entry.meeting, @entry.words, marks, amount, @text_size, Int(@text_checksum)]
 }
 
 fn Header.read(file: io.File, at: Size) -> Header? {
@@ -100,7 +106,8 @@ fn Header.read(file: io.File, at: Size) -> Header? {
 
 pub fn Header.decode(at: Size, bytes: [u8]) -> Header? {
   numbers = try blocks.decode(at, bytes)
-  [position, meeting, words, kind, amount, text_size, text_checksum] = numbers else return none
+  [position, meeting, words, marks, amount, text_size, text_checksum] = numbers else return none
+  kind = marks & ((1 << kind_bits) - 1)
   change: Change = match kind {
     1 | 3 => :append(amount)
     2 | 4 | 5 | 6 => :correct(amount)
@@ -115,6 +122,7 @@ pub fn Header.decode(at: Size, bytes: [u8]) -> Header? {
     text_at: try Number.of(at + header_size),
     is_lost: kind is 3 | 4 | 6,
     is_undo: kind is 5 | 6,
+    doubted_through: try Size.of(marks >> kind_bits),
   }
 
   Header { entry, text_size: try Size.of(text_size), text_checksum: try u32.of(text_checksum) }
@@ -133,18 +141,19 @@ spec fn is_all_synced() -> Bool {
 }
 
 // Makes a log with no entries. It appears whole or not at all.
-pub fn create(path: Path) { io.save_new(path, front_for(Tip {})) }
+pub fn create(path: Path) { io.save_new(path, front_for(Tip {}, 0)) }
 
 // Makes a log with these entries, and asks for each one's text by its index. It appears whole or
 // not at all. The caller has to keep other runs away, and see that the name is free.
 pub fn create_with(path: Path, headers: [Header], text_of: fn(Size) -> Text fails io.Error) {
-  var tip = Tip {}
+  var tip = Tip {}, doubted_through: Size = 0
   for header in headers {
     tip = tip.after(header) else panic("an entry was added out of order")
+    doubted_through = max(doubted_through, header.entry.doubted_through)
   }
 
   io.save_with(path, add => {
-    add(front_for(tip))
+    add(front_for(tip, doubted_through))
     for i, header in headers {
       add(blocks.encode(header.entry.text_at - header_size, header.numbers()))
       add(text_of(i))
@@ -153,15 +162,24 @@ pub fn create_with(path: Path, headers: [Header], text_of: fn(Size) -> Text fail
 }
 
 // Returns all that comes before the first entry.
-fn front_for(tip: Tip) -> List<u8> {
+fn front_for(tip: Tip, doubted_through: Size) -> List<u8> {
   var bytes = List<u8>()
   for at in tip_offsets {
     bytes.grow_to(at, 0)
     bytes.append(blocks.encode(at, tip.numbers()))
+    if doubted_through > 0 {
+      bytes.append(blocks.encode(at + tip_size, [doubted_through]))
+    }
   }
 
   bytes.grow_to(first_entry_at, 0)
   bytes
+}
+
+// Reads what follows a copy of the tip. Only a salvage needs it, for entries that it can't read.
+pub fn decode_doubt(at: Size, bytes: [u8]) -> Size? {
+  [doubted_through] = try blocks.decode(at, bytes) else return none
+  Size.of(doubted_through)
 }
 
 // The caller has to keep other runs away from the log for as long as it's open.

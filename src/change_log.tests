@@ -126,6 +126,7 @@ table BadHeader     | index: Size | number: Int {
   appends_again     | 3           | 1
   lost_append_again | 3           | 3
   unknown_kind      | 3           | 7
+  negative_doubt    | 3           | -6
   runs_past_tip     | 5           | 1 << 50
 }
 

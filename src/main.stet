@@ -10,7 +10,7 @@ import ./salvage { NothingLeft }
 import ./salvage_report
 import ./store {
   Correction, CountsMismatch, DamagedHeader, DamagedHistory, DamagedText, DamagedVersion,
-  LostVersion, Receipt, Refusal, Store, Total, opened_on, reads_back,
+  LostVersion, Receipt, Refusal, Store, Total, UndoInDoubt, opened_on, reads_back,
 }
 
 // Only these functions write to the record, so no new code can get around their claims.
@@ -315,6 +315,10 @@ fn main() -> u8 {
       LostVersion(lost) => report(
         :damaged,
         "the text of {name_version(lost.meeting, lost.version)} was lost before this record was salvaged",
+      )
+      UndoInDoubt(undo) => report(
+        :damaged,
+        "a change that salvage couldn't place may have corrected meeting {undo.meeting}, so there's no telling what to undo. To go back to a version, use restore",
       )
       NothingLeft(_) =>
         report(:damaged, "no text in the log can be read, so there's nothing to salvage")

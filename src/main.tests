@@ -978,3 +978,47 @@ test "an undo doesn't take back a good correction in place of a slip that was lo
     expect_prints("rescued undo 1", "saved meeting 1: 3 words (was 5)\n")
   })
 }
+
+test "a later salvage keeps the refusal to undo, whichever change it loses" with scenarios {
+  set_time_limit(120s)
+  with_tool(() => {
+    append_and_correct()
+    save_text("town correct 1", "the wrong minutes")
+    flip_bits([header_offsets[2]])
+    expect run_command("town salvage rescued").exit_code == 4
+    save_text("rescued append 3", "carried")
+    var log = read_file_bytes("rescued/log") else panic("there's no log")
+    log[each(header_offsets) + each(0, 64)] ^= 1
+    write_file("rescued/log", log)
+    expect run_command("rescued salvage again").exit_code == 4
+    for meeting in 1..=2 { expect_fails("again undo {meeting}", 4, undo_doubt(meeting)) }
+    expect run_command("again undo 3").exit_code == 1
+  })
+}
+
+test "a correction that was saved after a salvage can be undone after the next" with scenarios {
+  with_tool(() => {
+    append_and_correct()
+    flip_bits(if each(true, false) { [header_offsets[2]] } else { [0, 4096] })
+    expect run_command("town salvage rescued").exit_code == 4
+    save_text("rescued correct 2", "Slip.")
+    expect run_command("rescued salvage again").exit_code == 0
+    expect_fails("again undo 1", 4, undo_doubt(1))
+    expect_prints("again undo 2", "saved meeting 2: 2 words (was 1)\n")
+    expect_prints("again undo 2", "meeting 2 is already saved with this text: 2 words\n")
+  })
+}
+
+test "the refusal to undo outlasts the header of every change that was salvaged" with scenarios {
+  with_tool(() => {
+    append_and_correct()
+    flip_bits([header_offsets[2]])
+    expect run_command("town salvage rescued").exit_code == 4
+    save_text("rescued append 3", "carried")
+    var log = read_file_bytes("rescued/log") else panic("there's no log")
+    for at in header_offsets[..2] + [each(32, 4128)] { log[at] ^= 1 }
+    write_file("rescued/log", log)
+    expect run_command("rescued salvage again").exit_code == 4
+    for meeting in 1..=2 { expect_fails("again undo {meeting}", 4, undo_doubt(meeting)) }
+  })
+}

@@ -1,6 +1,6 @@
 // Reads what's left of a log that may be damaged anywhere. Nothing here writes.
 import io
-import ./change_log { Header, Tip, first_entry_at, header_size, tip_offsets, tip_size }
+import ./change_log { Header, Tip, doubt_size, first_entry_at, header_size, tip_offsets, tip_size }
 import ./words
 
 const sector_size = 512
@@ -12,7 +12,8 @@ const unreadable: u8 = 0xff
 pub type Remains {
   file: io.File,
   pub readonly size: Size,
-  pub readonly tip: Tip?,  // none if both copies are lost
+  pub readonly tip: Tip?,              // none if both copies are lost
+  pub readonly doubted_through: Size,  // the greatest of any entry, even one that's lost
 }
 
 // An entry whose header is sound.
@@ -24,7 +25,17 @@ pub data Found {
 pub fn open(path: Path) -> Remains {
   file = io.open(path)
   copies = tip_offsets.filter_map(at => Tip.decode(at, try read_past_faults(file, at, tip_size)))
-  Remains { size: file.size(), file, tip: copies.max_by(tip => tip.position) }
+  doubts = tip_offsets.filter_map(tip_at => {
+    at = tip_at + tip_size
+    change_log.decode_doubt(at, try read_past_faults(file, at, doubt_size))
+  })
+
+  Remains {
+    size: file.size(),
+    file,
+    tip: copies.max_by(tip => tip.position),
+    doubted_through: doubts.max() else 0,
+  }
 }
 
 // Returns every entry with a sound header, in the file's order. That includes any past the tip, and

@@ -10,6 +10,7 @@ pub data Step {
   words: Size,     // that the meeting has after it
   source: Found?,  // none for a lost version
   is_undo: Bool,
+  doubted_through: Size = 0,  // as in an `Entry`, so it's a position in the new log
 }
 
 pub data Meeting {
@@ -47,8 +48,8 @@ spec fn has_only_own_texts(steps: [Step], found: [Found]) -> Bool {
   }
 }
 
-// `found` is the log's own entries, in order.
-pub fn plan(found: [Found], tip: Tip?) -> Rescue {
+// `found` is the log's own entries, in order. `doubted_through` stands in for that of any other.
+pub fn plan(found: [Found], tip: Tip?, doubted_through: Size = 0) -> Rescue {
   claim has_only_own_texts(result.steps, found)
 
   var rescue = Rescue { is_end_known: tip is not none }
@@ -74,7 +75,23 @@ pub fn plan(found: [Found], tip: Tip?) -> Rescue {
 
   rescue.rule_out_more_appends()
   rescue.steps.sort_by(step => step.position)  // A lost append only comes to light afterward.
+  rescue.mark_doubts(found, doubted_through)
   rescue
+}
+
+// Has each step say how late a change may have come that this salvage couldn't place, or that an
+// earlier one couldn't which kept that step.
+fn Rescue.mark_doubts(edit self, found: [Found], for_lost_headers: Size) {
+  earlier = Map.of(found, source => {
+    (Size(source.header.entry.position), source.header.entry.doubted_through)
+  })
+
+  kept = @steps.size
+  left_out = @position - kept  // None of these comes after `@doubt`.
+  for edit step in @steps {
+    through = max(earlier.get(step.position) else for_lost_headers, @doubt.position)
+    step.doubted_through = if @is_end_known { through - left_out } else { kept }
+  }
 }
 
 // An entry whose meeting can't be right counts as lost, even though its checksum is good.

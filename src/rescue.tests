@@ -155,3 +155,26 @@ test "numbers are only said to shift from a lost change that could have been a c
     })
   }
 }
+
+test "a step is doubted just if a lost change after it could have corrected its meeting" {
+  harms = every_harm(5)
+  candidates = histories(5)
+  for history in candidates {
+    found = found_in(history, harms)
+    alike = candidates.filter(
+      other => tip_of(other) == tip_of(history) and found_in(other, harms) == found
+    )
+    for i, step in plan(found, tip_of(history)).steps {
+      could_be_corrected = alike.any(other => {
+        [1, 2, 3, 4].any(at => {
+          at >= step.position
+            and harms[at] == :header
+            and other[at] == step.meeting
+            and other[..at].has(step.meeting)
+        })
+      })
+
+      expect (i + 1 <= step.doubted_through) == could_be_corrected
+    }
+  }
+}

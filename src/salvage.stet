@@ -42,7 +42,7 @@ pub fn make_log(folder: Path, new: Path) -> Rescue {
   // once, two salvages could wait for each other forever.
   _ = take lock
 
-  plan = rescue.plan(found, source.tip)
+  plan = rescue.plan(found, source.tip, source.doubted_through)
   if plan.steps.all(step => step.source is none) { fail NothingLeft {} }
   put_log(new, plan.steps, source)
   plan
@@ -98,6 +98,7 @@ fn headers_for(steps: [Step]) -> List<Header> {
       text_at: end + header_size,
       is_lost: step.source is none,
       is_undo: step.is_undo,
+      doubted_through: step.doubted_through,
     }
 
     header = match step.source {

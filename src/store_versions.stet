@@ -7,6 +7,9 @@ pub data DamagedVersion { meeting: Number, version: Int }
 // A version's text was lost before the salvage that made this record.
 pub data LostVersion { meeting: Number, version: Int }
 
+// A change that a salvage couldn't place may be the one to undo, or the one to go back to.
+pub data UndoInDoubt { meeting: Number }
+
 // The words in a meeting and all those before it.
 pub data Total { words: Int, through: Size }
 
@@ -126,13 +129,15 @@ pub fn Store.replace_version(
 
 // Takes back a meeting's last correction. To repeat an undo that was saved does nothing.
 pub fn Store.undo(edit self, meeting: Number) -> Receipt {
-  // The meeting ends up with the very text that was read from that version, which isn't a lost one.
+  // The meeting ends up with the very text that was read from that version. It isn't a lost one,
+  // and no change that's marked as left out may have come after it.
   claim if succeeds {
     any ChangeLog.entries_after(_, start) returned log {
       versions = history.entries_for(log, meeting)
       start == Tip {} and any i in 0..versions.size {
         history.is_version_for_undo(versions, i + 1)
           and not versions[i].is_lost
+          and versions[i].position > versions[versions.size - 1].doubted_through
           and any ChangeLog.text(_, at) returned found {
             at == versions[i].text_at and is_true(result, meeting, found, old self, self)
           }
@@ -148,7 +153,14 @@ pub fn Store.undo(edit self, meeting: Number) -> Receipt {
 
   @check_has(meeting)
   own = @log.entries_after(Tip {}).filter(entry => entry.meeting == meeting)
-  version = history.version_for_undo(own) else fail Refusal.nothing_to_undo(meeting)
+  found = history.version_for_undo(own)
+
+  // With nothing to undo, the doubt is whether its first version is really its only one.
+  if own[(found else 1) - 1].position <= own[own.size - 1].doubted_through {
+    fail UndoInDoubt { meeting }
+  }
+
+  version = found else fail Refusal.nothing_to_undo(meeting)
   text = @read_version(own[version - 1], version)
   @correct(meeting, text, is_undo: true)
 }
