@@ -756,3 +756,23 @@ test "recovering a page that's past the checkpoint doesn't scan the log" {
   Fs.files["town/counts"][..32].copy_from(checkpoint)
   expect traffic_of((edit store) => _ = store.total(1024)).read / 1024 == 1
 }
+
+test "a log that's moved in during an undo keeps all that it had" {
+  _ = make_record(2)
+  correct_and_save(1, 5)
+  for name in ["log", "counts"] { Fs.files["copy/{name}"] = copy Fs.files["town/{name}"] }
+  longer: Path = if each(true, false) { "copy" } else { "town" }
+  _ = open(longer).append(3, "carried")
+  moved = copy Fs.files["copy/log"]
+
+  var store = open("town")
+  if each(true, false) {
+    io.rename("copy/log", "town/log")
+  } else {
+    io.rename("town", "old")
+    io.rename("copy", "town")
+  }
+
+  { _ = store.undo(1) } catch _ {}
+  expect Fs.files["town/log"] == moved
+}
