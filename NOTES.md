@@ -38,6 +38,7 @@
     totals agree with that text.
 21. An undo removes no version, and changes no other meeting.
 22. An undo never saves an older text in place of one that was lost.
+23. No command writes over a saved change, even in a log that I move in while it's running.
 
 ## Other rules
 - Meetings are numbered from 1, with no dates. The clerk gives the number, so that a repeat is safe.
@@ -47,6 +48,9 @@
 - Punctuation that stands alone, such as a dash, is a word. A byte-order mark at the start isn't.
 - An append is refused if it skips a number, or if the meeting already has other text.
 - A command waits for any other that's using the same folder.
+- If the log or the folder is moved or replaced during a command, that exits 4 if it hasn't saved its
+  change yet, or finds that the log it saved to is gone. Otherwise it answers for the old log, and
+  warns if it was about to write the counts.
 - A command that only reads may still write, to finish a recovery or to repair a page.
 - If a recovery can't write to the log, as in a read-only backup, the commands that only read warn,
   answer and write no counts. An append, correction, restore or undo fails there, even as a repeat.

@@ -9,10 +9,12 @@
 // disk. So bytes past the tip are a change that never finished, and a bad checksum before it is
 // real damage. Nothing has to guess which of the two it has found.
 import crc
+import file_changes { SaveOptions }
 import io
 import ./blocks
 import ./entries { Change, Entry, counts_after, is_in_order }
 import ./fenwick { Number }
+import ./held_file { HeldFile, Identity, Replaced }
 
 // Each copy of the tip has a disk block to itself, so that one bad write can't spoil both.
 pub const tip_offsets = [0, 4096]
@@ -42,8 +44,7 @@ pub data Unconfirmed { cause: io.Error }
 pub data ReadOnly { cause: io.Error }
 
 pub type ChangeLog {
-  path: Path,
-  file: io.File,  // only open for reading, so that a read-only copy of the record can be used
+  held: HeldFile,
   pub readonly tip: Tip,
   // The copy that `tip` came from is written last, as it may be the only good one.
   tip_write_order: [Int; 2],
@@ -144,21 +145,29 @@ spec fn is_all_synced() -> Bool {
 pub fn create(path: Path) { io.save_new(path, front_for(Tip {}, 0)) }
 
 // Makes a log with these entries, and asks for each one's text by its index. It appears whole or
-// not at all. The caller has to keep other runs away, and see that the name is free.
-pub fn create_with(path: Path, headers: [Header], text_of: fn(Size) -> Text fails io.Error) {
+// not at all, and never in place of another file.
+pub fn create_with(
+  folder: Path,
+  name: Str,
+  headers: [Header],
+  text_of: fn(Size) -> Text fails io.Error,
+) {
   var tip = Tip {}, doubted_through: Size = 0
   for header in headers {
     tip = tip.after(header) else panic("an entry was added out of order")
     doubted_through = max(doubted_through, header.entry.doubted_through)
   }
 
-  io.save_with(path, add => {
+  // `io.save_with` would replace a log that's moved in while this one is being written.
+  options = SaveOptions { mode: 0o666, overwrite: :nothing }
+  place = io.Folder.open_to_edit(folder)
+  file_changes.save_many((edit batch) => batch.stage(place, name, options, add => {
     add(front_for(tip, doubted_through))
     for i, header in headers {
       add(blocks.encode(header.entry.text_at - header_size, header.numbers()))
       add(text_of(i))
     }
-  })
+  }))
 }
 
 // Returns all that comes before the first entry.
@@ -182,17 +191,20 @@ pub fn decode_doubt(at: Size, bytes: [u8]) -> Size? {
   Size.of(doubted_through)
 }
 
-// The caller has to keep other runs away from the log for as long as it's open.
+// The caller has to keep other runs away from the log for as long as it's open, and has to
+// have seen that it's there.
 pub fn open(path: Path) -> ChangeLog {
-  file = io.open(path)
-  copies = tip_offsets.filter_map(at => (try Tip.read(file, at), at))
+  held = held_file.open(path) else fail Replaced {}
+  copies = tip_offsets.filter_map(at => (try Tip.read(held.file, at), at))
   (tip, newest_at) = copies.max_by(((each, _)) => each.position) else fail Damaged { at: 0 }
-  size = file.size()
+  size = held.file.size()
   if size < tip.end { fail Damaged { at: size } }
   [first, second] = tip_offsets
   tip_write_order = if newest_at == first { [second, first] } else { [first, second] }
-  ChangeLog { path, file, tip, tip_write_order }
+  ChangeLog { held, tip, tip_write_order }
 }
+
+pub fn ChangeLog.identity(self) -> Identity { @held.identity }
 
 // Adds an entry, which survives a power cut once this has returned. After a failure, open the log
 // again before you add another.
@@ -222,6 +234,10 @@ pub fn ChangeLog.append(
     at >= old @tip.end or at + bytes.size <= first_entry_at
   }
 
+  // Those offsets are in the very file that the tip was read from, whatever has its name by now.
+  claim before io.File.resize(written, _) { identical(written, old @held.file) }
+  claim before io.File.write_at(written, _, _) { identical(written, old @held.file) }
+
   // The entry is the one that was asked for, and its text goes after all that's saved.
   claim if succeeds {
     result == Entry { ..result, meeting, words, change, is_undo }
@@ -244,18 +260,20 @@ pub fn ChangeLog.append(
   header = Header.of(entry, text)
   tip = @tip.after(header) else panic("an entry was added out of order")
 
+  @held.check_writable()
+  @held.identity.check_in_place()
+
   // Whoever created the log may have been killed before its name was on the disk.
-  if @tip.position == 0 { io.sync_parent(@path) }
+  if @tip.position == 0 { @held.sync_name() }
 
   // What an unfinished change left is cut off, and not just written over, because space that a file
   // gained before a failed sync can go on losing writes.
-  file = io.open_to_write(@path, create: false)
-  file.resize(@tip.end)
-  blocks.write(file, @tip.end, header.numbers())
-  file.write_at(entry.text_at, text)
-  file.sync()
+  @held.file.resize(@tip.end)
+  blocks.write(@held.file, @tip.end, header.numbers())
+  @held.file.write_at(entry.text_at, text)
+  @held.sync()
 
-  @write_tip(file, tip) catch cause { fail Unconfirmed { cause } }
+  @write_tip(tip) catch io.Error(cause) { fail Unconfirmed { cause } }
   @tip = tip
   entry
 }
@@ -264,21 +282,22 @@ pub fn ChangeLog.append(
 // written again because a sync alone doesn't save what an earlier, failed sync lost.
 pub fn ChangeLog.confirm_tip(self) {
   claim before Tip.write(_, _, _) { is_all_synced() }
+  claim before io.File.write_at(written, _, _) { identical(written, @held.file) }
 
-  file = io.open_to_write(@path, create: false) catch cause {
+  if @held.write_failure is some(cause) {
     if cause.reason is not (:denied | :read_only) { fail cause }
 
     // This is the most that can be done. Some read-only disks, such as CDs, refuse even this.
-    @file.sync() catch _ {}
+    @held.sync() catch _ {}
     fail ReadOnly { cause }
   }
 
-  io.sync_parent(@path)  // A salvage may have been killed before this log's name was on the disk.
-  file.sync()            // That run may have written a copy, and been killed before it synced.
-  @write_tip(file, @tip)
+  @held.sync_name()  // A salvage may have been killed before this log's name was on the disk.
+  @held.sync()       // That run may have written a copy, and been killed before it synced.
+  @write_tip(@tip)
 }
 
-fn ChangeLog.write_tip(self, file: io.File, tip: Tip) {
+fn ChangeLog.write_tip(self, tip: Tip) {
   claim if succeeds {
     every at in tip_offsets { Tip.write(tip, _, at) returned _ }
   }
@@ -291,8 +310,8 @@ fn ChangeLog.write_tip(self, file: io.File, tip: Tip) {
   }
 
   for at in @tip_write_order {
-    tip.write(file, at)
-    file.sync()
+    tip.write(@held.file, at)
+    @held.sync()
   }
 }
 
@@ -323,7 +342,7 @@ pub fn ChangeLog.scan(self, start: Tip) -> Scan {
       is_in_order(found) and counts_after(found).size == reached.meetings
     }
 
-    header = Header.read(@file, reached.end) else break
+    header = Header.read(@held.file, reached.end) else break
     reached = reached.after(header) else break
     found.push(header.entry)
   }
@@ -338,7 +357,7 @@ pub fn ChangeLog.text(self, at: Number) -> Text {
   bad_header = Damaged { at: max(at - header_size, 0) }
   header = @header_before(at) else fail bad_header
   if header.text_size > @tip.end - at { fail bad_header }
-  bytes = @file.read_exact(at, header.text_size) else fail Damaged { at: @tip.end }
+  bytes = @held.file.read_exact(at, header.text_size) else fail Damaged { at: @tip.end }
   header.verify_text(bytes) else fail Damaged { at }
 }
 
@@ -351,7 +370,7 @@ pub fn ChangeLog.is_replaced(self, text_at: Number) -> Bool {
   own = @header_before(text_at) else return false
   var at = text_at + own.text_size
   while at < @tip.end {
-    later = Header.read(@file, at) else return false
+    later = Header.read(@held.file, at) else return false
     if later.entry.meeting == own.entry.meeting and not later.entry.is_lost { return true }
     at = later.entry.text_at + later.text_size
   }
@@ -360,5 +379,5 @@ pub fn ChangeLog.is_replaced(self, text_at: Number) -> Bool {
 }
 
 fn ChangeLog.header_before(self, text_at: Number) -> Header? {
-  Header.read(@file, try Size.of(text_at - header_size))
+  Header.read(@held.file, try Size.of(text_at - header_size))
 }

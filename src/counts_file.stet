@@ -7,6 +7,7 @@ import io
 import ./blocks
 import ./change_log { Tip }
 import ./fenwick { Number }
+import ./held_file { HeldFile, Identity }
 import ./pages { Page, Slot, slots_per_page }
 
 const reach_at = 512
@@ -15,28 +16,27 @@ const page_size = blocks.size_for(page_numbers)
 
 pub type CountsFile {
   path: Path,
-  file: io.File?,  // only open for reading, and none if there's no file yet
+  held: HeldFile?,  // none if there's no file yet
+  log: Identity,    // the log that these counts go with
   pub readonly checkpoint: Tip,
 }
 
 fn offset_of(page: Size) -> Size { (page + 1) * page_size }
 
 // A missing file or a half-written checkpoint only means that replay starts at the log's start.
-pub fn open(path: Path) -> CountsFile {
-  file = io.open(path) catch io.Error { reason: :missing, .. } {
-    return CountsFile { path, file: none, checkpoint: Tip {} }
-  }
-
-  checkpoint = Tip.read(file, 0) else Tip {}
-  CountsFile { path, file, checkpoint }
+pub fn open(path: Path, log: Identity) -> CountsFile {
+  held = held_file.open(path)
+  log.check_in_place()  // Or this file may be from another folder, which has taken the log's place.
+  checkpoint = if held is some(found) { Tip.read(found.file, 0) else Tip {} } else { Tip {} }
+  CountsFile { path, held, log, checkpoint }
 }
 
 // Returns none if the page is missing, half written or damaged.
 pub fn CountsFile.read_page(self, number: Size) -> Page? {
   claim if succeeds and result is some(page) { page.number == number }
 
-  some(file) = @file else return none
-  numbers = try blocks.read(file, offset_of(number), page_numbers)
+  some(held) = @held else return none
+  numbers = try blocks.read(held.file, offset_of(number), page_numbers)
   var slots = List<Slot>()
   for pair in numbers[1..].chunks(2) {
     text_at = Number.of(pair[1]) else break  // An unused slot is all zeros.
@@ -50,19 +50,19 @@ pub fn CountsFile.read_page(self, number: Size) -> Page? {
 // Returns the tip that the log had when pages were last written. After a crash, it can be past the
 // checkpoint. Returns none if it wasn't saved or is damaged.
 pub fn CountsFile.reach(self) -> Tip? {
-  some(file) = @file else return Tip {}
-  if Tip.read(file, reach_at) is some(point) { return point }
+  some(held) = @held else return Tip {}
+  if Tip.read(held.file, reach_at) is some(point) { return point }
 
   // An earlier version saved only its position, which isn't enough to tell two logs apart.
-  [position] = try blocks.read(file, reach_at, 1) else return none
+  [position] = try blocks.read(held.file, reach_at, 1) else return none
   if position == @checkpoint.position { @checkpoint } else { none }
 }
 
 // Reads every page, and returns those that have absorbed an entry since the checkpoint.
 pub fn CountsFile.pages_past_checkpoint(self) -> List<Page> {
-  some(file) = @file else return []
+  some(held) = @held else return []
   var found = List<Page>()
-  for number in 0..file.size() / page_size - 1 {
+  for number in 0..held.file.size() / page_size - 1 {
     page = @read_page(number) else continue
     if page.position > @checkpoint.position { found.push(page) }
   }
@@ -103,7 +103,11 @@ pub fn CountsFile.save(edit self, changed: [Page], tip: Tip) {
   claim @checkpoint == if succeeds { tip } else { old @checkpoint }
 
   // The name needn't be synced, since a lost file is rebuilt.
-  file = io.open_to_write(@path, durable: false)
+  if @held is none { @held = held_file.create(@path) }
+  some(held) = @held else panic("the file was just made")
+  held.check_writable()
+  @log.check_in_place()
+  file = held.file
 
   // What the file has gained since the checkpoint is cut off before it's written again, because
   // space that was gained before a failed sync can go on losing writes. With no checkpoint, that's
@@ -119,5 +123,4 @@ pub fn CountsFile.save(edit self, changed: [Page], tip: Tip) {
   tip.write(file, 0)
   file.sync()
   @checkpoint = tip
-  @file = file
 }

@@ -11,19 +11,21 @@ fn sample_page(number: Size, position: Size = 80) -> Page {
   Page { number, position, slots }
 }
 
+fn open_counts() -> CountsFile { open("counts", held_file.create("log").identity) }
+
 fn save_samples() {
-  var counts = open("counts")
+  var counts = open_counts()
   counts.save([sample_page(0), sample_page(1)], tip)
 }
 
 test "a missing file has no pages, and its checkpoint is the start of the log" {
-  counts = open("counts")
+  counts = open_counts()
   expect counts.checkpoint == Tip {} and counts.read_page(0) is none
 }
 
 test "pages and the checkpoint read back" {
   save_samples()
-  counts = open("counts")
+  counts = open_counts()
   expect Fs.files["counts"].size == 3 * 1024
   expect counts.checkpoint == tip
   expect counts.read_page(0) == sample_page(0) and counts.read_page(1) == sample_page(1)
@@ -33,14 +35,14 @@ test "pages and the checkpoint read back" {
 test "a half-written page is refused, and its neighbor isn't" {
   save_samples()
   old_half = copy Fs.files["counts"][1536..2048]
-  var counts = open("counts")
+  var counts = open_counts()
   counts.save([sample_page(0, position: 81)], Tip { ..tip, position: 81 })
   Fs.files["counts"][1536..2048].copy_from(old_half)
   expect counts.read_page(0) is none and counts.read_page(1) == sample_page(1)
 }
 
 test "a page that lacks slots which it had at the checkpoint is refused" {
-  var counts = open("counts")
+  var counts = open_counts()
   counts.save([sample_page(0), sample_page(1)], Tip { ..tip, meetings: 71 })
   expect counts.read_page(0) == sample_page(0) and counts.read_page(1) is none
 }
@@ -48,28 +50,28 @@ test "a page that lacks slots which it had at the checkpoint is refused" {
 test "a damaged checkpoint counts as the start of the log, and the pages are kept" {
   save_samples()
   Fs.files["counts"][3] ^= 1
-  counts = open("counts")
+  counts = open_counts()
   expect counts.checkpoint == Tip {} and counts.read_page(0) == sample_page(0)
 }
 
 test "the reach is the last tip that was saved, unless it's damaged" {
-  expect open("counts").reach() == Tip {}
+  expect open_counts().reach() == Tip {}
   save_samples()
-  expect open("counts").reach() == tip
+  expect open_counts().reach() == tip
   Fs.files["counts"][reach_at] ^= 1
-  expect open("counts").reach() is none
+  expect open_counts().reach() is none
 }
 
 test "an earlier version's reach is only known if it's at the checkpoint" {
   save_samples()
   for (position, reach) in [(80, some(tip)), (81, none)] {
     blocks.write(io.open_to_write("counts"), reach_at, [position])
-    expect open("counts").reach() == reach
+    expect open_counts().reach() == reach
   }
 }
 
 test "the pages that are past the checkpoint can be found" {
-  expect open("counts").pages_past_checkpoint().is_empty()
-  open("counts").save([sample_page(0), sample_page(1, position: 81)], tip)
-  expect open("counts").pages_past_checkpoint() == [sample_page(1, position: 81)]
+  expect open_counts().pages_past_checkpoint().is_empty()
+  open_counts().save([sample_page(0), sample_page(1, position: 81)], tip)
+  expect open_counts().pages_past_checkpoint() == [sample_page(1, position: 81)]
 }

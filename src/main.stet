@@ -5,6 +5,7 @@ import system
 import ./change_log { ChangeLog, Damaged, ReadOnly, Unconfirmed }
 import ./counts_file { CountsFile }
 import ./entries { Entry, counts_after, is_right_change }
+import ./held_file { Replaced }
 import ./history { Ordinal, Version }
 import ./salvage { NothingLeft }
 import ./salvage_report
@@ -18,6 +19,7 @@ claim never uses files except [
   files.read,
   io.make_folders,
   io.lock,
+  held_file.open,
   change_log.create,
   change_log.create_with,
   ChangeLog.append,
@@ -97,6 +99,7 @@ fn with_store<E>(
     warning = match failure {
       io.Error(cause) => "{cause}. Nothing is lost, and the next run will write the counts"
       ReadOnly(_) => "the log is read-only, so the counts that were worked out from it weren't kept"
+      Replaced(_) => "{replaced}, so this answer is about the one that was there before"
     }
 
     io.print_error("minutes: warning: {warning}")
@@ -113,7 +116,11 @@ fn run_salvage(folder: Path, new: Path) -> Answer {
   rescue = salvage.make_log(folder, new)
 
   // This builds the counts. If there are some already, they could be another record's.
-  _ = run_check(new) catch CountsMismatch(_) { fail Refusal.has_other_record }
+  {
+    _ = run_check(new) catch Refusal(_) { fail Replaced {} }  // It had a record a moment ago.
+  } catch CountsMismatch(_) {
+    fail Refusal.has_other_record
+  }
 
   warnings = salvage_report.warnings(rescue)
   Answer {
@@ -277,6 +284,8 @@ fn report(exit: Exit, message: Str) -> u8 {
 
 const counts_advice = "the counts don't go with the log. Restore the right log, or if it is right, remove the file counts"
 
+const replaced = "the log was moved or replaced while this command was running"
+
 const salvage_advice = "To copy what can still be read to a new folder, use salvage"
 
 fn report_log_damage(damage: Damaged) -> u8 {
@@ -322,6 +331,7 @@ fn main() -> u8 {
       )
       NothingLeft(_) =>
         report(:damaged, "no text in the log can be read, so there's nothing to salvage")
+      Replaced(_) => report(:damaged, "{replaced}. Run check before you go on")
       CountsMismatch(_) => report(:damaged, counts_advice)
     }
   }

@@ -1,6 +1,7 @@
 // Reads what's left of a log that may be damaged anywhere. Nothing here writes.
 import io
 import ./change_log { Header, Tip, doubt_size, first_entry_at, header_size, tip_offsets, tip_size }
+import ./held_file { Replaced }
 import ./words
 
 const sector_size = 512
@@ -22,8 +23,9 @@ pub data Found {
   words: Size?,  // counted again from its text, or none if that's damaged
 }
 
+// The caller has to have seen that the log is there.
 pub fn open(path: Path) -> Remains {
-  file = io.open(path)
+  file = io.open(path) catch io.Error { reason: :missing, .. } { fail Replaced {} }
   copies = tip_offsets.filter_map(at => Tip.decode(at, try read_past_faults(file, at, tip_size)))
   doubts = tip_offsets.filter_map(tip_at => {
     at = tip_at + tip_size

@@ -2,6 +2,7 @@
 import io
 import ./change_log { Damaged, Header, Tip, first_entry_at, header_size }
 import ./entries { Entry }
+import ./held_file { Replaced }
 import ./remains { Remains }
 import ./rescue { Rescue, Step }
 import ./sifting
@@ -17,6 +18,7 @@ pub fn make_log(folder: Path, new: Path) -> Rescue {
     files.read,
     io.lock,
     io.make_folders,
+    held_file.open,
     change_log.create,
     change_log.create_with,
   ]
@@ -26,10 +28,10 @@ pub fn make_log(folder: Path, new: Path) -> Rescue {
   }
 
   // It never writes over a log.
-  claim before change_log.create_with(path, _, _) {
-    identical(path, store.log_in(new))
+  claim before change_log.create_with(place, _, _, _) {
+    identical(place, new)
       and overlaps(folder, new) returned false
-      and last io.stat_no_follow(path) returned none
+      and last io.stat_no_follow(store.log_in(new)) returned none
   }
 
   if overlaps(folder, new) { fail Refusal.not_separate }
@@ -44,7 +46,11 @@ pub fn make_log(folder: Path, new: Path) -> Rescue {
 
   plan = rescue.plan(found, source.tip, source.doubted_through)
   if plan.steps.all(step => step.source is none) { fail NothingLeft {} }
-  put_log(new, plan.steps, source)
+  io.make_folders(new)
+  put_log(new, plan.steps, source) catch io.Error { reason: :missing | :exists, .. } {
+    fail Replaced {}
+  }
+
   plan
 }
 
@@ -59,14 +65,16 @@ fn overlaps(folder: Path, new: Path) -> Bool {
 }
 
 fn put_log(new: Path, steps: [Step], source: Remains) {
-  io.make_folders(new)
   _lock = io.lock("{new}/")
   path = store.log_in(new)
+
+  // This comes first, or a record that's moved in could look like counts with no log.
+  has_counts = io.stat_no_follow(store.counts_in(new)) is not none
   if io.stat_no_follow(path) is some(there) {
     if there.kind != :file or not has_just(path, steps, source) { fail Refusal.has_other_record }
   } else {
-    if io.stat_no_follow(store.counts_in(new)) is not none { fail Refusal.has_other_record }
-    change_log.create_with(path, headers_for(steps), index => text_for(steps[index], source))
+    if has_counts { fail Refusal.has_other_record }
+    change_log.create_with(new, "log", headers_for(steps), index => text_for(steps[index], source))
   }
 }
 

@@ -9,6 +9,7 @@ import ./change_log { ChangeLog, Damaged, ReadOnly, Tip }
 import ./counts_file { CountsFile }
 import ./entries { Entry, counts_after, is_valid_log, texts_after }
 import ./fenwick { Number }
+import ./held_file { Replaced }
 import ./history { Ordinal, Version }
 import ./pages { Page }
 import ./tree { Tree }
@@ -65,17 +66,15 @@ pub fn counts_in(folder: Path) -> Path { "{folder}/counts" }
 // Opens the record, and recovers it if a run was interrupted. It waits for any other run to end.
 pub fn open(folder: Path, may_create: Bool = false) -> Store {
   // Neither file is opened until other runs are kept out.
-  claim before io.open(_) { io.lock(shared: false) returned _ }
+  claim before held_file.open(_) { io.lock(shared: false) returned _ }
   claim every log: List<Entry> {
     if succeeds and opened_on(log) and reads_back(log) { is_in_step(result, log) }
   }
 
   lock = lock_record(folder, may_create)
-  var store = Store {
-    lock,
-    log: change_log.open(log_in(folder)),
-    counts: counts_file.open(counts_in(folder)),
-  }
+  log_file = change_log.open(log_in(folder))
+  counts = counts_file.open(counts_in(folder), log_file.identity())
+  var store = Store { lock, log: log_file, counts }
 
   // This can't wait until a page is loaded, as by then new entries may have caught up with it.
   store.check_reach()
@@ -87,11 +86,19 @@ pub fn open(folder: Path, may_create: Bool = false) -> Store {
 // Waits for any other run to end, and sees that the folder has a log.
 pub fn lock_record(folder: Path, may_create: Bool = false) -> io.Lock {
   if may_create { io.make_folders(folder) }
-  lock = io.lock("{folder}/") catch io.Error { reason: :missing, .. } { fail Refusal.no_record }
+  lock = io.lock("{folder}/") catch io.Error { reason: :missing, .. } {
+    if may_create { fail Replaced {} }
+    fail Refusal.no_record
+  }
+
   if io.stat(log_in(folder)) is none {
     if io.stat(counts_in(folder)) is not none { fail CountsMismatch {} }
     if not may_create { fail Refusal.no_record }
-    change_log.create(log_in(folder))
+    change_log.create(log_in(folder)) catch cause {
+      is_moved_in = cause.reason is :exists and io.stat(log_in(folder)) is not none
+      if is_moved_in or cause.reason is :missing { fail Replaced {} }
+      fail cause
+    }
   }
 
   lock
@@ -121,7 +128,7 @@ fn Store.check_pages_past_checkpoint(self) {
 // Loads every page that an entry since the checkpoint may have changed.
 fn Store.recover(edit self) {
   claim if succeeds and @counts.checkpoint.position < @log.tip.position {
-    ChangeLog.write_tip(_, _, @log.tip) returned _ or @read_only is not none
+    ChangeLog.write_tip(_, @log.tip) returned _ or @read_only is not none
   }
 
   claim every log: List<Entry> {

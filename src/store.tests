@@ -25,6 +25,11 @@ fn expect_record(counts: [Int]) {
   store.save_counts()
 }
 
+fn open_counts() -> CountsFile {
+  log = change_log.open("town/log").identity()
+  counts_file.open("town/counts", log)
+}
+
 fn total_through(meeting: Number) -> Int { open("town").total(meeting) }
 
 fn correct_and_save(meeting: Number, count: Int) {
@@ -332,7 +337,7 @@ test "a stale page is rebuilt before an append builds on it" {
 test "a rebuild doesn't write over a page that's ahead of the log" {
   _ = make_record(127)
   correct_and_lose_page(2, text_of(10), page: 1)
-  var counts = counts_file.open("town/counts")
+  var counts = open_counts()
   page = counts.read_page(2) else panic("there's no third page")
   counts.save([Page { ..page, position: 129 }], counts.checkpoint)
   files = copy Fs.files
@@ -440,7 +445,7 @@ test "a wrong change in the log is found by check, and is gone once the counts a
 // Checks the files for what the store's claims assume of them, in store_model.stet.
 fn expect_files_as_assumed() {
   log = change_log.open("town/log").entries_after(Tip {})
-  counts = counts_file.open("town/counts")
+  counts = open_counts()
   passed = log[..counts.checkpoint.position]
   expect log == entries.with_right_changes(log)
   expect counts.checkpoint.meetings == passed.count(entry => entry.change is :append(_))
@@ -587,7 +592,7 @@ fn make_record_with_losses() {
 
   io.make_folders("town")
   headers = log.map(entry => change_log.Header.of(entry, texts[entry.position - 1]))
-  change_log.create_with("town/log", headers, i => copy texts[i])
+  change_log.create_with("town", "log", headers, i => copy texts[i])
   open("town").save_counts()
 }
 
@@ -773,6 +778,6 @@ test "a log that's moved in during an undo keeps all that it had" {
     io.rename("copy", "town")
   }
 
-  { _ = store.undo(1) } catch _ {}
+  expect store.undo(1) fails Replaced {}
   expect Fs.files["town/log"] == moved
 }

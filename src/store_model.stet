@@ -6,7 +6,7 @@ part of store
 pub spec fn opened_on(log: [Entry]) -> Bool {
   is_valid_log(log)
     and (every change_log.open(_) returned opened { is_end_of(opened.tip, log) })
-    and every counts_file.open(_) returned opened { is_point_in(opened.checkpoint, log) }
+    and every counts_file.open(_, _) returned opened { is_point_in(opened.checkpoint, log) }
 }
 
 // ASSUMED: entries read back as they were saved. From the log's start, their changes may be wrong.

@@ -149,6 +149,10 @@ pub fn Store.undo(edit self, meeting: Number) -> Receipt {
   // a repeat won't take it for a correction.
   claim ChangeLog.append.calls.size <= 1
   claim before ChangeLog.append(_, changed, _, _, _, is_undo) { changed == meeting and is_undo }
+  claim before ChangeLog.append(_, number, saved_words, saved_change, _) {
+    is_safe_to_save(old self, number, saved_words, saved_change)
+  }
+
   claim if succeeds { old @read_only is none }
 
   @check_has(meeting)
