@@ -1131,3 +1131,46 @@ test "whenever a log is moved in, a command is refused or runs wholly before or 
     panic("the command never ended")
   })
 }
+
+type Link = hard | symbolic
+
+// Gives a file a second name, in place of any file that had it. Both are one folder down.
+fn Link.make(self, original: (Str, Str), name: Path) {
+  (folder, file) = original
+  main_host()
+    .run_function(
+      () => {
+        io.remove(name)
+        match self {
+          :hard => file_details.make_hard_link("./{folder}/{file}", name)
+          :symbolic => file_details.make_symlink("../{folder}/{file}", name)
+        }
+      } catch _ {
+        panic("the link couldn't be made")
+      }
+    )
+}
+
+const every_command: [Text] = [
+  "total", "total --as-of 1", "show 1", "show 1 1", "history", "check", "append 1 january",
+  "append 3 fixed", "correct 2 fixed", "restore 1 1", "undo 1",
+]
+
+const same_file =
+  "log and counts are the same file. Remove counts, unless log is a symbolic link to it"
+
+test "counts that are a link to the log are refused, and don't stop a salvage" with scenarios {
+  with_tool(() => {
+    append_and_correct()
+    log = read_log()
+    each(Link.all).make(("town", "log"), "town/counts")
+    for command in every_command {
+      answer = run_command("town {command}")
+      expect read_log().size == log.size
+      expect answer == CommandResult { exit_code: 4, stderr: "minutes: {same_file}\n" }
+    }
+
+    expect_prints("town salvage rescued", "salvaged 2 meetings: 5 words\n")
+    expect read_log() == log
+  })
+}
