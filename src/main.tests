@@ -1174,3 +1174,48 @@ test "counts that are a link to the log are refused, and don't stop a salvage" w
     expect read_log() == log
   })
 }
+
+// `read_file_bytes` only knows a file by one of its names.
+fn read_linked(path: Path) -> List<u8> {
+  main_host().run_function(() => io.read(path) catch _ { panic("the file couldn't be read") })
+}
+
+fn read_town() -> Files {
+  Files { log: read_linked("town/log"), counts: read_linked("town/counts") }
+}
+
+const record_files: [(Str, Str)] = [
+  ("town", "log"),
+  ("town", "counts"),
+  ("rescued", "log"),
+  ("rescued", "counts"),
+]
+
+test "however two records' files are linked, no command writes over a saved change" with scenarios {
+  set_time_limit(120s)
+  with_tool(() => {
+    append_and_correct()
+    expect run_command("town salvage rescued").exit_code == 0
+    saved = read_log()
+
+    // These names show what happens to each log, even if it loses its own.
+    for folder in ["town", "rescued"] {
+      write_file("kept_{folder}/log", "")
+      Link.hard.make((folder, "log"), "./kept_{folder}/log")
+    }
+
+    (original, (folder, file)) = (each(record_files), each(record_files))
+    if original == (folder, file) { return }
+    each(Link.all).make(original, "./{folder}/{file}")
+    town_files = read_town()
+    command = each("town total", "town correct 2 fixed", "town salvage rescued")
+    _ = run_command(command)
+    if command == "town salvage rescued" { expect read_town() == town_files }
+
+    for kept in ["kept_town", "kept_rescued"] {
+      log = read_linked("./{kept}/log")
+      expect log.size >= saved.size and log[8192..].starts_with(saved[8192..])
+      expect run_command("{kept} check").exit_code == 0
+    }
+  })
+}
