@@ -55,6 +55,8 @@
 - If a recovery can't write to the log, as in a read-only backup, the commands that only read warn,
   answer and write no counts. An append, correction, restore or undo fails there, even as a repeat.
 - If `counts` can't be written, a command warns and still succeeds, since the log has the change.
+- If `counts` and `log` are one file, every command but `salvage` exits 4 and changes nothing. If
+  `counts` is some other log, it counts as a file that can't be written.
 - If the disk fails just as a change is being saved, the command says that it may or may not be.
 - Counts that may have a change which the log doesn't, as after a backup is put back, are refused
   until the right log is restored or `counts` is removed. So are counts with no log.

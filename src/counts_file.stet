@@ -5,7 +5,7 @@
 //     1024 * (n + 1)   page n: its position in the log, and then its slots
 import io
 import ./blocks
-import ./change_log { Tip }
+import ./change_log { Tip, tip_offsets }
 import ./fenwick { Number }
 import ./held_file { HeldFile, Identity }
 import ./pages { Page, Slot, slots_per_page }
@@ -13,6 +13,9 @@ import ./pages { Page, Slot, slots_per_page }
 const reach_at = 512
 const page_numbers = 1 + 2 * slots_per_page
 const page_size = blocks.size_for(page_numbers)
+
+// The counts file is a log, by a link or as a copy, so pages would be written over its minutes.
+pub data IsALog {}
 
 pub type CountsFile {
   path: Path,
@@ -108,6 +111,9 @@ pub fn CountsFile.save(edit self, changed: [Page], tip: Tip) {
   held.check_writable()
   @log.check_in_place()
   file = held.file
+
+  // A log's first tip looks just like a checkpoint, but no page looks like its second.
+  if Tip.read(file, tip_offsets[1]) is not none { fail IsALog {} }
 
   // What the file has gained since the checkpoint is cut off before it's written again, because
   // space that was gained before a failed sync can go on losing writes. With no checkpoint, that's

@@ -3,7 +3,7 @@ import cli
 import io
 import system
 import ./change_log { ChangeLog, Damaged, ReadOnly, Unconfirmed }
-import ./counts_file { CountsFile }
+import ./counts_file { CountsFile, IsALog }
 import ./entries { Entry, counts_after, is_right_change }
 import ./held_file { Replaced }
 import ./history { Ordinal, Version }
@@ -11,7 +11,7 @@ import ./salvage { NothingLeft }
 import ./salvage_report
 import ./store {
   Correction, CountsMismatch, DamagedHeader, DamagedHistory, DamagedText, DamagedVersion,
-  LostVersion, Receipt, Refusal, Store, Total, UndoInDoubt, opened_on, reads_back,
+  LostVersion, Receipt, Refusal, SameFile, Store, Total, UndoInDoubt, opened_on, reads_back,
 }
 
 // Only these functions write to the record, so no new code can get around their claims.
@@ -99,6 +99,7 @@ fn with_store<E>(
     warning = match failure {
       io.Error(cause) => "{cause}. Nothing is lost, and the next run will write the counts"
       ReadOnly(_) => "the log is read-only, so the counts that were worked out from it weren't kept"
+      IsALog(_) => "the file counts is a log, so it wasn't written over. Move it somewhere else"
       Replaced(_) => "{replaced}, so this answer is about the one that was there before"
     }
 
@@ -118,7 +119,7 @@ fn run_salvage(folder: Path, new: Path) -> Answer {
   // This builds the counts. If there are some already, they could be another record's.
   {
     _ = run_check(new) catch Refusal(_) { fail Replaced {} }  // It had a record a moment ago.
-  } catch CountsMismatch(_) {
+  } catch CountsMismatch(_) | SameFile(_) {
     fail Refusal.has_other_record
   }
 
@@ -331,6 +332,10 @@ fn main() -> u8 {
       )
       NothingLeft(_) =>
         report(:damaged, "no text in the log can be read, so there's nothing to salvage")
+      SameFile(_) => report(
+        :damaged,
+        "log and counts are the same file. Remove counts, unless log is a symbolic link to it",
+      )
       Replaced(_) => report(:damaged, "{replaced}. Run check before you go on")
       CountsMismatch(_) => report(:damaged, counts_advice)
     }

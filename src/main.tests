@@ -1134,19 +1134,25 @@ test "whenever a log is moved in, a command is refused or runs wholly before or 
 
 type Link = hard | symbolic
 
-// Gives a file a second name, in place of any file that had it. Both are one folder down.
-fn Link.make(self, original: (Str, Str), name: Path) {
-  (folder, file) = original
+table RecordFile | path: Path       | from_sibling: Path {
+  town_log       | "town/log"       | "../town/log"
+  town_counts    | "town/counts"    | "../town/counts"
+  rescued_log    | "rescued/log"    | "../rescued/log"
+  rescued_counts | "rescued/counts" | "../rescued/counts"
+}
+
+// Gives a file a second name in a folder beside its own, in place of any file that had that name.
+fn Link.make(self, original: RecordFile, name: Path) {
   main_host()
     .run_function(
       () => {
         io.remove(name)
         match self {
-          :hard => file_details.make_hard_link("./{folder}/{file}", name)
-          :symbolic => file_details.make_symlink("../{folder}/{file}", name)
+          :hard => file_details.make_hard_link(original.path, name)
+          :symbolic => file_details.make_symlink(original.from_sibling, name)
         }
-      } catch _ {
-        panic("the link couldn't be made")
+      } catch cause {
+        panic("the link couldn't be made: {cause}")
       }
     )
 }
@@ -1163,7 +1169,7 @@ test "counts that are a link to the log are refused, and don't stop a salvage" w
   with_tool(() => {
     append_and_correct()
     log = read_log()
-    each(Link.all).make(("town", "log"), "town/counts")
+    each(Link.all).make(:town_log, "town/counts")
     for command in every_command {
       answer = run_command("town {command}")
       expect read_log().size == log.size
@@ -1184,13 +1190,6 @@ fn read_town() -> Files {
   Files { log: read_linked("town/log"), counts: read_linked("town/counts") }
 }
 
-const record_files: [(Str, Str)] = [
-  ("town", "log"),
-  ("town", "counts"),
-  ("rescued", "log"),
-  ("rescued", "counts"),
-]
-
 test "however two records' files are linked, no command writes over a saved change" with scenarios {
   set_time_limit(120s)
   with_tool(() => {
@@ -1199,14 +1198,13 @@ test "however two records' files are linked, no command writes over a saved chan
     saved = read_log()
 
     // These names show what happens to each log, even if it loses its own.
-    for folder in ["town", "rescued"] {
-      write_file("kept_{folder}/log", "")
-      Link.hard.make((folder, "log"), "./kept_{folder}/log")
-    }
+    for kept in ["kept_town", "kept_rescued"] { write_file("{kept}/log", "") }
+    Link.hard.make(:town_log, "kept_town/log")
+    Link.hard.make(:rescued_log, "kept_rescued/log")
 
-    (original, (folder, file)) = (each(record_files), each(record_files))
-    if original == (folder, file) { return }
-    each(Link.all).make(original, "./{folder}/{file}")
+    (original, replaced_file) = (each(RecordFile.all), each(RecordFile.all))
+    if original == replaced_file { return }
+    each(Link.all).make(original, replaced_file.path)
     town_files = read_town()
     command = each("town total", "town correct 2 fixed", "town salvage rescued")
     _ = run_command(command)
@@ -1217,5 +1215,28 @@ test "however two records' files are linked, no command writes over a saved chan
       expect log.size >= saved.size and log[8192..].starts_with(saved[8192..])
       expect run_command("{kept} check").exit_code == 0
     }
+  })
+}
+
+test "a link is refused even if the log is damaged" with scenarios {
+  with_tool(() => {
+    append_and_correct()
+    flip_bits([0, 4096])
+    Link.hard.make(:town_log, "town/counts")
+    expect_fails("town total", 4, same_file)
+  })
+}
+
+test "a backup of the log that's named counts is left alone" with scenarios {
+  with_tool(() => {
+    append_and_correct()
+    backup = read_log()
+    write_file("town/counts", backup)
+    expect run_command("town correct 2 fixed") == CommandResult {
+      stdout: "saved meeting 2: 3 words (was 2)\n",
+      stderr: "minutes: warning: the file counts is a log, so it wasn't written over. Move it somewhere else\n",
+    }
+
+    expect read_counts("town") == backup
   })
 }

@@ -57,11 +57,12 @@ pub fn make_log(folder: Path, new: Path) -> Rescue {
 // Whether writing in `new` could change something in `folder`.
 fn overlaps(folder: Path, new: Path) -> Bool {
   // Counts that can't be looked up mustn't stop a salvage, which doesn't need them.
-  shares_counts = io.is_same_file(store.counts_in(new), store.counts_in(folder)) catch _ { false }
   io.is_within(new, folder)
     or io.is_same_file(new, folder)
     or io.is_same_file(store.log_in(new), store.log_in(folder))
-    or shares_counts
+    or store.is_linked(store.log_in(new), store.counts_in(folder))
+    or store.is_linked(store.counts_in(new), store.log_in(folder))
+    or store.is_linked(store.counts_in(new), store.counts_in(folder))
 }
 
 fn put_log(new: Path, steps: [Step], source: Remains) {

@@ -132,7 +132,7 @@ test "the new folder can't share a file with the old one" {
   make_record("new", changes)
   name = each("log", "counts")
   io.remove("new/{name}")
-  file_details.make_hard_link("town/{name}", "new/{name}")
+  file_details.make_hard_link("town/{each("log", "counts")}", "new/{name}")
   expect_refused("new", :not_separate)
 }
 

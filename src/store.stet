@@ -40,6 +40,9 @@ pub type Refusal =
 // The counts file doesn't go with the log, as when the log was removed or an older one put back.
 pub data CountsMismatch {}
 
+// The log and the counts are two names for one file.
+pub data SameFile {}
+
 // A meeting's latest text is damaged under a sound header, so a correction can replace it.
 pub data DamagedText { meeting: Number }
 
@@ -63,6 +66,12 @@ pub fn log_in(folder: Path) -> Path { "{folder}/log" }
 
 pub fn counts_in(folder: Path) -> Path { "{folder}/counts" }
 
+// Whether two names are known to lead to one file. If either can't be looked up, that's left for
+// whoever needs to open it.
+pub fn is_linked(first: Path, second: Path) -> Bool {
+  io.is_same_file(first, second) catch _ { false }
+}
+
 // Opens the record, and recovers it if a run was interrupted. It waits for any other run to end.
 pub fn open(folder: Path, may_create: Bool = false) -> Store {
   // Neither file is opened until other runs are kept out.
@@ -72,6 +81,7 @@ pub fn open(folder: Path, may_create: Bool = false) -> Store {
   }
 
   lock = lock_record(folder, may_create)
+  if is_linked(log_in(folder), counts_in(folder)) { fail SameFile {} }
   log_file = change_log.open(log_in(folder))
   counts = counts_file.open(counts_in(folder), log_file.identity())
   var store = Store { lock, log: log_file, counts }
