@@ -1240,3 +1240,18 @@ test "a backup of the log that's named counts is left alone" with scenarios {
     expect read_counts("town") == backup
   })
 }
+
+// Makes `linked` a folder that shares `town`'s log.
+fn link_log() {
+  write_file("linked/log", "")
+  Link.hard.make(:town_log, "linked/log")
+}
+
+test "two folders that share their files both keep a correction" with scenarios {
+  with_tool(() => {
+    append_two_meetings()
+    link_log()
+    Link.hard.make(:town_counts, "linked/counts")
+    check_concurrent("town correct 1 fixed", "linked correct 2 fixed", reads: ["town history"])
+  })
+}
