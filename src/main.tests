@@ -1255,3 +1255,24 @@ test "two folders that share their files both keep a correction" with scenarios 
     check_concurrent("town correct 1 fixed", "linked correct 2 fixed", reads: ["town history"])
   })
 }
+
+type Shared = log | counts | both
+
+test "whichever files two folders share, two commands at once act as if one ran after the other"
+    with scenarios {
+  set_time_limit(120s)
+  with_tool(() => {
+    append_and_correct()
+    files_now().write_to("linked")
+    shared = each(Shared.all)
+    if shared != :counts { Link.hard.make(:town_log, "linked/log") }
+    if shared != :log { Link.hard.make(:town_counts, "linked/counts") }
+    (first, second) = each(
+      ("town undo 1", "linked append 3 fixed"),
+      ("town total", "linked correct 1 february"),
+      ("town salvage rescued", "linked correct 2 fixed"),
+    )
+
+    check_concurrent(first, second, reads: ["town history", "town check", "linked check"])
+  })
+}

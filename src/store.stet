@@ -76,6 +76,9 @@ pub fn is_linked(first: Path, second: Path) -> Bool {
 pub fn open(folder: Path, may_create: Bool = false) -> Store {
   // Neither file is opened until other runs are kept out.
   claim before held_file.open(_) { io.lock(shared: false) returned _ }
+
+  // Another folder can have the same files, so neither is read until it has been locked too.
+  claim before Tip.read(file, _) { io.File.lock(file) returned _ }
   claim every log: List<Entry> {
     if succeeds and opened_on(log) and reads_back(log) { is_in_step(result, log) }
   }
