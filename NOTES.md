@@ -47,7 +47,7 @@
 - A meeting's text may be empty, and is kept byte for byte. It has to fit in memory a few times over.
 - Punctuation that stands alone, such as a dash, is a word. A byte-order mark at the start isn't.
 - An append is refused if it skips a number, or if the meeting already has other text.
-- A command waits for any other that's using the same folder.
+- A command waits for any other that's using the same folder, or the same `log` or `counts` by a link.
 - If the log or the folder is moved or replaced during a command, that exits 4 if it hasn't saved its
   change yet, or finds that the log it saved to is gone. Otherwise it answers for the old log, and
   warns if it was about to write the counts.

@@ -191,8 +191,7 @@ pub fn decode_doubt(at: Size, bytes: [u8]) -> Size? {
   Size.of(doubted_through)
 }
 
-// The caller has to keep other runs away from the log for as long as it's open, and has to
-// have seen that it's there.
+// Keeps other runs away from the log for as long as it's open. The caller has seen that it's there.
 pub fn open(path: Path) -> ChangeLog {
   held = held_file.open(path) else fail Replaced {}
   copies = tip_offsets.filter_map(at => (try Tip.read(held.file, at), at))

@@ -22,6 +22,7 @@ test "entries and their texts read back" {
   expect log.tip == Tip { position: 2, meetings: 1, end: Fs.files["log"].size }
   expect log.entries_after(Tip {}) == written
   expect log.entries_after(log.tip).is_empty()
+  _ = take log
   expect saved_texts() == ["all present", "adjourned"]
 }
 
@@ -49,8 +50,7 @@ test "a text is only replaced by a later entry for its own meeting" {
 test "what an unfinished change left is ignored, and then cut off" {
   _ = write_two_entries()
   Fs.files["log"].grow_by(500, 'x')
-  var log = open("log")
-  _ = log.append(2, 1, :append(2), "quorum")
+  _ = open("log").append(2, 1, :append(2), "quorum")
   expect saved_texts() == ["all present", "adjourned", "quorum"]
   expect Fs.files["log"].ends_with("quorum")
 }

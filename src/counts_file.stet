@@ -28,7 +28,7 @@ fn offset_of(page: Size) -> Size { (page + 1) * page_size }
 
 // A missing file or a half-written checkpoint only means that replay starts at the log's start.
 pub fn open(path: Path, log: Identity) -> CountsFile {
-  held = held_file.open(path)
+  held = held_file.open(path, already_held: log)
   log.check_in_place()  // Or this file may be from another folder, which has taken the log's place.
   checkpoint = if held is some(found) { Tip.read(found.file, 0) else Tip {} } else { Tip {} }
   CountsFile { path, held, log, checkpoint }

@@ -1,3 +1,4 @@
+import file_details
 import system { FakeDisk }
 
 with Fs, Disk, FileInfo, FileControl = FakeDisk.new()
@@ -74,4 +75,11 @@ test "the pages that are past the checkpoint can be found" {
   expect open_counts().pages_past_checkpoint().is_empty()
   open_counts().save([sample_page(0), sample_page(1, position: 81)], tip)
   expect open_counts().pages_past_checkpoint() == [sample_page(1, position: 81)]
+}
+
+test "counts that have become a link to the log are refused, and not waited for" {
+  log = held_file.create("log")
+  log.file.lock()
+  file_details.make_hard_link("log", "counts")
+  expect open("counts", log.identity) fails held_file.SameFile {}
 }

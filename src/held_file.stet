@@ -1,9 +1,12 @@
-// A file of the record, which a run opens once and keeps. The clerk can move another file to its
-// name at any moment, so to open it again could mean writing to a file that was never read.
+// A file of the record, which a run opens once and keeps locked. The clerk can move another file to
+// its name at any moment, so to open it again could mean writing to a file that was never read.
 import io
 
 // One of the record's files, or its folder, was moved or replaced during this run.
 pub data Replaced {}
+
+// The log and the counts are two names for one file.
+pub data SameFile {}
 
 // A name, and the file that it led to when it was opened.
 pub type Identity { path: Path, stat: io.Stat }
@@ -15,21 +18,37 @@ pub type HeldFile {
   pub readonly write_failure: io.Error?,
 }
 
-// Returns none if there's no such file.
-pub fn open(path: Path) -> HeldFile? {
+// Waits until no other run holds the file, by any name. Returns none if there's no such file.
+// `already_held` is one that this run has, and so would wait for forever.
+pub fn open(path: Path, already_held: Identity? = none) -> HeldFile? {
   // It changes nothing.
-  claim never uses files except [files.read, io.open_to_write]
+  claim never uses files except [files.read, io.open_to_write, io.File.lock]
   claim before io.open_to_write(create: creates) { not creates }
 
-  file = io.open_to_write(path, create: false) catch cause {
+  held = open_either_way(path) catch cause {
     if cause.reason is :missing { return none }
-    return hold(path, io.open(path) catch io.Error { reason: :missing, .. } { return none }, cause)
+    fail cause
+  }
+
+  if already_held is some(other) and other.stat.is_same_file(held.identity.stat) {
+    fail SameFile {}
+  }
+
+  // A network disk may refuse any other kind of lock on a file that's only open for reading.
+  held.file.lock(shared: held.write_failure is not none)
+  held
+}
+
+fn open_either_way(path: Path) -> HeldFile {
+  file = io.open_to_write(path, create: false) catch cause {
+    if cause.reason is :missing { fail cause }
+    return hold(path, io.open(path), cause)
   }
 
   hold(path, file, none)
 }
 
-// Like `open`, but makes the file if it's missing. Its name isn't synced.
+// Makes a file that `open` found missing. It's new, so it needs no lock. Its name isn't synced.
 pub fn create(path: Path) -> HeldFile { hold(path, io.open_to_write(path, durable: false), none) }
 
 fn hold(path: Path, take file: io.File, write_failure: io.Error?) -> HeldFile {

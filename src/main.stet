@@ -5,13 +5,13 @@ import system
 import ./change_log { ChangeLog, Damaged, ReadOnly, Unconfirmed }
 import ./counts_file { CountsFile, IsALog }
 import ./entries { Entry, counts_after, is_right_change }
-import ./held_file { Replaced }
+import ./held_file { Replaced, SameFile }
 import ./history { Ordinal, Version }
 import ./salvage { NothingLeft }
 import ./salvage_report
 import ./store {
   Correction, CountsMismatch, DamagedHeader, DamagedHistory, DamagedText, DamagedVersion,
-  LostVersion, Receipt, Refusal, SameFile, Store, Total, UndoInDoubt, opened_on, reads_back,
+  LostVersion, Receipt, Refusal, Store, Total, UndoInDoubt, opened_on, reads_back,
 }
 
 // Only these functions write to the record, so no new code can get around their claims.
@@ -19,6 +19,8 @@ claim never uses files except [
   files.read,
   io.make_folders,
   io.lock,
+  io.File.lock,
+  io.File.unlock,
   held_file.open,
   change_log.create,
   change_log.create_with,

@@ -23,9 +23,10 @@ pub data Found {
   words: Size?,  // counted again from its text, or none if that's damaged
 }
 
-// The caller has to have seen that the log is there.
+// Keeps changes away from the log until `unlock`. The caller has seen that it's there.
 pub fn open(path: Path) -> Remains {
   file = io.open(path) catch io.Error { reason: :missing, .. } { fail Replaced {} }
+  file.lock(shared: true)
   copies = tip_offsets.filter_map(at => Tip.decode(at, try read_past_faults(file, at, tip_size)))
   doubts = tip_offsets.filter_map(tip_at => {
     at = tip_at + tip_size
@@ -39,6 +40,8 @@ pub fn open(path: Path) -> Remains {
     doubted_through: doubts.max() else 0,
   }
 }
+
+pub fn Remains.unlock(self) { @file.unlock() }
 
 // Returns every entry with a sound header, in the file's order. That includes any past the tip, and
 // any imitation of one in the text of a damaged entry.

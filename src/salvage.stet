@@ -17,6 +17,8 @@ pub fn make_log(folder: Path, new: Path) -> Rescue {
   claim never uses files except [
     files.read,
     io.lock,
+    io.File.lock,
+    io.File.unlock,
     io.make_folders,
     held_file.open,
     change_log.create,
@@ -40,8 +42,9 @@ pub fn make_log(folder: Path, new: Path) -> Rescue {
   if source.tip == Tip {} { fail Refusal.no_record }
   found = sifting.own_entries(source.find_entries(), source.tip, source.size)
 
-  // Saved texts never move, so they can be copied without the lock. If this held both locks at
-  // once, two salvages could wait for each other forever.
+  // Saved texts never move, so they can be copied without the locks. If this held both
+  // records' at once, two salvages could wait for each other forever.
+  source.unlock()
   _ = take lock
 
   plan = rescue.plan(found, source.tip, source.doubted_through)

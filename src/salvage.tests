@@ -215,6 +215,7 @@ test "an undo is still one after two salvages, even if its text is lost" {
   _ = log.append(1, 1, :append(1), "aye")
   _ = log.append(1, 1, :correct(0), "nay")
   undo = log.append(1, 1, :correct(0), "aye", is_undo: true)
+  _ = take log
   is_lost = each(true, false)
   if is_lost { Fs.files["town/log"][undo.text_at] ^= 1 }
   _ = make_log("town", "new")

@@ -9,14 +9,14 @@ import ./change_log { ChangeLog, Damaged, ReadOnly, Tip }
 import ./counts_file { CountsFile }
 import ./entries { Entry, counts_after, is_valid_log, texts_after }
 import ./fenwick { Number }
-import ./held_file { Replaced }
+import ./held_file { Replaced, SameFile }
 import ./history { Ordinal, Version }
 import ./pages { Page }
 import ./tree { Tree }
 import ./words
 
 pub type Store {
-  lock: io.Lock,  // keeps other runs out until the store is dropped
+  lock: io.Lock,  // keeps other runs out of the folder until the store is dropped
   log: ChangeLog,
   counts: CountsFile,
   tree: Tree = Tree {},         // the pages loaded so far, each up to date with the whole log
@@ -39,9 +39,6 @@ pub type Refusal =
 
 // The counts file doesn't go with the log, as when the log was removed or an older one put back.
 pub data CountsMismatch {}
-
-// The log and the counts are two names for one file.
-pub data SameFile {}
 
 // A meeting's latest text is damaged under a sound header, so a correction can replace it.
 pub data DamagedText { meeting: Number }
@@ -75,7 +72,7 @@ pub fn is_linked(first: Path, second: Path) -> Bool {
 // Opens the record, and recovers it if a run was interrupted. It waits for any other run to end.
 pub fn open(folder: Path, may_create: Bool = false) -> Store {
   // Neither file is opened until other runs are kept out.
-  claim before held_file.open(_) { io.lock(shared: false) returned _ }
+  claim before held_file.open(_, _) { io.lock(shared: false) returned _ }
 
   // Another folder can have the same files, so neither is read until it has been locked too.
   claim before Tip.read(file, _) { io.File.lock(file) returned _ }
@@ -84,6 +81,8 @@ pub fn open(folder: Path, may_create: Bool = false) -> Store {
   }
 
   lock = lock_record(folder, may_create)
+
+  // Opening the counts would show this too, but not if the log is damaged.
   if is_linked(log_in(folder), counts_in(folder)) { fail SameFile {} }
   log_file = change_log.open(log_in(folder))
   counts = counts_file.open(counts_in(folder), log_file.identity())
@@ -96,7 +95,7 @@ pub fn open(folder: Path, may_create: Bool = false) -> Store {
   store
 }
 
-// Waits for any other run to end, and sees that the folder has a log.
+// Waits for any other run in this folder to end, and sees that the folder has a log.
 pub fn lock_record(folder: Path, may_create: Bool = false) -> io.Lock {
   if may_create { io.make_folders(folder) }
   lock = io.lock("{folder}/") catch io.Error { reason: :missing, .. } {

@@ -340,6 +340,7 @@ test "a rebuild doesn't write over a page that's ahead of the log" {
   var counts = open_counts()
   page = counts.read_page(2) else panic("there's no third page")
   counts.save([Page { ..page, position: 129 }], counts.checkpoint)
+  _ = take counts
   files = copy Fs.files
   expect open("town").correct(64, "nay") fails CountsMismatch {}
   expect Fs.files == files
@@ -433,6 +434,7 @@ test "a wrong change in the log is found by check, and is gone once the counts a
     counts.push(2)
   }
 
+  _ = take log
   expect open("town").check() fails CountsMismatch {}
   io.remove("town/counts")
   expect_record(counts)
@@ -506,8 +508,11 @@ test "the record agrees with a plain list, through crashes and damage" (steps: S
 
     expect store.total(counts.size) == counts.sum()
     match ending {
-      :normal => store.save_counts()
-      :killed => {}
+      :normal => {
+        store.save_counts()
+        _ = take store
+      }
+      :killed => _ = take store
       :power_cut(changes, seed) => {
         Disk.power_loss_after = changes % 10
         store.save_counts() catch _ {}
