@@ -83,6 +83,12 @@ with open("town/counts", "r+b") as file:  # Every page is damaged, and only the 
 expect("check", f"ok: {totals[-1] + 2:,} words in 100,000 meetings\n")
 assert read_pages() == after
 
+with open("town/counts", "r+b") as file:  # With no checkpoint or reach, every page is in doubt.
+    file.write(bytes(1024))
+expect("total", f"{totals[-1] + 2:,} words through meeting {MEETINGS}\n")
+assert read_pages() == after
+
+correction_at = os.path.getsize("town/log") - 64 - len("Called to order.")
 long_text = "moved " * 17_000_000
 long_header_at = os.path.getsize("town/log")
 expect("append 100001 -", "saved meeting 100001: 17,000,000 words\n", long_text)
@@ -137,3 +143,11 @@ report = "".join(f"meeting {meeting}: lost, left empty\n" for meeting in lost)
 report += "meeting 100001, version 1: earlier text lost\n"
 expect("salvage half", f"{report}salvaged 100,001 meetings: {words:,} words\n", exit_code=4)
 expect("show 100001", long_text + "x", folder="half")
+
+# The correction of meeting 1 loses its header too, and could have been for any meeting before it.
+damage_headers([correction_at])
+lost_again = subprocess.run([os.environ["PROGRAM"], "town", "salvage", "less"], capture_output=True)
+assert lost_again.returncode == 4 and b"couldn't be placed" in lost_again.stdout
+expect("undo 99999", "", folder="less", exit_code=4)
+expect("correct 99999 -", "saved meeting 99999: 1 word (was 4)\n", "Slip.", folder="less")
+expect("undo 99999", "saved meeting 99999: 4 words (was 1)\n", folder="less")
