@@ -48,7 +48,7 @@ spec fn has_only_own_texts(steps: [Step], found: [Found]) -> Bool {
   }
 }
 
-// `found` is the log's own entries, in order. `doubted_through` stands in for that of any other.
+// `found` is the log's own entries, in order. `doubted_through` is for those with lost headers.
 pub fn plan(found: [Found], tip: Tip?, doubted_through: Size = 0) -> Rescue {
   claim has_only_own_texts(result.steps, found)
 
@@ -79,8 +79,8 @@ pub fn plan(found: [Found], tip: Tip?, doubted_through: Size = 0) -> Rescue {
   rescue
 }
 
-// Has each step say how late a change may have come that this salvage couldn't place, or that an
-// earlier one couldn't which kept that step.
+// Marks each step with how late a change that couldn't be placed may have come, in this salvage or
+// in any other since the step was saved. With no tip, changes may be missing from the very end.
 fn Rescue.mark_doubts(edit self, found: [Found], for_lost_headers: Size) {
   earlier = Map.of(found, source => {
     (Size(source.header.entry.position), source.header.entry.doubted_through)

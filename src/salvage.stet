@@ -30,8 +30,9 @@ pub fn make_log(folder: Path, new: Path) -> Rescue {
   }
 
   // It never writes over a log.
-  claim before change_log.create_with(place, _, _, _) {
+  claim before change_log.create_with(place, name, _, _) {
     identical(place, new)
+      and name == "log"
       and overlaps(folder, new) returned false
       and last io.stat_no_follow(store.log_in(new)) returned none
   }
@@ -42,8 +43,8 @@ pub fn make_log(folder: Path, new: Path) -> Rescue {
   if source.tip == Tip {} { fail Refusal.no_record }
   found = sifting.own_entries(source.find_entries(), source.tip, source.size)
 
-  // Saved texts never move, so they can be copied without the locks. If this held both
-  // records' at once, two salvages could wait for each other forever.
+  // Saved texts never move, so they can be copied without the locks. If this kept them while it
+  // waited for the new record's, two salvages could wait for each other forever.
   source.unlock()
   _ = take lock
 

@@ -72,6 +72,8 @@ pub fn is_linked(first: Path, second: Path) -> Bool {
 // Opens the record, and recovers it if a run was interrupted. It waits for any other run to end.
 pub fn open(folder: Path, may_create: Bool = false) -> Store {
   // Neither file is opened until other runs are kept out.
+  claim before io.open(_) { io.lock(shared: false) returned _ }
+  claim before io.open_to_write(_, _, _) { io.lock(shared: false) returned _ }
   claim before held_file.open(_, _) { io.lock(shared: false) returned _ }
 
   // Another folder can have the same files, so neither is read until it has been locked too.
