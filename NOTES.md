@@ -30,7 +30,8 @@
 15. An interrupted salvage leaves the whole record in NEW or none, and never replaces another.
 16. Within one record, a version's numbers and text never change, whatever is corrected, restored,
     interrupted or rebuilt later.
-17. A total as of a change is the number of words that those meetings had just after it.
+17. A total as of a change is the number of words that those meetings had just after it, unless a
+    salvage has since lost a version that it rests on.
 18. Salvage never loses or renumbers a version without telling me, and never passes a lost one off
     as real.
 19. With `--replaces`, nothing is saved unless that's the meeting's last version.
@@ -47,10 +48,9 @@
 - A meeting's text may be empty, and is kept byte for byte. It has to fit in memory a few times over.
 - Punctuation that stands alone, such as a dash, is a word. A byte-order mark at the start isn't.
 - An append is refused if it skips a number, or if the meeting already has other text.
-- A command waits for any other that's using the same folder, or the same `log` or `counts` by a link.
-- If the log or the folder is moved or replaced during a command, that exits 4 if it hasn't saved its
-  change yet, or finds that the log it saved to is gone. Otherwise it answers for the old log, and
-  warns if it was about to write the counts.
+- A command waits for any other that's using the same folder, or a link to one of its files.
+- A command that finds its log moved or replaced exits 4. But if it has only the counts left to
+  write, it warns, and answers for the old log.
 - A command that only reads may still write, to finish a recovery or to repair a page.
 - If a recovery can't write to the log, as in a read-only backup, the commands that only read warn,
   answer and write no counts. An append, correction, restore or undo fails there, even as a repeat.

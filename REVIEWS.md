@@ -1,5 +1,8 @@
 # Reviews
 
+Each review describes the program as it was that day. Bugs 1 to 5 have since been fixed, and the
+owner has settled the gaps as built. README.md gives their limits.
+
 ## 2027-01-06, after `undo`
 
 Two bugs. Neither shows on a record that has never been damaged or had its files replaced.
