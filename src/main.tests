@@ -5,36 +5,12 @@ import server/scenarios {
   CommandResult, check_all_or_nothing, check_concurrent, main_host, power_loss, read_file_bytes,
   run_command, set_disk_fault, write_file,
 }
-
-const files: [(Str, [u8])] = [
-  ("january", "Called to order.\nBudget approved.\n"),
-  ("february", "No quorum.\n"),
-  ("fixed", "Called to order.\n"),
-  ("scan.pdf", [0x25, 0xff, 0xfe]),
-]
-
-fn with_tool(scene: fn()) { scenarios.run(main, autostart: false, files: files, scene) }
-
-fn expect_prints(arguments: Str, output: Str) {
-  expect run_command(arguments) == CommandResult { stdout: output }
+import ./command_tests/helpers {
+  Files, append_and_correct, append_meetings, append_two_meetings, bytes_of, expect_fails,
+  expect_lines, expect_prints, files_in, flip_bits, header_offsets, latest_damage, log_damage,
+  reads, save_text, set_mode, shift_warning, text_offsets, version_damage, with_tool,
 }
-
-fn expect_fails(arguments: Str, exit_code: Int, message: Str) {
-  expect run_command(arguments) == CommandResult { exit_code, stderr: "minutes: {message}\n" }
-}
-
-fn log_damage(at: Int) -> Text {
-  "the log is damaged at byte {at}. To copy what can still be read to a new folder, use salvage"
-}
-
-fn latest_damage(meeting: Int) -> Text {
-  "the text of meeting {meeting} is damaged. To replace it, use correct. Then use salvage, as the damaged version stays in the log"
-}
-
-fn append_two_meetings() {
-  expect_prints("town append 1 january", "saved meeting 1: 5 words\n")
-  expect_prints("town append 2 february", "saved meeting 2: 2 words\n")
-}
+import ./layout
 
 test "the clerk appends, corrects and asks for totals" with scenarios {
   with_tool(() => {
@@ -103,9 +79,8 @@ test "someone else's files are left alone" with scenarios {
 test "damage is reported by the commands that meet it" with scenarios {
   with_tool(() => {
     append_two_meetings()
-    var log = read_file_bytes("town/log") else panic("there's no log")
-    log[log.size - 1] ^= 1
-    write_file("town/log", log)
+    flip_bits("town", [bytes_of("town/log").size - 1])
+    log = bytes_of("town/log")
     message = latest_damage(2)
     expect_fails("town show 2", 4, message)
     expect_fails("town check", 4, message)
@@ -114,28 +89,14 @@ test "damage is reported by the commands that meet it" with scenarios {
     _ = run_command("town salvage rescued")
     expect_prints("rescued check", "ok: 7 words in 2 meetings\n")
 
-    write_file("town/log", log[..8200])
-    expect_fails("town total", 4, log_damage(8200))
+    cut_at = layout.first_entry + 8
+    write_file("town/log", log[..cut_at])
+    expect_fails("town total", 4, log_damage(cut_at))
   })
 }
 
 // Makes a record with 126 meetings of one word each, which fill two pages.
 fn append_two_pages() { append_meetings(126, "aye") }
-
-fn append_meetings(count: Size, text: Str) {
-  main_host()
-    .run_function(
-      () => {
-        var record = store.open("town", may_create: true)
-        for meeting in 1..=count { _ = record.append(meeting, text) }
-        record.save_counts()
-      } catch _ {
-        panic("the record couldn't be made")
-      }
-    )
-}
-
-const reads: [Text] = ["town total 1", "town total", "town show 1"]
 
 test "whatever fails, the first append happens completely or not at all" with scenarios {
   with_tool(() => check_all_or_nothing("town append 1 january", reads: reads))
@@ -244,30 +205,10 @@ test "a sound record is salvaged whatever its counts hold, and a repeat says the
   })
 }
 
-fn read_log() -> List<u8> { read_file_bytes("town/log") else panic("there's no log") }
-
-fn flip_bits(offsets: [Int]) {
-  var log = read_log()
-  for at in offsets { log[at] ^= 1 }
-  write_file("town/log", log)
-}
-
-// Where the headers are, once there are two meetings and a correction of the first.
-const header_offsets = [8192, 8290, 8365]
-
-fn append_and_correct() {
-  append_two_meetings()
-  expect_prints("town correct 1 fixed", "saved meeting 1: 3 words (was 5)\n")
-}
-
-fn shift_warning(change: Int) -> Text {
-  "a lost change couldn't be placed, so change and version numbers may have shifted from change {change} on"
-}
-
 fn expect_salvage(flipped: [Int], exit_code: Int, report: [Str]) {
   with_tool(() => {
     append_and_correct()
-    flip_bits(flipped)
+    flip_bits("town", flipped)
     for _ in 0..2 {
       expect run_command("town salvage rescued")
         == CommandResult { exit_code, stdout: report.join("\n") + "\n" }
@@ -276,14 +217,14 @@ fn expect_salvage(flipped: [Int], exit_code: Int, report: [Str]) {
 }
 
 test "salvage reports a lost text that had been replaced" with scenarios {
-  expect_salvage([header_offsets[0] + each(3, 64)], 4, [
+  expect_salvage([each(header_offsets[0] + 3, text_offsets[0])], 4, [
     "meeting 1, version 1: earlier text lost",
     "salvaged 2 meetings: 5 words",
   ])
 }
 
 test "salvage reports each meeting that lost its latest text, in order" with scenarios {
-  expect_salvage([header_offsets[1] + each(3, 64), header_offsets[2] + 64], 4, [
+  expect_salvage([each(header_offsets[1] + 3, text_offsets[1]), text_offsets[2]], 4, [
     "meeting 1: latest text lost, kept an earlier one",
     "meeting 2: lost, left empty",
     "salvaged 2 meetings: 5 words",
@@ -299,7 +240,7 @@ test "salvage says which meetings a lost correction may have been for" with scen
 }
 
 test "salvage says when both copies of the tip are lost" with scenarios {
-  expect_salvage([0, 4096], 4, [
+  expect_salvage(layout.tips, 4, [
     "there's no telling where the log ended, so later meetings and corrections may be missing",
     "salvaged 2 meetings: 5 words",
   ])
@@ -308,9 +249,9 @@ test "salvage says when both copies of the tip are lost" with scenarios {
 test "one bad byte costs only one of 240 meetings" with scenarios {
   with_tool(() => {
     append_meetings(240, "aye ".repeat(2000))
-    var log = read_log()
+    var log = bytes_of("town/log")
     lost = each(240, 1)
-    if lost == 240 { _ = log.pop() } else { log[8195] ^= 1 }
+    if lost == 240 { _ = log.pop() } else { log[layout.first_entry + 3] ^= 1 }
     write_file("copy/log", log)
     expect run_command("copy show 200").exit_code == 4
     stdout = "meeting {lost}: lost, left empty\nsalvaged 240 meetings: 478,000 words\n"
@@ -339,7 +280,7 @@ test "salvage refuses a folder that has the same log, but another record's count
     append_two_meetings()
     expect_prints("town salvage rescued", "salvaged 2 meetings: 7 words\n")
     expect_prints("rescued append 3 fixed", "saved meeting 3: 3 words\n")
-    write_file("rescued/log", read_log())
+    write_file("rescued/log", bytes_of("town/log"))
     counts = read_file_bytes("rescued/counts")
     expect_fails(
       "town salvage rescued",
@@ -356,7 +297,7 @@ test "whatever fails, a salvage makes the whole record or none" with scenarios {
   set_time_limit(120s)
   with_tool(() => {
     append_and_correct()
-    flip_bits([header_offsets[0]])
+    flip_bits("town", [header_offsets[0]])
     check_all_or_nothing("town salvage rescued", reads: rescued_reads)
   })
 }
@@ -396,9 +337,9 @@ test "a salvage and another command at once act as if one ran after the other" w
 test "a damaged header gets the advice to salvage, and not to correct" with scenarios {
   with_tool(() => {
     append_two_meetings()
-    flip_bits([8195])
-    expect_fails("town show 1", 4, log_damage(8192))
-    expect_fails("town check", 4, log_damage(8192))
+    flip_bits("town", [layout.first_entry + 3])
+    expect_fails("town show 1", 4, log_damage(layout.first_entry))
+    expect_fails("town check", 4, log_damage(layout.first_entry))
     write_file("town/log", "not a log\n")
     expect_fails("town total", 4, log_damage(0))
   })
@@ -409,8 +350,8 @@ test "wherever the log is damaged, the advice that a command gives gets the cler
   set_time_limit(120s)
   with_tool(() => {
     append_and_correct()
-    sound = read_log()
-    counts = read_file_bytes("town/counts") else panic("there are no counts")
+    sound = bytes_of("town/log")
+    counts = bytes_of("town/counts")
     command = each("show 1", "show 2", "total", "check", "append 1 fixed", "append 2 february")
     has_counts = each(true, false)
     for at in header_offsets[0]..sound.size by 4 {  // That reaches every field of every header.
@@ -422,7 +363,8 @@ test "wherever the log is damaged, the advice that a command gives gets the cler
       if answer.exit_code == 0 { continue }
 
       expect answer.exit_code == 4
-      if header_offsets.first_where(start => start <= at < start + 64) is some(header_at) {
+      if header_offsets.first_where(start => start <= at < start + layout.header_size)
+          is some(header_at) {
         expect answer.stderr == "minutes: {log_damage(header_at)}\n"
       } else if at < header_offsets[1] {
         expect command == "check"
@@ -441,14 +383,10 @@ test "wherever the log is damaged, the advice that a command gives gets the cler
   })
 }
 
-fn set_mode(path: Path, mode: Int) {
-  main_host().run_function(() => file_details.chmod(path, mode) catch _ { panic("chmod failed") })
-}
-
 test "a read-only folder with just the log can be read, but not changed" with scenarios {
   with_tool(() => {
     append_and_correct()
-    write_file("backup/log", read_log())
+    write_file("backup/log", bytes_of("town/log"))
     set_mode("backup/log", 0o444)
     set_mode("backup", 0o555)
     total = run_command("backup total")
@@ -485,7 +423,7 @@ test "a read-only copy answers like a writable one, whatever its counts are" wit
     append_two_meetings()
     behind = read_file_bytes("town/counts")
     expect_prints("town correct 1 fixed", "saved meeting 1: 3 words (was 5)\n")
-    log = read_log()
+    log = bytes_of("town/log")
     current = read_file_bytes("town/counts")
     expect_prints("town append 3 fixed", "saved meeting 3: 3 words\n")
     counts: List<u8>? = match each(Counts.all) {
@@ -494,7 +432,7 @@ test "a read-only copy answers like a writable one, whatever its counts are" wit
       :behind => behind
       :ahead => read_file_bytes("town/counts")
       :rubbish => copy "rubbish".bytes
-      :bad_page => current.map(bytes => copy bytes[..1500])
+      :bad_page => current.map(bytes => copy bytes[..layout.page(0) + layout.sector_size])
     }
 
     for folder in ["writable", "backup"] {
@@ -519,8 +457,6 @@ test "a read-only copy answers like a writable one, whatever its counts are" wit
   })
 }
 
-fn expect_lines(arguments: Str, lines: [Str]) { expect_prints(arguments, lines.join("\n") + "\n") }
-
 test "history lists the changes that were saved, and no repeats" with scenarios {
   with_tool(() => {
     append_and_correct()
@@ -532,7 +468,7 @@ test "history lists the changes that were saved, and no repeats" with scenarios 
     ])
     expect_prints("town history 2", "change 2: meeting 2, version 1: 2 words\n")
     expect_fails("town history 3", 1, "there's no meeting 3. The last is 2")
-    flip_bits([header_offsets[2]])
+    flip_bits("town", [header_offsets[2]])
     expect_fails("town history 2", 4, log_damage(header_offsets[2]))
   })
 }
@@ -565,15 +501,11 @@ test "earlier texts and totals can be read" with scenarios {
   })
 }
 
-fn version_damage(meeting: Int, version: Int) -> Text {
-  "the text of meeting {meeting}, version {version} is damaged. {salvage_advice}"
-}
-
 test "a damaged text only stops showing that text" with scenarios {
   with_tool(() => {
     append_and_correct()
     listed = run_command("town history").stdout
-    flip_bits([header_offsets[0] + 64])
+    flip_bits("town", [text_offsets[0]])
     expect_fails("town show 1 1", 4, version_damage(1, 1))
     expect_prints("town show 1 2", "Called to order.\n")
     expect_prints("town total --as-of 2", "7 words through meeting 2\n")
@@ -584,7 +516,7 @@ test "a damaged text only stops showing that text" with scenarios {
 test "a damaged header doesn't hide the texts and totals before it" with scenarios {
   with_tool(() => {
     append_and_correct()
-    flip_bits([header_offsets[1]])
+    flip_bits("town", [header_offsets[1]])
     expect_prints("town show 1 1", "Called to order.\nBudget approved.\n")
     expect_prints("town total --as-of 1", "5 words through meeting 1\n")
     for command in ["show 1 2", "show 1 3", "show 2 1", "total --as-of 2", "total 1 --as-of 3"] {
@@ -622,7 +554,7 @@ fn not_last(version: Int, last: Int) -> Text {
 test "a repeated or mistaken restore or --replaces changes nothing" with scenarios {
   with_tool(() => {
     append_and_correct()
-    log = read_log()
+    log = bytes_of("town/log")
     for repeat in ["restore 1 2", "restore 1 2 --replaces 2", "correct 1 fixed --replaces 2"] {
       expect_prints("town {repeat}", "meeting 1 is already saved with this text: 3 words\n")
     }
@@ -644,14 +576,14 @@ test "a repeated or mistaken restore or --replaces changes nothing" with scenari
       expect run_command("town {bad}").exit_code == 2
     }
 
-    expect read_log() == log
+    expect bytes_of("town/log") == log
   })
 }
 
 test "a damaged text can be replaced, but not restored or taken for a repeat" with scenarios {
   with_tool(() => {
     append_and_correct()
-    flip_bits([header_offsets[2] + 64])
+    flip_bits("town", [text_offsets[2]])
     expect_fails("town restore 1 2", 4, version_damage(1, 2))
     expect_fails("town correct 1 fixed --replaces 1", 1, not_last(1, 2))
     expect_prints("town restore 1 1 --replaces 2", "saved meeting 1: 5 words (was 3)\n")
@@ -661,7 +593,7 @@ test "a damaged text can be replaced, but not restored or taken for a repeat" wi
 test "a damaged header may hide a version, so it stops --replaces" with scenarios {
   with_tool(() => {
     append_and_correct()
-    flip_bits([header_offsets[2]])
+    flip_bits("town", [header_offsets[2]])
     expect_fails("town correct 1 february --replaces 1", 4, log_damage(header_offsets[2]))
   })
 }
@@ -686,7 +618,7 @@ test "check names every damaged version, in order" with scenarios {
   with_tool(() => {
     append_and_correct()
     expect_prints("town restore 1 1", "saved meeting 1: 5 words (was 3)\n")
-    flip_bits(header_offsets.map(at => at + 64))
+    flip_bits("town", text_offsets)
     names = "meeting 1, version 1; meeting 1, version 2; meeting 2, version 1"
     expect_fails("town check", 4, "the text is damaged in {names}. {salvage_advice}")
   })
@@ -696,7 +628,7 @@ test "a salvaged record keeps the numbers of its lost versions" with scenarios {
   with_tool(() => {
     append_and_correct()
     expect run_command("town append 3 -", input: "").exit_code == 0
-    flip_bits([header_offsets[1] + each(3, 64), header_offsets[2] + 64])
+    flip_bits("town", [each(header_offsets[1] + 3, text_offsets[1]), text_offsets[2]])
     expect run_command("town salvage rescued").exit_code == 4
     for command in ["show 1 2", "restore 1 2"] {
       expect_fails(
@@ -722,11 +654,9 @@ test "a salvaged record keeps the numbers of its lost versions" with scenarios {
 test "the text that a lost version left in place still counts as the latest" with scenarios {
   with_tool(() => {
     append_and_correct()
-    flip_bits([header_offsets[2] + 64])
+    flip_bits("town", [text_offsets[2]])
     expect run_command("town salvage rescued").exit_code == 4
-    var log = read_file_bytes("rescued/log") else panic("there's no log")
-    log[header_offsets[0] + 64] ^= 1
-    write_file("rescued/log", log)
+    flip_bits("rescued", [text_offsets[0]])
     expect_fails("rescued check", 4, latest_damage(1))
     answer = run_command("rescued salvage again")
     expect answer.exit_code == 4
@@ -745,7 +675,7 @@ test "salvage says that numbers may have shifted, even if no text is out of date
       expect run_command("town correct {meeting} january").exit_code == 0
     }
 
-    flip_bits([header_offsets[2]])
+    flip_bits("town", [header_offsets[2]])
     stdout = "{shift_warning(3)}\nsalvaged 2 meetings: 10 words\n"
     expect run_command("town salvage rescued") == CommandResult { exit_code: 4, stdout }
     expect_lines("rescued history 1", [
@@ -784,9 +714,9 @@ test "an undo takes back a restore, but not another undo" with scenarios {
     expect_prints("town restore 1 1", "saved meeting 1: 5 words (was 3)\n")
     expect_prints("town undo 1", "saved meeting 1: 3 words (was 5)\n")
     expect_prints("town correct 2 fixed", "saved meeting 2: 3 words (was 2)\n")
-    log = read_log()
+    log = bytes_of("town/log")
     expect_prints("town undo 1", "meeting 1 is already saved with this text: 3 words\n")
-    expect read_log() == log
+    expect bytes_of("town/log") == log
   })
 }
 
@@ -794,7 +724,7 @@ test "a mistaken undo changes nothing" with scenarios {
   with_tool(() => {
     expect run_command("town undo 1").exit_code == 1 and read_file_bytes("town/log") is none
     append_and_correct()
-    log = read_log()
+    log = bytes_of("town/log")
     expect_fails("town undo 3", 1, "there's no meeting 3. The last is 2")
     for bad in ["undo", "undo 0", "undo -1", "undo first", "undo 1 1", "undo 1 --replaces 2"] {
       expect run_command("town {bad}").exit_code == 2
@@ -802,7 +732,7 @@ test "a mistaken undo changes nothing" with scenarios {
 
     set_mode("town/log", 0o444)
     expect_fails("town undo 1", 3, "\"town/log\": access is denied")
-    expect read_log() == log
+    expect bytes_of("town/log") == log
   })
 }
 
@@ -810,16 +740,16 @@ test "an undo never passes over a damaged or lost version for an older one" with
   with_tool(() => {
     append_and_correct()
     expect_prints("town correct 1 february", "saved meeting 1: 2 words (was 3)\n")
-    flip_bits([header_offsets[2] + 64])
+    flip_bits("town", [text_offsets[2]])
     expect run_command("town salvage rescued").exit_code == 4
-    logs = (read_log(), read_file_bytes("rescued/log"))
+    logs = (bytes_of("town/log"), read_file_bytes("rescued/log"))
     expect_fails("town undo 1", 4, version_damage(1, 2))
     expect_fails(
       "rescued undo 1",
       4,
       "the text of meeting 1, version 2 was lost before this record was salvaged",
     )
-    expect (read_log(), read_file_bytes("rescued/log")) == logs
+    expect (bytes_of("town/log"), read_file_bytes("rescued/log")) == logs
   })
 }
 
@@ -827,17 +757,17 @@ test "a damaged header may hide a correction, so it stops an undo" with scenario
   with_tool(() => {
     append_and_correct()
     at = each(header_offsets)
-    flip_bits([at])
-    log = read_log()
+    flip_bits("town", [at])
+    log = bytes_of("town/log")
     for meeting in 1..=2 { expect_fails("town undo {meeting}", 4, log_damage(at)) }
-    expect read_log() == log
+    expect bytes_of("town/log") == log
   })
 }
 
 test "a correction can be undone even if its own text is damaged or lost" with scenarios {
   with_tool(() => {
     append_and_correct()
-    flip_bits([header_offsets[2] + 64])
+    flip_bits("town", [text_offsets[2]])
     expect run_command("town salvage rescued").exit_code == 4
     expect_prints("town undo 1", "saved meeting 1: 5 words (was 3)\n")
     expect_prints("rescued undo 1", "meeting 1 is already saved with this text: 5 words\n")
@@ -848,7 +778,7 @@ test "an undo whose text is damaged can be made again after a salvage" with scen
   with_tool(() => {
     append_and_correct()
     expect_prints("town undo 1", "saved meeting 1: 5 words (was 3)\n")
-    flip_bits([read_log().size - 1])
+    flip_bits("town", [bytes_of("town/log").size - 1])
     expect_fails("town undo 1", 4, version_damage(1, 3))
     expect run_command("town salvage rescued").exit_code == 4
     expect_prints("rescued undo 1", "saved meeting 1: 5 words (was 3)\n")
@@ -858,10 +788,10 @@ test "an undo whose text is damaged can be made again after a salvage" with scen
 test "a repeated undo goes no further back once salvage has dropped the slip" with scenarios {
   with_tool(() => {
     append_and_correct()
-    slip_at = read_log().size
+    slip_at = bytes_of("town/log").size
     expect_prints("town correct 1 february", "saved meeting 1: 2 words (was 3)\n")
     expect_prints("town undo 1", "saved meeting 1: 3 words (was 2)\n")
-    flip_bits([slip_at])
+    flip_bits("town", [slip_at])
     expect run_command("town salvage rescued").exit_code == 4
     expect_prints("rescued undo 1", "meeting 1 is already saved with this text: 3 words\n")
   })
@@ -883,17 +813,11 @@ test "an undo and another change at once act as if one ran after the other" with
   })
 }
 
-fn save_text(arguments: Str, text: Str) {
-  expect run_command("{arguments} -", input: text).exit_code == 0
-}
-
-fn read_counts(folder: Str) -> List<u8> {
-  read_file_bytes("{folder}/counts") else panic("there are no counts")
-}
-
 // Leaves the counts as a kill just before a command's last write does.
 fn put_checkpoint_back(folder: Str, earlier_counts: [u8]) {
-  write_file("{folder}/counts", concat([earlier_counts[..32], read_counts(folder)[32..]]))
+  var counts = bytes_of("./{folder}/counts")
+  counts[..layout.tip_size].copy_from(earlier_counts[..layout.tip_size])
+  write_file("{folder}/counts", counts)
 }
 
 const usual_reads: [Text] = ["total", "show 1", "show 2", "check"]
@@ -902,14 +826,13 @@ test "a backup with another history is refused after a correction was killed" wi
   with_tool(() => {
     save_text("town append 1", "budget was approved")
     save_text("town append 2", "no quorum")
-    (monday, monday_counts) = (read_log(), read_counts("town"))
+    monday = files_in("town")
     save_text(each("town correct 2", "town append 3"), "adjourned")
-    tuesday = read_log()
+    tuesday = bytes_of("town/log")
 
-    write_file("town/log", monday)
-    write_file("town/counts", monday_counts)
+    monday.write_to("town")
     save_text("town correct 1", "the budget was sent back to committee")
-    put_checkpoint_back("town", monday_counts)
+    put_checkpoint_back("town", monday.counts)
     write_file("town/log", tuesday)
     for command in usual_reads { expect_fails("town {command}", 4, counts_advice) }
   })
@@ -918,10 +841,10 @@ test "a backup with another history is refused after a correction was killed" wi
 test "the sound original is refused in the folder of a salvage that was killed" with scenarios {
   with_tool(() => {
     append_and_correct()
-    sound = read_log()
-    flip_bits([header_offsets[2] + 64])
+    sound = bytes_of("town/log")
+    flip_bits("town", [text_offsets[2]])
     expect run_command("town salvage rescued").exit_code == 4
-    put_checkpoint_back("rescued", [u8(0); 32])
+    put_checkpoint_back("rescued", [u8(0); layout.tip_size])
     write_file("rescued/log", sound)
     for command in usual_reads { expect_fails("rescued {command}", 4, counts_advice) }
   })
@@ -935,12 +858,12 @@ test "an undo is refused where a change that salvage couldn't place may matter" 
   with_tool(() => {
     save_text("town append 1", "Draft 1008.\n")
     save_text("town append 2", "No quorum, 1152.\n")
-    approved_at = read_log().size
+    approved_at = bytes_of("town/log").size
     save_text("town correct 1", "Motion 1057 was approved.\n")
     save_text("town correct 1", "These are the wrong minutes, 1104.\n")
     save_text("town append 3", "Adjourned 1329.\n")
     save_text("town correct 3", "Adjourned at nine, 1838.\n\n\n")
-    flip_bits([approved_at])
+    flip_bits("town", [approved_at])
     report: List<Text> = [
       "a lost change may have been a correction, so meeting 2 may be out of date",
       shift_warning(3),
@@ -968,9 +891,9 @@ test "an undo is refused where a change that salvage couldn't place may matter" 
 test "an undo doesn't take back a good correction in place of a slip that was lost" with scenarios {
   with_tool(() => {
     append_and_correct()
-    slip_at = read_log().size
+    slip_at = bytes_of("town/log").size
     save_text("town correct 1", "the wrong minutes")
-    flip_bits(if each(true, false) { [slip_at] } else { [0, 4096, slip_at] })
+    flip_bits("town", if each(true, false) { [slip_at] } else { layout.tips[..] + [slip_at] })
     expect run_command("town salvage rescued").exit_code == 4
     expect_fails("rescued undo 1", 4, undo_doubt(1))
 
@@ -985,12 +908,10 @@ test "a later salvage keeps the refusal to undo, whichever change it loses" with
   with_tool(() => {
     append_and_correct()
     save_text("town correct 1", "the wrong minutes")
-    flip_bits([header_offsets[2]])
+    flip_bits("town", [header_offsets[2]])
     expect run_command("town salvage rescued").exit_code == 4
     save_text("rescued append 3", "carried")
-    var log = read_file_bytes("rescued/log") else panic("there's no log")
-    log[each(header_offsets) + each(0, 64)] ^= 1
-    write_file("rescued/log", log)
+    flip_bits("rescued", [each(header_offsets) + each(0, layout.header_size)])
     expect run_command("rescued salvage again").exit_code == 4
     for meeting in 1..=2 { expect_fails("again undo {meeting}", 4, undo_doubt(meeting)) }
     expect run_command("again undo 3").exit_code == 1
@@ -1000,7 +921,7 @@ test "a later salvage keeps the refusal to undo, whichever change it loses" with
 test "a correction that was saved after a salvage can be undone after the next" with scenarios {
   with_tool(() => {
     append_and_correct()
-    flip_bits(if each(true, false) { [header_offsets[2]] } else { [0, 4096] })
+    flip_bits("town", if each(true, false) { header_offsets[2..] } else { layout.tips })
     expect run_command("town salvage rescued").exit_code == 4
     save_text("rescued correct 2", "Slip.")
     expect run_command("rescued salvage again").exit_code == 0
@@ -1013,12 +934,10 @@ test "a correction that was saved after a salvage can be undone after the next" 
 test "the refusal to undo outlasts the header of every change that was salvaged" with scenarios {
   with_tool(() => {
     append_and_correct()
-    flip_bits([header_offsets[2]])
+    flip_bits("town", [header_offsets[2]])
     expect run_command("town salvage rescued").exit_code == 4
     save_text("rescued append 3", "carried")
-    var log = read_file_bytes("rescued/log") else panic("there's no log")
-    for at in header_offsets[..2] + [each(32, 4128)] { log[at] ^= 1 }
-    write_file("rescued/log", log)
+    flip_bits("rescued", header_offsets[..2] + [each(layout.doubt_marks)])
     expect run_command("rescued salvage again").exit_code == 4
     for meeting in 1..=2 { expect_fails("again undo {meeting}", 4, undo_doubt(meeting)) }
   })
@@ -1042,15 +961,6 @@ table Writer    | start: Start  | arguments: Str {
 
 // How `copy` gets into `town`'s place. The last stops halfway through a swap.
 type Move = log | folder | folder_away
-
-data Files { log: List<u8>, counts: List<u8> }
-
-fn files_now() -> Files { Files { log: read_log(), counts: read_counts("town") } }
-
-fn Files.write_to(self, folder: Str) {
-  write_file("{folder}/log", @log)
-  write_file("{folder}/counts", @counts)
-}
 
 // Each try has a place of its own, with a `town` and a `copy` in it.
 fn Writer.prepare(self, place: Str, own: Files, moved: Files) {
@@ -1096,12 +1006,12 @@ test "whenever a log is moved in, a command is refused or runs wholly before or 
   set_time_limit(120s)
   with_tool(() => {
     append_two_meetings()
-    older = files_now()
+    older = files_in("town")
     save_text("town correct 1", "Called to order.")
-    own = files_now()
+    own = files_in("town")
     save_text("town append 3", "Carried.")
     (writer, move) = (each(Writer.all), each(Move.all))
-    moved = if move == :folder_away or each(true, false) { older } else { files_now() }
+    moved = if move == :folder_away or each(true, false) { older } else { files_in("town") }
 
     for place in ["before", "after"] { writer.prepare(place, own, moved) }
     answer_before = writer.run_in("before")
@@ -1123,7 +1033,9 @@ test "whenever a log is moved in, a command is refused or runs wholly before or 
       expect outcome == before
         or outcome == after
         or outcome == Outcome { ..before, exit_code: 4, stdout: "" }
-      if move == :folder and outcome != after { expect read_counts("{place}/town") == moved.counts }
+      if move == :folder and outcome != after {
+        expect bytes_of("./{place}/town/counts") == moved.counts
+      }
 
       expect_own_answers(place)
     }
@@ -1168,26 +1080,17 @@ const same_file =
 test "counts that are a link to the log are refused, and don't stop a salvage" with scenarios {
   with_tool(() => {
     append_and_correct()
-    log = read_log()
+    log = bytes_of("town/log")
     each(Link.all).make(:town_log, "town/counts")
     for command in every_command {
       answer = run_command("town {command}")
-      expect read_log().size == log.size
+      expect bytes_of("town/log").size == log.size
       expect answer == CommandResult { exit_code: 4, stderr: "minutes: {same_file}\n" }
     }
 
     expect_prints("town salvage rescued", "salvaged 2 meetings: 5 words\n")
-    expect read_log() == log
+    expect bytes_of("town/log") == log
   })
-}
-
-// `read_file_bytes` only knows a file by one of its names.
-fn read_linked(path: Path) -> List<u8> {
-  main_host().run_function(() => io.read(path) catch _ { panic("the file couldn't be read") })
-}
-
-fn read_town() -> Files {
-  Files { log: read_linked("town/log"), counts: read_linked("town/counts") }
 }
 
 test "however two records' files are linked, no command writes over a saved change" with scenarios {
@@ -1195,7 +1098,7 @@ test "however two records' files are linked, no command writes over a saved chan
   with_tool(() => {
     append_and_correct()
     expect run_command("town salvage rescued").exit_code == 0
-    saved = read_log()
+    saved = bytes_of("town/log")
 
     // These names show what happens to each log, even if it loses its own.
     for kept in ["kept_town", "kept_rescued"] { write_file("{kept}/log", "") }
@@ -1205,14 +1108,15 @@ test "however two records' files are linked, no command writes over a saved chan
     (original, replaced_file) = (each(RecordFile.all), each(RecordFile.all))
     if original == replaced_file { return }
     each(Link.all).make(original, replaced_file.path)
-    town_files = read_town()
+    town_files = files_in("town")
     command = each("town total", "town correct 2 fixed", "town salvage rescued")
     _ = run_command(command)
-    if command == "town salvage rescued" { expect read_town() == town_files }
+    if command == "town salvage rescued" { expect files_in("town") == town_files }
 
     for kept in ["kept_town", "kept_rescued"] {
-      log = read_linked("./{kept}/log")
-      expect log.size >= saved.size and log[8192..].starts_with(saved[8192..])
+      log = bytes_of("./{kept}/log")
+      expect log.size >= saved.size
+        and log[layout.first_entry..].starts_with(saved[layout.first_entry..])
       expect run_command("{kept} check").exit_code == 0
     }
   })
@@ -1221,7 +1125,7 @@ test "however two records' files are linked, no command writes over a saved chan
 test "a link is refused even if the log is damaged" with scenarios {
   with_tool(() => {
     append_and_correct()
-    flip_bits([0, 4096])
+    flip_bits("town", layout.tips)
     Link.hard.make(:town_log, "town/counts")
     expect_fails("town total", 4, same_file)
   })
@@ -1230,14 +1134,14 @@ test "a link is refused even if the log is damaged" with scenarios {
 test "a backup of the log that's named counts is left alone" with scenarios {
   with_tool(() => {
     append_and_correct()
-    backup = read_log()
+    backup = bytes_of("town/log")
     write_file("town/counts", backup)
     expect run_command("town correct 2 fixed") == CommandResult {
       stdout: "saved meeting 2: 3 words (was 2)\n",
       stderr: "minutes: warning: the file counts is a log, so it wasn't written over. Move it somewhere else\n",
     }
 
-    expect read_counts("town") == backup
+    expect bytes_of("town/counts") == backup
   })
 }
 
@@ -1263,7 +1167,7 @@ test "whichever files two folders share, two commands at once act as if one ran 
   set_time_limit(120s)
   with_tool(() => {
     append_and_correct()
-    files_now().write_to("linked")
+    files_in("town").write_to("linked")
     shared = each(Shared.all)
     if shared != :counts { Link.hard.make(:town_log, "linked/log") }
     if shared != :log { Link.hard.make(:town_counts, "linked/counts") }
