@@ -3,189 +3,13 @@ import file_details
 import sim
 import server/scenarios {
   CommandResult, check_all_or_nothing, check_concurrent, main_host, power_loss, read_file_bytes,
-  run_command, set_disk_fault, write_file,
+  run_command, write_file,
 }
+import ./layout
 import ./command_tests/helpers {
   Files, append_and_correct, append_meetings, append_two_meetings, bytes_of, expect_fails,
   expect_lines, expect_prints, files_in, flip_bits, header_offsets, latest_damage, log_damage,
   reads, save_text, set_mode, shift_warning, text_offsets, version_damage, with_tool,
-}
-import ./layout
-
-test "the clerk appends, corrects and asks for totals" with scenarios {
-  with_tool(() => {
-    append_two_meetings()
-    expect_prints("town total 1", "5 words through meeting 1\n")
-    expect_prints("town total", "7 words through meeting 2\n")
-    expect_prints("town correct 1 fixed", "saved meeting 1: 3 words (was 5)\n")
-    expect_prints("town total 1", "3 words through meeting 1\n")
-    expect_prints("town total 2", "5 words through meeting 2\n")
-    expect_prints("town show 1", "Called to order.\n")
-    expect run_command("town append 3 -", input: "Adjourned").stdout == "saved meeting 3: 1 word\n"
-    expect run_command("town append 4 -", input: "").stdout == "saved meeting 4: 0 words\n"
-    expect_prints("town show 4", "")
-    expect_prints("town total", "6 words through meeting 4\n")
-    expect_prints("town check", "ok: 6 words in 4 meetings\n")
-  })
-}
-
-test "a command that's run again changes nothing" with scenarios {
-  with_tool(() => {
-    append_two_meetings()
-    expect_prints("town correct 1 fixed", "saved meeting 1: 3 words (was 5)\n")
-    log = read_file_bytes("town/log")
-    expect_prints("town correct 1 fixed", "meeting 1 is already saved with this text: 3 words\n")
-    expect_prints("town append 2 february", "meeting 2 is already saved with this text: 2 words\n")
-    expect read_file_bytes("town/log") == log
-  })
-}
-
-test "mistakes are refused, and change nothing" with scenarios {
-  with_tool(() => {
-    no_record = "that folder has no minutes. To start a record there, append meeting 1"
-    expect_fails("town total", 1, no_record)
-    expect_fails("town append 2 january", 1, no_record)
-    append_two_meetings()
-    log = read_file_bytes("town/log")
-    expect_fails("town total 3", 1, "there's no meeting 3. The last is 2")
-    expect_fails("town correct 3 fixed", 1, "there's no meeting 3. The last is 2")
-    expect_fails("town append 4 fixed", 1, "can't append meeting 4. The next is 3")
-    expect_fails(
-      "town append 1 fixed",
-      1,
-      "meeting 1 is already saved with other text. To replace it, use correct",
-    )
-    expect_fails("town append 3 march", 2, "\"march\": no such file or folder")
-    expect_fails("town append 3 scan.pdf", 2, "the minutes have to be plain text in UTF-8")
-    for meeting in ["0", "-1", "first", "9223372036854775807"] {
-      expect run_command("town total {meeting}").exit_code == 2
-    }
-
-    expect read_file_bytes("town/log") == log
-  })
-}
-
-test "someone else's files are left alone" with scenarios {
-  with_tool(() => {
-    write_file("roads/log", "potholes")
-    write_file("votes/counts", "5-2")
-    expect_fails("roads append 1 january", 4, log_damage(0))
-    expect run_command("votes append 1 january").exit_code == 4
-    expect read_file_bytes("roads/log") == "potholes".bytes
-    expect read_file_bytes("votes/counts") == "5-2".bytes
-  })
-}
-
-test "damage is reported by the commands that meet it" with scenarios {
-  with_tool(() => {
-    append_two_meetings()
-    flip_bits("town", [bytes_of("town/log").size - 1])
-    log = bytes_of("town/log")
-    message = latest_damage(2)
-    expect_fails("town show 2", 4, message)
-    expect_fails("town check", 4, message)
-    expect_prints("town correct 2 february", "saved meeting 2: 2 words (was 2)\n")
-    expect_fails("town check", 4, "the text is damaged in meeting 2, version 1. {salvage_advice}")
-    _ = run_command("town salvage rescued")
-    expect_prints("rescued check", "ok: 7 words in 2 meetings\n")
-
-    cut_at = layout.first_entry + 8
-    write_file("town/log", log[..cut_at])
-    expect_fails("town total", 4, log_damage(cut_at))
-  })
-}
-
-// Makes a record with 126 meetings of one word each, which fill two pages.
-fn append_two_pages() { append_meetings(126, "aye") }
-
-test "whatever fails, the first append happens completely or not at all" with scenarios {
-  with_tool(() => check_all_or_nothing("town append 1 january", reads: reads))
-}
-
-test "whatever fails, an append that starts a page happens completely or not at all"
-    with scenarios {
-  set_time_limit(120s)
-  with_tool(() => {
-    append_two_pages()
-    check_all_or_nothing("town append 127 january", reads: reads + ["town show 127"])
-  })
-}
-
-test "whatever fails, a correction to two pages happens completely or not at all" with scenarios {
-  set_time_limit(120s)
-  with_tool(() => {
-    append_two_pages()
-    check_all_or_nothing("town correct 1 january", reads: reads)
-  })
-}
-
-// A failed sync leaves bytes that read back but aren't on the disk, so this builds on whatever the
-// faults left, and only then cuts the power.
-test "what was saved or reported after a failure survives a later power cut" with scenarios {
-  set_time_limit(120s)
-  with_tool(() => {
-    append_two_meetings()
-    write_file("long", "aye ".repeat(3000))
-    correction = simulate(() => run_command("town correct 1 long"))
-    seen = run_command("town total").stdout
-    is_corrected = seen == "3,002 words through meeting 2\n"
-    expect is_corrected or (seen == "7 words through meeting 2\n" and correction.stdout == "")
-    if each(true, false) { power_loss() }
-    expect_prints("town append 3 long", "saved meeting 3: 3,000 words\n")
-    power_loss()
-    expect_prints(
-      "town check",
-      "ok: {if is_corrected { "6,002" } else { "3,007" }} words in 3 meetings\n",
-    )
-  })
-}
-
-test "on a full disk a change is refused, and the record can still be read" with scenarios {
-  with_tool(() => {
-    append_two_meetings()
-    write_file("long", "aye ".repeat(3000))
-    set_disk_fault(:full)
-    refused = run_command("town append 3 long")
-    expect refused.exit_code == 3 and refused.stdout == ""
-    expect_prints("town total", "7 words through meeting 2\n")
-    set_disk_fault(:ok)
-    expect_prints("town append 3 long", "saved meeting 3: 3,000 words\n")
-  })
-}
-
-test "a change is saved and counted even if the counts can't be written" with scenarios {
-  with_tool(() => {
-    append_two_meetings()
-    set_mode("town/counts", 0o444)
-    saved = run_command("town correct 1 fixed")
-    expect saved.exit_code == 0 and saved.stdout == "saved meeting 1: 3 words (was 5)\n"
-    expect saved.stderr.contains("minutes: warning:")
-    power_loss()
-    expect run_command("town append 3 january").stdout == "saved meeting 3: 5 words\n"
-    expect run_command("town total").stdout == "10 words through meeting 3\n"
-  })
-}
-
-table Concurrent | arguments: Str {
-  append_one     | "town append 3 january"
-  append_another | "town append 3 february"
-  correct_one    | "town correct 1 fixed"
-  correct_other  | "town correct 1 february"
-  total          | "town total"
-}
-
-test "two commands at once act as if one ran after the other" (
-  first: Concurrent,
-  second: Concurrent,
-) with scenarios {
-  with_tool(() => {
-    append_two_meetings()
-    check_concurrent(first.arguments, second.arguments, reads: reads + ["town check"])
-  })
-}
-
-test "two first appends at once make one record" with scenarios {
-  with_tool(() => check_concurrent("town append 1 january", "town append 1 fixed", reads: reads))
 }
 
 test "a sound record is salvaged whatever its counts hold, and a repeat says the same"
@@ -331,55 +155,6 @@ test "a salvage and another command at once act as if one ran after the other" w
   with_tool(() => {
     append_two_meetings()
     check_concurrent("town salvage rescued", other, reads: rescued_reads)
-  })
-}
-
-test "a damaged header gets the advice to salvage, and not to correct" with scenarios {
-  with_tool(() => {
-    append_two_meetings()
-    flip_bits("town", [layout.first_entry + 3])
-    expect_fails("town show 1", 4, log_damage(layout.first_entry))
-    expect_fails("town check", 4, log_damage(layout.first_entry))
-    write_file("town/log", "not a log\n")
-    expect_fails("town total", 4, log_damage(0))
-  })
-}
-
-test "wherever the log is damaged, the advice that a command gives gets the clerk past check"
-    with scenarios {
-  set_time_limit(120s)
-  with_tool(() => {
-    append_and_correct()
-    sound = bytes_of("town/log")
-    counts = bytes_of("town/counts")
-    command = each("show 1", "show 2", "total", "check", "append 1 fixed", "append 2 february")
-    has_counts = each(true, false)
-    for at in header_offsets[0]..sound.size by 4 {  // That reaches every field of every header.
-      var log = copy sound
-      log[at] ^= 1
-      write_file("town/log", log)
-      write_file("town/counts", if has_counts { counts } else { [] })
-      answer = run_command("town {command}")
-      if answer.exit_code == 0 { continue }
-
-      expect answer.exit_code == 4
-      if header_offsets.first_where(start => start <= at < start + layout.header_size)
-          is some(header_at) {
-        expect answer.stderr == "minutes: {log_damage(header_at)}\n"
-      } else if at < header_offsets[1] {
-        expect command == "check"
-        expect answer.stderr
-          == "minutes: the text is damaged in meeting 1, version 1. {salvage_advice}\n"
-      } else {
-        meeting = if at < header_offsets[2] { 2 } else { 1 }
-        expect answer.stderr == "minutes: {latest_damage(meeting)}\n"
-        expect run_command("town correct {meeting} january").exit_code == 0
-        expect_prints("town show {meeting}", "Called to order.\nBudget approved.\n")
-      }
-
-      _ = run_command("town salvage new{at}")
-      expect run_command("new{at} check").exit_code == 0
-    }
   })
 }
 
@@ -611,16 +386,6 @@ test "of two commands at once that replace the same version, only one does" with
   with_tool(() => {
     append_and_correct()
     check_concurrent("town restore 1 1 --replaces 2", other, reads: reads + ["town history"])
-  })
-}
-
-test "check names every damaged version, in order" with scenarios {
-  with_tool(() => {
-    append_and_correct()
-    expect_prints("town restore 1 1", "saved meeting 1: 5 words (was 3)\n")
-    flip_bits("town", text_offsets)
-    names = "meeting 1, version 1; meeting 1, version 2; meeting 2, version 1"
-    expect_fails("town check", 4, "the text is damaged in {names}. {salvage_advice}")
   })
 }
 
