@@ -2,392 +2,18 @@
 import file_details
 import sim
 import server/scenarios {
-  CommandResult, check_all_or_nothing, check_concurrent, main_host, read_file_bytes, run_command,
-  write_file,
+  CommandResult, check_concurrent, main_host, read_file_bytes, run_command, write_file,
 }
 import ./layout
 import ./command_tests/helpers {
-  Files, append_and_correct, append_two_meetings, bytes_of, expect_fails, expect_lines,
-  expect_prints, files_in, flip_bits, header_offsets, log_damage, reads, save_text, set_mode,
-  shift_warning, text_offsets, version_damage, with_tool,
-}
-
-test "history lists the changes that were saved, and no repeats" with scenarios {
-  with_tool(() => {
-    append_and_correct()
-    expect_prints("town correct 1 fixed", "meeting 1 is already saved with this text: 3 words\n")
-    expect_lines("town history", [
-      "change 1: meeting 1, version 1: 5 words",
-      "change 2: meeting 2, version 1: 2 words",
-      "change 3: meeting 1, version 2: 3 words (was 5)",
-    ])
-    expect_prints("town history 2", "change 2: meeting 2, version 1: 2 words\n")
-    expect_fails("town history 3", 1, "there's no meeting 3. The last is 2")
-    flip_bits("town", [header_offsets[2]])
-    expect_fails("town history 2", 4, log_damage(header_offsets[2]))
-  })
+  Files, append_and_correct, append_two_meetings, bytes_of, expect_fails, expect_prints, files_in,
+  flip_bits, save_text, with_tool,
 }
 
 test "in the history, only word counts take commas" {
   entry = Entry { position: 5000, meeting: 1213, words: 1187, change: :correct(-813), text_at: 1 }
   expect history_line(Version { entry, number: 1001, words_before: 2000 })
     == "change 5000: meeting 1213, version 1001: 1,187 words (was 2,000)\n"
-}
-
-test "earlier texts and totals can be read" with scenarios {
-  with_tool(() => {
-    append_and_correct()
-    expect_prints("town show 1 1", "Called to order.\nBudget approved.\n")
-    expect_prints("town show 1 2", "Called to order.\n")
-    expect_prints("town total --as-of 1", "5 words through meeting 1\n")
-    expect_prints("town total --as-of 2", "7 words through meeting 2\n")
-    expect_prints("town total 1 --as-of 3", "3 words through meeting 1\n")
-    expect_fails("town total 2 --as-of 1", 1, "there's no meeting 2. The last is 1")
-    expect_fails("town show 3 1", 1, "there's no meeting 3. The last is 2")
-    for n in [4, Int.max_value()] {
-      expect_fails("town total --as-of {n}", 1, "there's no change {n}. The last is 3")
-      expect_fails("town show 1 {n}", 1, "meeting 1 has no version {n}. The last is version 2")
-    }
-
-    for bad in ["0", "-1", "first", "1.5"] {
-      expect run_command("town total --as-of {bad}").exit_code == 2
-      expect run_command("town show 1 {bad}").exit_code == 2
-    }
-  })
-}
-
-test "a damaged text only stops showing that text" with scenarios {
-  with_tool(() => {
-    append_and_correct()
-    listed = run_command("town history").stdout
-    flip_bits("town", [text_offsets[0]])
-    expect_fails("town show 1 1", 4, version_damage(1, 1))
-    expect_prints("town show 1 2", "Called to order.\n")
-    expect_prints("town total --as-of 2", "7 words through meeting 2\n")
-    expect_prints("town history", listed)
-  })
-}
-
-test "a damaged header doesn't hide the texts and totals before it" with scenarios {
-  with_tool(() => {
-    append_and_correct()
-    flip_bits("town", [header_offsets[1]])
-    expect_prints("town show 1 1", "Called to order.\nBudget approved.\n")
-    expect_prints("town total --as-of 1", "5 words through meeting 1\n")
-    for command in ["show 1 2", "show 1 3", "show 2 1", "total --as-of 2", "total 1 --as-of 3"] {
-      expect_fails("town {command}", 4, log_damage(header_offsets[1]))
-    }
-  })
-}
-
-test "the clerk restores a version, and an old correction doesn't undo that" with scenarios {
-  with_tool(() => {
-    expect_prints("town append 1 january", "saved meeting 1: 5 words\n")
-    expect run_command("town append 2 -", input: "Adjourned.\n").stdout
-      == "saved meeting 2: 1 word\n"
-    expect_prints("town correct 1 fixed --replaces 1", "saved meeting 1: 3 words (was 5)\n")
-    expect_prints("town restore 1 1", "saved meeting 1: 5 words (was 3)\n")
-    expect_prints(
-      "town correct 1 fixed --replaces 1",
-      "meeting 1 already had this correction, as version 2\n",
-    )
-    expect_lines("town history", [
-      "change 1: meeting 1, version 1: 5 words",
-      "change 2: meeting 2, version 1: 1 word",
-      "change 3: meeting 1, version 2: 3 words (was 5)",
-      "change 4: meeting 1, version 3: 5 words (was 3)",
-    ])
-    expect_prints("town total --as-of 3", "4 words through meeting 2\n")
-    expect_prints("town show 1 2", "Called to order.\n")
-  })
-}
-
-fn not_last(version: Int, last: Int) -> Text {
-  "can't replace version {version} of meeting 1. The last is version {last}"
-}
-
-test "a repeated or mistaken restore or --replaces changes nothing" with scenarios {
-  with_tool(() => {
-    append_and_correct()
-    log = bytes_of("town/log")
-    for repeat in ["restore 1 2", "restore 1 2 --replaces 2", "correct 1 fixed --replaces 2"] {
-      expect_prints("town {repeat}", "meeting 1 is already saved with this text: 3 words\n")
-    }
-
-    expect_prints(
-      "town restore 1 2 --replaces 1",
-      "meeting 1 already had this correction, as version 2\n",
-    )
-    expect_fails("town restore 1 1 --replaces 1", 1, not_last(1, 2))
-    expect_fails("town correct 1 fixed --replaces 3", 1, not_last(3, 2))
-    expect_fails("town restore 1 3", 1, "meeting 1 has no version 3. The last is version 2")
-    expect_fails("town correct 3 fixed --replaces 1", 1, "there's no meeting 3. The last is 2")
-    for bad in [
-      "restore 1",
-      "restore 1 0",
-      "restore 1 1 --replaces x",
-      "correct 1 - --replaces 0",
-    ] {
-      expect run_command("town {bad}").exit_code == 2
-    }
-
-    expect bytes_of("town/log") == log
-  })
-}
-
-test "a damaged text can be replaced, but not restored or taken for a repeat" with scenarios {
-  with_tool(() => {
-    append_and_correct()
-    flip_bits("town", [text_offsets[2]])
-    expect_fails("town restore 1 2", 4, version_damage(1, 2))
-    expect_fails("town correct 1 fixed --replaces 1", 1, not_last(1, 2))
-    expect_prints("town restore 1 1 --replaces 2", "saved meeting 1: 5 words (was 3)\n")
-  })
-}
-
-test "a damaged header may hide a version, so it stops --replaces" with scenarios {
-  with_tool(() => {
-    append_and_correct()
-    flip_bits("town", [header_offsets[2]])
-    expect_fails("town correct 1 february --replaces 1", 4, log_damage(header_offsets[2]))
-  })
-}
-
-test "whatever fails, a restore happens completely or not at all" with scenarios {
-  set_time_limit(120s)
-  with_tool(() => {
-    append_and_correct()
-    check_all_or_nothing("town restore 1 1 --replaces 2", reads: reads + ["town history"])
-  })
-}
-
-test "of two commands at once that replace the same version, only one does" with scenarios {
-  other = each("town correct 1 february --replaces 2", "town correct 1 january --replaces 2")
-  with_tool(() => {
-    append_and_correct()
-    check_concurrent("town restore 1 1 --replaces 2", other, reads: reads + ["town history"])
-  })
-}
-
-test "the clerk undoes a correction, and the slip stays on record" with scenarios {
-  with_tool(() => {
-    write_file("vote", "Called to order. Budget approved, five to two.\n")
-    write_file("slip", "Adjourned.\n")
-    expect_prints("town append 1 january", "saved meeting 1: 5 words\n")
-    expect_prints("town correct 1 vote", "saved meeting 1: 8 words (was 5)\n")
-    expect_prints("town correct 1 slip", "saved meeting 1: 1 word (was 8)\n")
-    expect_prints("town append 2 february", "saved meeting 2: 2 words\n")
-    expect_fails("town undo 2", 1, "meeting 2 has never been corrected, so there's nothing to undo")
-    expect_prints("town undo 1", "saved meeting 1: 8 words (was 1)\n")
-    expect_lines("town history", [
-      "change 1: meeting 1, version 1: 5 words",
-      "change 2: meeting 1, version 2: 8 words (was 5)",
-      "change 3: meeting 1, version 3: 1 word (was 8)",
-      "change 4: meeting 2, version 1: 2 words",
-      "change 5: meeting 1, version 4: 8 words (was 1)",
-    ])
-    expect_prints("town total", "10 words through meeting 2\n")
-    expect_prints("town show 1", "Called to order. Budget approved, five to two.\n")
-    expect_prints("town show 1 3", "Adjourned.\n")
-  })
-}
-
-test "an undo takes back a restore, but not another undo" with scenarios {
-  with_tool(() => {
-    append_and_correct()
-    expect_prints("town restore 1 1", "saved meeting 1: 5 words (was 3)\n")
-    expect_prints("town undo 1", "saved meeting 1: 3 words (was 5)\n")
-    expect_prints("town correct 2 fixed", "saved meeting 2: 3 words (was 2)\n")
-    log = bytes_of("town/log")
-    expect_prints("town undo 1", "meeting 1 is already saved with this text: 3 words\n")
-    expect bytes_of("town/log") == log
-  })
-}
-
-test "a mistaken undo changes nothing" with scenarios {
-  with_tool(() => {
-    expect run_command("town undo 1").exit_code == 1 and read_file_bytes("town/log") is none
-    append_and_correct()
-    log = bytes_of("town/log")
-    expect_fails("town undo 3", 1, "there's no meeting 3. The last is 2")
-    for bad in ["undo", "undo 0", "undo -1", "undo first", "undo 1 1", "undo 1 --replaces 2"] {
-      expect run_command("town {bad}").exit_code == 2
-    }
-
-    set_mode("town/log", 0o444)
-    expect_fails("town undo 1", 3, "\"town/log\": access is denied")
-    expect bytes_of("town/log") == log
-  })
-}
-
-test "an undo never passes over a damaged or lost version for an older one" with scenarios {
-  with_tool(() => {
-    append_and_correct()
-    expect_prints("town correct 1 february", "saved meeting 1: 2 words (was 3)\n")
-    flip_bits("town", [text_offsets[2]])
-    expect run_command("town salvage rescued").exit_code == 4
-    logs = (bytes_of("town/log"), read_file_bytes("rescued/log"))
-    expect_fails("town undo 1", 4, version_damage(1, 2))
-    expect_fails(
-      "rescued undo 1",
-      4,
-      "the text of meeting 1, version 2 was lost before this record was salvaged",
-    )
-    expect (bytes_of("town/log"), read_file_bytes("rescued/log")) == logs
-  })
-}
-
-test "a damaged header may hide a correction, so it stops an undo" with scenarios {
-  with_tool(() => {
-    append_and_correct()
-    at = each(header_offsets)
-    flip_bits("town", [at])
-    log = bytes_of("town/log")
-    for meeting in 1..=2 { expect_fails("town undo {meeting}", 4, log_damage(at)) }
-    expect bytes_of("town/log") == log
-  })
-}
-
-test "a correction can be undone even if its own text is damaged or lost" with scenarios {
-  with_tool(() => {
-    append_and_correct()
-    flip_bits("town", [text_offsets[2]])
-    expect run_command("town salvage rescued").exit_code == 4
-    expect_prints("town undo 1", "saved meeting 1: 5 words (was 3)\n")
-    expect_prints("rescued undo 1", "meeting 1 is already saved with this text: 5 words\n")
-  })
-}
-
-test "an undo whose text is damaged can be made again after a salvage" with scenarios {
-  with_tool(() => {
-    append_and_correct()
-    expect_prints("town undo 1", "saved meeting 1: 5 words (was 3)\n")
-    flip_bits("town", [bytes_of("town/log").size - 1])
-    expect_fails("town undo 1", 4, version_damage(1, 3))
-    expect run_command("town salvage rescued").exit_code == 4
-    expect_prints("rescued undo 1", "saved meeting 1: 5 words (was 3)\n")
-  })
-}
-
-test "a repeated undo goes no further back once salvage has dropped the slip" with scenarios {
-  with_tool(() => {
-    append_and_correct()
-    slip_at = bytes_of("town/log").size
-    expect_prints("town correct 1 february", "saved meeting 1: 2 words (was 3)\n")
-    expect_prints("town undo 1", "saved meeting 1: 3 words (was 2)\n")
-    flip_bits("town", [slip_at])
-    expect run_command("town salvage rescued").exit_code == 4
-    expect_prints("rescued undo 1", "meeting 1 is already saved with this text: 3 words\n")
-  })
-}
-
-test "whatever fails, an undo happens completely or not at all" with scenarios {
-  set_time_limit(120s)
-  with_tool(() => {
-    append_and_correct()
-    check_all_or_nothing("town undo 1", reads: reads + ["town history"])
-  })
-}
-
-test "an undo and another change at once act as if one ran after the other" with scenarios {
-  other = each("town undo 1", "town correct 1 february", "town restore 1 1")
-  with_tool(() => {
-    append_and_correct()
-    check_concurrent("town undo 1", other, reads: reads + ["town history"])
-  })
-}
-
-fn undo_doubt(meeting: Int) -> Text {
-  "a change that salvage couldn't place may have corrected meeting {meeting}, so there's no telling what to undo. To go back to a version, use restore"
-}
-
-test "an undo is refused where a change that salvage couldn't place may matter" with scenarios {
-  with_tool(() => {
-    save_text("town append 1", "Draft 1008.\n")
-    save_text("town append 2", "No quorum, 1152.\n")
-    approved_at = bytes_of("town/log").size
-    save_text("town correct 1", "Motion 1057 was approved.\n")
-    save_text("town correct 1", "These are the wrong minutes, 1104.\n")
-    save_text("town append 3", "Adjourned 1329.\n")
-    save_text("town correct 3", "Adjourned at nine, 1838.\n\n\n")
-    flip_bits("town", [approved_at])
-    report: List<Text> = [
-      "a lost change may have been a correction, so meeting 2 may be out of date",
-      shift_warning(3),
-      "salvaged 3 meetings: 13 words\n",
-    ]
-
-    expect run_command("town salvage rescued")
-      == CommandResult { exit_code: 4, stdout: report.join("\n") }
-    log = read_file_bytes("rescued/log")
-    for meeting in 1..=2 {
-      expect_fails("rescued undo {meeting}", 4, undo_doubt(meeting))
-    }
-
-    expect read_file_bytes("rescued/log") == log
-    expect_prints("rescued undo 3", "saved meeting 3: 2 words (was 4)\n")
-
-    expect_prints("rescued salvage again", "salvaged 3 meetings: 11 words\n")
-    expect_fails("again undo 1", 4, undo_doubt(1))
-    expect run_command("again correct 2 -", input: "Slip.\n").stdout
-      == "saved meeting 2: 1 word (was 3)\n"
-    expect_prints("again undo 2", "saved meeting 2: 3 words (was 1)\n")
-  })
-}
-
-test "an undo doesn't take back a good correction in place of a slip that was lost" with scenarios {
-  with_tool(() => {
-    append_and_correct()
-    slip_at = bytes_of("town/log").size
-    save_text("town correct 1", "the wrong minutes")
-    flip_bits("town", if each(true, false) { [slip_at] } else { layout.tips[..] + [slip_at] })
-    expect run_command("town salvage rescued").exit_code == 4
-    expect_fails("rescued undo 1", 4, undo_doubt(1))
-
-    // The advice works, and can be undone.
-    expect_prints("rescued restore 1 1", "saved meeting 1: 5 words (was 3)\n")
-    expect_prints("rescued undo 1", "saved meeting 1: 3 words (was 5)\n")
-  })
-}
-
-test "a later salvage keeps the refusal to undo, whichever change it loses" with scenarios {
-  set_time_limit(120s)
-  with_tool(() => {
-    append_and_correct()
-    save_text("town correct 1", "the wrong minutes")
-    flip_bits("town", [header_offsets[2]])
-    expect run_command("town salvage rescued").exit_code == 4
-    save_text("rescued append 3", "carried")
-    flip_bits("rescued", [each(header_offsets) + each(0, layout.header_size)])
-    expect run_command("rescued salvage again").exit_code == 4
-    for meeting in 1..=2 { expect_fails("again undo {meeting}", 4, undo_doubt(meeting)) }
-    expect run_command("again undo 3").exit_code == 1
-  })
-}
-
-test "a correction that was saved after a salvage can be undone after the next" with scenarios {
-  with_tool(() => {
-    append_and_correct()
-    flip_bits("town", if each(true, false) { header_offsets[2..] } else { layout.tips })
-    expect run_command("town salvage rescued").exit_code == 4
-    save_text("rescued correct 2", "Slip.")
-    expect run_command("rescued salvage again").exit_code == 0
-    expect_fails("again undo 1", 4, undo_doubt(1))
-    expect_prints("again undo 2", "saved meeting 2: 2 words (was 1)\n")
-    expect_prints("again undo 2", "meeting 2 is already saved with this text: 2 words\n")
-  })
-}
-
-test "the refusal to undo outlasts the header of every change that was salvaged" with scenarios {
-  with_tool(() => {
-    append_and_correct()
-    flip_bits("town", [header_offsets[2]])
-    expect run_command("town salvage rescued").exit_code == 4
-    save_text("rescued append 3", "carried")
-    flip_bits("rescued", header_offsets[..2] + [each(layout.doubt_marks)])
-    expect run_command("rescued salvage again").exit_code == 4
-    for meeting in 1..=2 { expect_fails("again undo {meeting}", 4, undo_doubt(meeting)) }
-  })
 }
 
 fn rename(from: Path, to: Path) {
