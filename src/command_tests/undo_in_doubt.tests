@@ -1,5 +1,5 @@
 // Undo after a salvage that couldn't place a change, or couldn't tell where the log ended.
-import server/scenarios { CommandResult, read_file_bytes, run_command }
+import server/scenarios { CommandResult, read_file_bytes, run_command, write_file }
 import ../layout
 import ./helpers {
   append_and_correct, bytes_of, expect_fails, expect_prints, flip_bits, header_offsets, save_text,
@@ -108,5 +108,34 @@ test "the refusal to undo outlasts the header of every change that was salvaged"
     flip_bits("rescued", header_offsets[..2] + [each(layout.doubt_marks)])
     expect run_command("rescued salvage again").exit_code == 4
     for meeting in 1..=2 { expect_fails("again undo {meeting}", 4, undo_doubt(meeting)) }
+  })
+}
+
+test "the clerk carries on in a record that was salvaged with both tips lost" with scenarios {
+  with_tool(() => {
+    save_text("town append 1", "Draft 1008.\n")
+    save_text("town append 2", "No quorum, 1152.\n")
+    save_text("town correct 1", "Motion 1148 was approved." + "\n".repeat(12))
+    var log = bytes_of("town/log")
+    log[..layout.first_entry].fill(' ')
+    write_file("copy/log", log)
+    report = [
+      "there's no telling where the log ended, so later meetings and corrections may be missing",
+      "salvaged 2 meetings: 7 words\n",
+    ]
+
+    expect run_command("copy salvage rescued")
+      == CommandResult { exit_code: 4, stdout: report.join("\n") }
+    expect_fails("rescued undo 1", 4, undo_doubt(1))
+    expect_prints("rescued restore 1 1", "saved meeting 1: 2 words (was 4)\n")
+    expect_prints("rescued undo 1", "saved meeting 1: 4 words (was 2)\n")
+    expect_prints("rescued undo 1", "meeting 1 is already saved with this text: 4 words\n")
+
+    stderr = "minutes: can't replace version 2 of meeting 1. The last is version 4\n"
+    expect run_command("rescued correct 1 - --replaces 2", input: "Motion withdrawn.\n")
+      == CommandResult { exit_code: 1, stderr }
+    expect run_command("rescued append 3 -", input: "\u{feff}\nItem\u{a0}4 - by-law carried.\r\n")
+      == CommandResult { stdout: "saved meeting 3: 5 words\n" }
+    expect_prints("rescued check", "ok: 12 words in 3 meetings\n")
   })
 }
