@@ -1,5 +1,6 @@
 import system { FakeDisk }
 import ./blocks
+import ./layout
 
 with Fs, Disk, FileInfo, FileControl = FakeDisk.new()
 
@@ -15,14 +16,13 @@ fn make_record(meetings: Size) -> List<Int> {
 }
 
 fn expect_record(counts: [Int]) {
-  var store = open("town")
-  expect store.meetings() == counts.size
-  for i, count in counts {
-    expect store.total(i + 1) == counts[..=i].sum()
-    expect store.text(i + 1) == text_of(count)
-  }
-
-  store.save_counts()
+  run_request((edit store) => {
+    expect store.meetings() == counts.size
+    for i, count in counts {
+      expect store.total(i + 1) == counts[..=i].sum()
+      expect store.text(i + 1) == text_of(count)
+    }
+  })
 }
 
 fn open_counts() -> CountsFile {
@@ -32,10 +32,37 @@ fn open_counts() -> CountsFile {
 
 fn total_through(meeting: Number) -> Int { open("town").total(meeting) }
 
-fn correct_and_save(meeting: Number, count: Int) {
+fn Store.set_text(edit self, meeting: Number, text: Str) {
+  _ = if meeting > @meetings() { @append(meeting, text) } else { @correct(meeting, text) }
+}
+
+// Does what a command does: opens the record, makes a request, and writes the counts.
+fn run_request<T, E>(request: fn(edit Store) -> T fails E) -> T {
   var store = open("town")
-  _ = store.correct(meeting, text_of(count))
+  answer = request(edit store)
   store.save_counts()
+  answer
+}
+
+fn correct_and_save(meeting: Number, text: Str) {
+  _ = run_request((edit store) => store.correct(meeting, text))
+}
+
+// Corrects a meeting, and then puts these bytes of the counts back as they were.
+fn correct_and_lose(meeting: Number, text: Str, at: Size, size: Size) {
+  stale = copy Fs.files["town/counts"][at..at + size]
+  correct_and_save(meeting, text)
+  Fs.files["town/counts"][at..at + size].copy_from(stale)
+}
+
+// No crash leaves such a stale page, but a disk that loses a synced write can.
+fn correct_and_lose_page(meeting: Number, text: Str, page: Size) {
+  correct_and_lose(meeting, text, layout.page(page), layout.page_size)
+}
+
+// Leaves the counts as a kill just before their last write does.
+fn correct_and_lose_checkpoint(meeting: Number, text: Str) {
+  correct_and_lose(meeting, text, layout.checkpoint, layout.tip_size)
 }
 
 test "a repeated append or correction adds nothing to the log" {
@@ -82,9 +109,7 @@ fn traffic_so_far() -> Traffic {
 // Returns the bytes that a whole run reads and writes, in both files.
 fn traffic_of<E>(request: fn(edit Store) fails E) -> Traffic {
   before = traffic_so_far()
-  var store = open("town")
-  request(edit store)
-  store.save_counts()
+  run_request(request)
   after = traffic_so_far()
   Traffic { read: after.read - before.read, written: after.written - before.written }
 }
@@ -92,25 +117,25 @@ fn traffic_of<E>(request: fn(edit Store) fails E) -> Traffic {
 // The record has 17 pages, and its log's headers would fill 64 more.
 test "a request touches only the pages that it needs, and doesn't scan the log" {
   _ = make_record(1024)
-  tips = 4 * 32  // two in the log, the checkpoint and the reach
+  tips = 4 * layout.tip_size  // two in the log, the checkpoint and the reach
   for (meeting, page_count) in [(1, 1), (63, 1), (1024, 1), (768, 2), (1023, 5)] {
     expect traffic_of((edit store) => _ = store.total(meeting))
-      == Traffic { read: tips + 1024 * page_count, written: 0 }
+      == Traffic { read: tips + layout.page_size * page_count, written: 0 }
   }
 
   expect traffic_of((edit store) => _ = store.text(2))
-    == Traffic { read: tips + 1024 + 64 + "aye ".size, written: 0 }
+    == Traffic { read: tips + layout.page_size + layout.header_size + "aye ".size, written: 0 }
 
   // This shifts slots 513, 514, 516 and so on up to 1,024, and reads the totals just before them.
   correction = traffic_of((edit store) => _ = store.correct(513, "nay nay"))
-  expect correction.written / 1024 == 5 and correction.read / 1024 == 8
+  expect correction.written / layout.page_size == 5 and correction.read / layout.page_size == 8
 
   // Its repeat only has to look at the end of the log.
   repeat = traffic_of((edit store) => _ = store.correct(513, "nay nay"))
-  expect repeat.written == 0 and repeat.read / 1024 == 8
+  expect repeat.written == 0 and repeat.read / layout.page_size == 8
 
   append = traffic_of((edit store) => _ = store.append(1025, "nay"))
-  expect append.written / 1024 == 1 and append.read / 1024 == 5
+  expect append.written / layout.page_size == 1 and append.read / layout.page_size == 5
 }
 
 type Written = not_at_all | first_half | second_half | fully
@@ -119,19 +144,19 @@ type Written = not_at_all | first_half | second_half | fully
 test "a correction counts once, whichever of its pages were written or half written" {
   var counts = make_record(128)
   before = copy Fs.files["town/counts"]
-  correct_and_save(2, 40)
+  correct_and_save(2, text_of(40))
   counts[1] = 40
   after = copy Fs.files["town/counts"]
   for mix in 0..64 {
     var left = copy before
     for page in 0..3 {
-      at = 1024 * (page + 1)
-      expect before[at..at + 1024] != after[at..at + 1024]
+      (at, end) = (layout.page(page), layout.page(page + 1))
+      expect before[at..end] != after[at..end]
       (from, to) = match Written.all[(mix >> (2 * page)) % 4] {
         :not_at_all => (at, at)
-        :first_half => (at, at + 512)
-        :second_half => (at + 512, at + 1024)
-        :fully => (at, at + 1024)
+        :first_half => (at, at + layout.sector_size)
+        :second_half => (at + layout.sector_size, end)
+        :fully => (at, end)
       }
 
       left[from..to].copy_from(after[from..to])
@@ -146,7 +171,7 @@ test "a correction counts once, whichever of its pages were written or half writ
 test "a repaired page is saved, so that the next run needn't read the whole log" {
   counts = make_record(70)
   whole = copy Fs.files["town/counts"]
-  at = each(1024, 2048)
+  at = layout.page(each(0, 1))
   Fs.files["town/counts"][at] ^= 1
   expect_record(counts)
   expect Fs.files["town/counts"] == whole
@@ -155,9 +180,11 @@ test "a repaired page is saved, so that the next run needn't read the whole log"
 test "a counts file that's ahead of the log is refused, and nothing is changed" {
   _ = make_record(3)
   older_log = copy Fs.files["town/log"]
-  correct_and_save(2, 40)
+  correct_and_save(2, text_of(40))
   if each(true, false) { io.save("town/log", older_log) } else { io.remove("town/log") }
-  for at in [0, 512] {  // Without the checkpoint and the reach, only the page shows it.
+
+  // Without the checkpoint and the reach, only the page shows it.
+  for at in [layout.checkpoint, layout.reach] {
     if each(true, false) { Fs.files["town/counts"][at] ^= 1 }
   }
 
@@ -169,23 +196,17 @@ test "a counts file that's ahead of the log is refused, and nothing is changed" 
 test "an older log is refused after a kill that left a page ahead of the checkpoint" {
   _ = make_record(200)
   older_log = copy Fs.files["town/log"]
-  checkpoint = copy Fs.files["town/counts"][..32]
-  correct_and_save(190, 40)
-  Fs.files["town/counts"][..32].copy_from(checkpoint)
+  correct_and_lose_checkpoint(190, text_of(40))
   io.save("town/log", older_log)
 
   // This correction doesn't read meeting 190's page, and would bring the log level with it.
   files = copy Fs.files
-  expect correct_and_save(2, 5) fails CountsMismatch {}
+  expect correct_and_save(2, text_of(5)) fails CountsMismatch {}
   expect Fs.files == files
 }
 
 // In a record of 200 meetings, these changes reach different pages, and the last is an append.
 const spread_meetings: [Number] = [2, 64, 190, 201]
-
-fn Store.set_text(edit self, meeting: Number, text: Str) {
-  _ = if meeting > @meetings() { @append(meeting, text) } else { @correct(meeting, text) }
-}
 
 test "whatever a change left in the counts, an older log gets its own totals or is refused" {
   set_time_limit(120s)
@@ -208,11 +229,11 @@ test "whatever a change left in the counts, an older log gets its own totals or 
   io.save("town/log", older_log)
 
   // Either half of what comes before the pages may be gone too.
-  for wiped_at in [-1, 0, 512] {
+  for wiped_at in [-1, layout.checkpoint, layout.reach] {
     for next in spread_meetings {
       with Fs, Disk, FileInfo, FileControl = Disk.at_snapshot() {
         if wiped_at >= 0 {
-          io.open_to_write("town/counts").write_at(wiped_at, [u8(0); 512])
+          io.open_to_write("town/counts").write_at(wiped_at, [u8(0); layout.sector_size])
         }
 
         files = copy Fs.files
@@ -233,28 +254,15 @@ test "a damaged text is reported, and a correction replaces it" {
   Fs.files["town/log"][end - 1] ^= 1
   expect open("town").text(3) fails DamagedText { meeting: 3 }
   expect open("town").check() fails DamagedText { meeting: 3 }
-  correct_and_save(3, 2)
+  correct_and_save(3, text_of(2))
   expect_record(counts)
   expect open("town").check() fails DamagedHistory { has_wrong_counts: false, .. }
 }
 
-// No crash leaves this, but a disk that lies about its syncs can.
 test "check finds a page that has a good checksum, but missed a correction" {
   _ = make_record(70)
-  stale = copy Fs.files["town/counts"][2048..]
-  correct_and_save(2, 40)
-  Fs.files["town/counts"][2048..].copy_from(stale)
+  correct_and_lose_page(2, text_of(40), page: 1)
   expect open("town").check() fails CountsMismatch {}
-}
-
-// Corrects a meeting, and then puts one page back as it was, like a disk that lost a synced write.
-fn correct_and_lose_page(meeting: Number, text: Str, page: Size) {
-  at = 1024 * (page + 1)
-  stale = copy Fs.files["town/counts"][at..at + 1024]
-  var store = open("town")
-  _ = store.correct(meeting, text)
-  store.save_counts()
-  Fs.files["town/counts"][at..at + 1024].copy_from(stale)
 }
 
 test "check finds a page whose sums are right, but that has a replaced text" {
@@ -291,10 +299,8 @@ test "a stale page is rebuilt before a correction is worked out from it" {
   _ = take store
   correct_and_lose_page(2, text_of(10), page: 1)
 
-  store = open("town")
-  expect store.correct(64, text_of(2)) == Receipt { is_new: true, words: 2, words_before: 3 }
-  store.save_counts()
-  _ = take store
+  expect run_request((edit record) => record.correct(64, text_of(2)))
+    == Receipt { is_new: true, words: 2, words_before: 3 }
   expect last_change() == :correct(-1)
   expect open("town").check() == 216
   io.remove("town/counts")
@@ -307,7 +313,7 @@ test "a later page shows that a meeting's own page is stale" {
 
   // The stale page takes a text of 1 word to be saved already.
   counts[1] = each(1, 4)
-  correct_and_save(2, counts[1])
+  correct_and_save(2, text_of(counts[1]))
   expect last_change() == :correct(counts[1] - 10)
   expect_record(counts)
 }
@@ -326,10 +332,7 @@ test "a stale page is rebuilt before an append builds on it" {
   counts[1] = 10
   counts.push(5)
 
-  var store = open("town")
-  _ = store.append(128, text_of(5))
-  store.save_counts()
-  _ = take store
+  _ = run_request((edit store) => store.append(128, text_of(5)))
   expect last_change() == :append(counts.sum())
   expect_record(counts)
 }
@@ -348,12 +351,17 @@ test "a rebuild doesn't write over a page that's ahead of the log" {
 
 test "a damaged header stops check and a rebuild, and is blamed on the log" {
   _ = make_record(3)
-  Fs.files["town/log"][8192] ^= 1
-  expect open("town").check() fails Damaged { at: 8192 }
-  if each(true, false) { io.remove("town/counts") } else { Fs.files["town/counts"][1024] ^= 1 }
+  Fs.files["town/log"][layout.first_entry] ^= 1
+  expect open("town").check() fails Damaged { at: layout.first_entry }
+  if each(true, false) {
+    io.remove("town/counts")
+  } else {
+    Fs.files["town/counts"][layout.page(0)] ^= 1
+  }
+
   files = copy Fs.files
-  expect total_through(3) fails Damaged { at: 8192 }
-  expect correct_and_save(3, 5) fails Damaged { at: 8192 }
+  expect total_through(3) fails Damaged { at: layout.first_entry }
+  expect correct_and_save(3, text_of(5)) fails Damaged { at: layout.first_entry }
   expect Fs.files == files
 }
 
@@ -362,7 +370,7 @@ test "a damaged header doesn't stop a correction or an append" {
   text_at = change_log.open("town/log").entries_after(Tip {})[2].text_at
   Fs.files["town/log"][text_at - 1] ^= 1
   _ = open("town").append(4, text_of(6))
-  correct_and_save(3, 5)
+  correct_and_save(3, text_of(5))
   counts[2] = 5
   expect_record(counts + [6])
 }
@@ -413,9 +421,7 @@ test "whichever page writes are lost, the log has the text of the last correctio
     if each(true, false) {
       correct_and_lose_page(meeting, latest, page)
     } else {
-      var store = open("town")
-      _ = store.correct(meeting, latest)
-      store.save_counts()
+      correct_and_save(meeting, latest)
     }
   }
 
@@ -440,7 +446,8 @@ test "a wrong change in the log is found by check, and is gone once the counts a
   expect_record(counts)
   expect open("town").check() == counts.sum()
 
-  Fs.files["town/counts"][2048] ^= 1  // Nor does it come back when that one page is rebuilt.
+  // Nor does it come back when that one page is rebuilt.
+  Fs.files["town/counts"][layout.page(1)] ^= 1
   expect_record(counts)
 }
 
@@ -697,10 +704,13 @@ type FrontDamage = nothing | checkpoint | reach | both | old_reach
 
 fn FrontDamage.apply(self) {
   file = io.open_to_write("town/counts")
-  if self is :checkpoint | :both { file.write_at(0, [u8(0); 512]) }
-  if self is :reach | :both { file.write_at(512, [u8(0); 512]) }
-  if self is :old_reach and Tip.read(file, 512) is some(reach) {
-    blocks.write(file, 512, [Int(reach.position)])
+  if self is :checkpoint | :both {
+    file.write_at(layout.checkpoint, [u8(0); layout.sector_size])
+  }
+
+  if self is :reach | :both { file.write_at(layout.reach, [u8(0); layout.sector_size]) }
+  if self is :old_reach and Tip.read(file, layout.reach) is some(reach) {
+    blocks.write(file, layout.reach, [Int(reach.position)])
   }
 
   file.sync()
@@ -761,15 +771,13 @@ test "whatever a log's own changes left in the counts, it isn't refused" (interr
 
 test "recovering a page that's past the checkpoint doesn't scan the log" {
   _ = make_record(1024)
-  checkpoint = copy Fs.files["town/counts"][..32]
-  correct_and_save(1024, 40)
-  Fs.files["town/counts"][..32].copy_from(checkpoint)
-  expect traffic_of((edit store) => _ = store.total(1024)).read / 1024 == 1
+  correct_and_lose_checkpoint(1024, text_of(40))
+  expect traffic_of((edit store) => _ = store.total(1024)).read / layout.page_size == 1
 }
 
 test "a log that's moved in during an undo keeps all that it had" {
   _ = make_record(2)
-  correct_and_save(1, 5)
+  correct_and_save(1, text_of(5))
   for name in ["log", "counts"] { Fs.files["copy/{name}"] = copy Fs.files["town/{name}"] }
   longer: Path = if each(true, false) { "copy" } else { "town" }
   _ = open(longer).append(3, "carried")
