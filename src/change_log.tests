@@ -1,4 +1,5 @@
 import system { FakeDisk }
+import ./layout
 
 with Fs, Disk, FileInfo, FileControl = FakeDisk.new()
 
@@ -57,7 +58,7 @@ test "what an unfinished change left is ignored, and then cut off" {
 
 test "either copy of the tip is enough" {
   _ = write_two_entries()
-  damage(each(0, 4096))
+  damage(each(layout.tips))
   expect saved_texts() == ["all present", "adjourned"]
 }
 
@@ -85,7 +86,7 @@ test "a log that has lost its end is refused, even if it ends between two entrie
 
 test "a power cut keeps all of an entry or none, and all if it was reported as saved" {
   _ = write_two_entries()
-  damaged_tip = each(-1, 0, 4096)
+  damaged_tip = each([-1] + layout.tips[..])
   if damaged_tip >= 0 {
     file = io.open_to_write("log")
     file.write_at(damaged_tip, "torn")
@@ -144,19 +145,19 @@ test "a copy of the tip that can't be right is ignored, even with a good checksu
   _ = write_two_entries()
   tip = open("log").tip
   (index, number) = each((1, 3), (2, first_entry_at - 1))  // too many meetings, or too early an end
-  rewrite(each(0, 4096), 3, index, number)
+  rewrite(each(layout.tips), 3, index, number)
   expect open("log").tip == tip
 }
 
 test "the newer copy of the tip wins, whichever it is" {
   _ = write_two_entries()
-  Tip {}.write(io.open_to_write("log"), each(0, 4096))
+  Tip {}.write(io.open_to_write("log"), each(layout.tips))
   expect saved_texts() == ["all present", "adjourned"]
 }
 
 test "the only good copy of the tip is written last" {
   _ = write_two_entries()
-  (bad, good) = each((0, 4096), (4096, 0))
+  (bad, good) = each(layout.tip_pairs)
   if each(true, false) { damage(bad) } else { Tip {}.write(io.open_to_write("log"), bad) }
   var log = open("log")
   if each(true, false) { log.confirm_tip() } else { _ = log.append(2, 1, :append(2), "quorum") }

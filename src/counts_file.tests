@@ -1,5 +1,6 @@
 import file_details
 import system { FakeDisk }
+import ./layout
 
 with Fs, Disk, FileInfo, FileControl = FakeDisk.new()
 
@@ -27,7 +28,7 @@ test "a missing file has no pages, and its checkpoint is the start of the log" {
 test "pages and the checkpoint read back" {
   save_samples()
   counts = open_counts()
-  expect Fs.files["counts"].size == 3 * 1024
+  expect Fs.files["counts"].size == 3 * layout.page_size
   expect counts.checkpoint == tip
   expect counts.read_page(0) == sample_page(0) and counts.read_page(1) == sample_page(1)
   expect counts.read_page(2) is none
@@ -35,10 +36,11 @@ test "pages and the checkpoint read back" {
 
 test "a half-written page is refused, and its neighbor isn't" {
   save_samples()
-  old_half = copy Fs.files["counts"][1536..2048]
+  half_at = layout.page(0) + layout.sector_size
+  old_half = copy Fs.files["counts"][half_at..layout.page(1)]
   var counts = open_counts()
   counts.save([sample_page(0, position: 81)], Tip { ..tip, position: 81 })
-  Fs.files["counts"][1536..2048].copy_from(old_half)
+  Fs.files["counts"][half_at..layout.page(1)].copy_from(old_half)
   expect counts.read_page(0) is none and counts.read_page(1) == sample_page(1)
 }
 

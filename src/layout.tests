@@ -6,7 +6,8 @@ pub const sector_size = 512
 // In the log
 pub const tip_size = 32
 pub const tips = [0, 4096]
-pub const doubt_marks = [32, 4128]  // one after each copy of the tip
+pub const tip_pairs = [(tips[0], tips[1]), (tips[1], tips[0])]  // one copy, and then the other
+pub const doubt_marks = [32, 4128]                              // one after each copy of the tip
 pub const first_entry = 8192
 pub const header_size = 64
 

@@ -1,4 +1,5 @@
 import system { FakeDisk }
+import ./layout
 
 with Fs, Disk, FileInfo, FileControl = FakeDisk.new()
 
@@ -53,7 +54,7 @@ test "a log that's cut anywhere keeps the entries before the cut" {
 
 test "the tip is the newest copy that can be read" {
   _ = write_log(["aye"])
-  (older, newer) = each((0, 4096), (4096, 0))
+  (older, newer) = each(layout.tip_pairs)
   Tip {}.write(io.open_to_write("log"), older)
   expect open("log").tip?.position == 1
   Fs.files["log"][newer] ^= 1

@@ -2,6 +2,7 @@ import crc
 import file_details
 import system { FakeDisk }
 import ./blocks
+import ./layout
 import ./salvage_report
 
 with Fs, Disk, FileInfo, FileControl = FakeDisk.new()
@@ -68,7 +69,8 @@ fn Damage.apply(self, edit log: List<u8>) {
       log[from..min(from + size, log.size)].fill(0)
     }
     :cut(size) => log.truncate(log.size - size)
-    :lose_tip(is_first) => log[if is_first { 0 } else { 4096 }..][..32].fill(0)
+    :lose_tip(is_first) =>
+      log[layout.tips[if is_first { 0 } else { 1 }]..][..layout.tip_size].fill(0)
   }
 }
 

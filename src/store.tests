@@ -65,6 +65,39 @@ fn correct_and_lose_checkpoint(meeting: Number, text: Str) {
   correct_and_lose(meeting, text, layout.checkpoint, layout.tip_size)
 }
 
+// How a run ends. A power cut or a disk error comes after a few changes to the disk, and may come
+// too late to stop anything.
+type Ending = normal | killed | power_cut(PowerCut) | disk_error(changes: u8)
+data PowerCut { changes: u8, seed: u8 }
+
+// Has the power fail within this many changes from now. The test then restarts the disk.
+fn PowerCut.schedule(self, choices: Int) {
+  Disk.power_loss_after = changes_before_fault(@changes, choices)
+}
+
+// In `save_counts`, the smallest draws come just after a page is written.
+fn changes_before_fault(draw: u8, choices: Int) -> Int { (Int(draw) + 4) % choices }
+
+// Ends a run that has only the counts left to write.
+fn Store.end(take self, ending: Ending) {
+  match ending {
+    :normal => @save_counts()
+    :killed => {}
+    :power_cut(cut) => {
+      cut.schedule(10)
+      @save_counts() catch _ {}
+      _ = take self
+      Disk.restart(cut.seed)
+    }
+    :disk_error(changes) => {
+      Fs.failing_changes = [changes_before_fault(changes, 10)]
+      @save_counts() catch _ {}
+      _ = take self
+      Fs.failing_changes = []
+    }
+  }
+}
+
 test "a repeated append or correction adds nothing to the log" {
   var store = open("town", may_create: true)
   expect store.append(1, "all in favor") == Receipt { is_new: true, words: 3 }
@@ -483,9 +516,6 @@ type Step =
   | cut_counts(at: u16)
   | remove_counts
 
-// After a step, the run ends normally, or is killed before it writes its pages, or the power fails
-// after a few of its writes to them.
-type Ending = normal | killed | power_cut(changes: u8, seed: u8)
 type Steps = List<(Step, Ending)> where it.size <= 12
 
 test "the record agrees with a plain list, through crashes and damage" (steps: Steps) {
@@ -496,7 +526,7 @@ test "the record agrees with a plain list, through crashes and damage" (steps: S
       :damage_counts(at) => if not saved.is_empty() {
         Fs.files["town/counts"][at % saved.size] ^= 4
       }
-      :cut_counts(at) => io.save("town/counts", saved.first_items(at % 4096))
+      :cut_counts(at) => io.save("town/counts", saved.first_items(at % layout.page(3)))
       :remove_counts => io.remove("town/counts")
       :append(_) | :correct(_, _) => {}
     }
@@ -514,27 +544,14 @@ test "the record agrees with a plain list, through crashes and damage" (steps: S
     }
 
     expect store.total(counts.size) == counts.sum()
-    match ending {
-      :normal => {
-        store.save_counts()
-        _ = take store
-      }
-      :killed => _ = take store
-      :power_cut(changes, seed) => {
-        Disk.power_loss_after = changes % 10
-        store.save_counts() catch _ {}
-        _ = take store
-        Disk.restart(seed)
-      }
-    }
-
+    store.end(ending)
     expect_files_as_assumed()
   }
 
   expect_record(counts)
 }
 
-data Edit { meeting: u8, words: u8, replaces: u8?, loses_counts: Bool, cut_after: u8, seed: u8 }
+data Edit { meeting: u8, words: u8, replaces: u8?, loses_counts: Bool, cut: PowerCut }
 type Edits = List<Edit> where it.size <= 10
 
 // A plain list of the changes that were saved, each a meeting and its word count.
@@ -573,16 +590,14 @@ test "the past agrees with a plain list, through corrections, power cuts and reb
     count: Int = change.words % 3
     replaces: Ordinal? = change.replaces.map(n => Ordinal(n % 3 + 1))
     if change.loses_counts { io.remove("town/counts") }
-    Disk.power_loss_after = change.cut_after % 32
+    change.cut.schedule(32)  // That covers a whole run, and not just its counts.
     var is_answered = false
-    {
-      var store = open("town")
+    run_request((edit store) => {
       _ = store.replace_version(meeting, text_of(count), replaces)
       is_answered = true
-      store.save_counts()
-    } catch _ {}
+    }) catch _ {}
 
-    Disk.restart(change.seed)
+    Disk.restart(change.cut.seed)
     own = versions_in(past, meeting)
     is_due = own.last() != count and (replaces is none or replaces == own.size)
     if is_due and (is_answered or open("town").log.tip.position > past.size) {
@@ -688,17 +703,6 @@ fn Store.change_one(edit self, edit counts: List<Int>, pick: u8, count: Int) {
   @set_text(if meeting == 0 { counts.size } else { meeting }, text_of(count))
 }
 
-// A power cut or a disk error, after a few changes to the counts file. It may come too late.
-data Mishap { is_power_cut: Bool, changes: u8, seed: u8 }
-
-fn Store.save_counts_until(take self, mishap: Mishap) {
-  changes = (Int(mishap.changes) + 4) % 10  // The smallest draws come just after a page is written.
-  if mishap.is_power_cut { Disk.power_loss_after = changes } else { Fs.failing_changes = [changes] }
-  @save_counts() catch _ {}
-  _ = take self
-  if mishap.is_power_cut { Disk.restart(mishap.seed) } else { Fs.failing_changes = [] }
-}
-
 // `old_reach` isn't damage, but the reach as an earlier version saved it.
 type FrontDamage = nothing | checkpoint | reach | both | old_reach
 
@@ -717,6 +721,7 @@ fn FrontDamage.apply(self) {
 }
 
 type Picks = List<u8> where it.size <= 4
+type Mishap = Ending where it is :power_cut(_) | :disk_error(_)
 type Mishaps = List<(u8, Mishap)> where 1 <= it.size <= 3
 
 // All of one history's texts are longer than the other's, so the two never have the same sizes.
@@ -741,7 +746,7 @@ test "whatever another history left in the counts, a backup gets its own answers
   for i, (pick, mishap) in interrupted {
     var store = open("town")
     store.change_one(edit other, pick, i + if is_backup_longer { 10 } else { 20 })
-    store.save_counts_until(mishap)
+    store.end(mishap)
   }
 
   each(FrontDamage.all).apply()
@@ -752,7 +757,7 @@ test "whatever another history left in the counts, a backup gets its own answers
     return
   }
 
-  store.save_counts_until(recovery)
+  store.end(recovery)
   expect_record(expected)
 }
 
@@ -762,7 +767,7 @@ test "whatever a log's own changes left in the counts, it isn't refused" (interr
   for i, (pick, mishap) in interrupted {
     var store = open("town")
     store.change_one(edit counts, pick, 10 + i)
-    store.save_counts_until(mishap)
+    store.end(mishap)
   }
 
   each(FrontDamage.all).apply()
