@@ -12,6 +12,7 @@ import crc
 import file_changes { SaveOptions }
 import io
 import ./blocks
+import ./damage { Damage }
 import ./entries { Change, Entry, counts_after, is_in_order }
 import ./fenwick { Number }
 import ./held_file { HeldFile, Identity, Replaced }
@@ -34,9 +35,6 @@ pub data Tip {
   end: Size = first_entry_at,  // its offset in the file
 }
 
-// Something that was saved at this offset of the log doesn't read back.
-pub data Damaged { at: Size }
-
 // The disk failed while the tip was moving, so the entry may or may not have been saved.
 pub data Unconfirmed { cause: io.Error }
 
@@ -52,7 +50,7 @@ pub type ChangeLog {
   claim every at in tip_offsets { @tip_write_order.has(at) }
 
 // The entries that could be read in a row, and what stopped that short of the tip.
-pub data Scan { entries: List<Entry>, damage: Damaged? }
+pub data Scan { entries: List<Entry>, damage: Damage? }
 
 pub data Header { entry: Entry, text_size: Size, text_checksum: u32 }
 
@@ -195,9 +193,9 @@ pub fn decode_doubt(at: Size, bytes: [u8]) -> Size? {
 pub fn open(path: Path) -> ChangeLog {
   held = held_file.open(path) else fail Replaced {}
   copies = tip_offsets.filter_map(at => (try Tip.read(held.file, at), at))
-  (tip, newest_at) = copies.max_by(((each, _)) => each.position) else fail Damaged { at: 0 }
+  (tip, newest_at) = copies.max_by(((each, _)) => each.position) else fail Damage.log(0)
   size = held.file.size()
-  if size < tip.end { fail Damaged { at: size } }
+  if size < tip.end { fail Damage.log(size) }
   [first, second] = tip_offsets
   tip_write_order = if newest_at == first { [second, first] } else { [first, second] }
   ChangeLog { held, tip, tip_write_order }
@@ -347,17 +345,17 @@ pub fn ChangeLog.scan(self, start: Tip) -> Scan {
   }
 
   if reached == @tip { return Scan { entries: found, damage: none } }
-  Scan { entries: found, damage: Damaged { at: min(reached.end, @tip.end) } }
+  Scan { entries: found, damage: Damage.log(min(reached.end, @tip.end)) }
 }
 
 // Returns the text that an entry's `text_at` refers to. Damage is only reported at that offset if
 // the header before it is sound.
 pub fn ChangeLog.text(self, at: Number) -> Text {
-  bad_header = Damaged { at: max(at - header_size, 0) }
+  bad_header = Damage.log(max(at - header_size, 0))
   header = @header_before(at) else fail bad_header
   if header.text_size > @tip.end - at { fail bad_header }
-  bytes = @held.file.read_exact(at, header.text_size) else fail Damaged { at: @tip.end }
-  header.verify_text(bytes) else fail Damaged { at }
+  bytes = @held.file.read_exact(at, header.text_size) else fail Damage.log(@tip.end)
+  header.verify_text(bytes) else fail Damage.log(at)
 }
 
 // Returns the word count that was saved with that text, or none if its header is damaged.

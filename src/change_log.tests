@@ -65,14 +65,14 @@ test "either copy of the tip is enough" {
 test "a log with no good tip is refused" {
   _ = write_two_entries()
   for at in tip_offsets { damage(at) }
-  expect open("log") fails Damaged { at: 0 }
+  expect open("log") fails Damage.log(0)
 }
 
 test "damage to any byte of a saved entry is reported, even in the last one" {
   _ = write_two_entries()
   for at in first_entry_at..Fs.files["log"].size {
     damage(at)
-    expect saved_texts() fails Damaged { .. }
+    expect saved_texts() fails Damage.log(_)
     damage(at)
   }
 }
@@ -81,7 +81,7 @@ test "a log that has lost its end is refused, even if it ends between two entrie
   written = write_two_entries()
   size = written[1].text_at - each(0, header_size)
   Fs.files["log"].truncate(size)
-  expect open("log") fails Damaged { .. }
+  expect open("log") fails Damage.log(_)
 }
 
 test "a power cut keeps all of an entry or none, and all if it was reported as saved" {
@@ -135,9 +135,9 @@ test "an entry that can't be right is reported, even with a good checksum" {
   written = write_two_entries()
   bad = each(BadHeader.all)
   rewrite(written[1].text_at - header_size, header_numbers, bad.index, bad.number)
-  expect open("log").entries_after(Tip {}) fails Damaged { .. }
+  expect open("log").entries_after(Tip {}) fails Damage.log(_)
   if bad == :runs_past_tip {
-    expect open("log").text(written[1].text_at) fails Damaged { .. }
+    expect open("log").text(written[1].text_at) fails Damage.log(_)
   }
 }
 

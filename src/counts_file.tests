@@ -1,5 +1,6 @@
 import file_details
 import system { FakeDisk }
+import ./damage { Damage }
 import ./layout
 
 with Fs, Disk, FileInfo, FileControl = FakeDisk.new()
@@ -83,5 +84,5 @@ test "counts that have become a link to the log are refused, and not waited for"
   log = held_file.create("log")
   log.file.lock()
   file_details.make_hard_link("log", "counts")
-  expect open("counts", log.identity) fails held_file.SameFile {}
+  expect open("counts", log.identity) fails Damage.same_file
 }

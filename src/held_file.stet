@@ -1,12 +1,10 @@
 // A file of the record, which a run opens once and keeps locked. The clerk can move another file to
 // its name at any moment, so to open it again could mean writing to a file that was never read.
 import io
+import ./damage { Damage }
 
 // One of the record's files, or its folder, was moved or replaced during this run.
 pub data Replaced {}
-
-// The log and the counts are two names for one file.
-pub data SameFile {}
 
 // A name, and the file that it led to when it was opened.
 pub type Identity { path: Path, stat: io.Stat }
@@ -31,7 +29,7 @@ pub fn open(path: Path, already_held: Identity? = none) -> HeldFile? {
   }
 
   if already_held is some(other) and other.stat.is_same_file(held.identity.stat) {
-    fail SameFile {}
+    fail Damage.same_file
   }
 
   // A network disk may refuse any other kind of lock on a file that's only open for reading.

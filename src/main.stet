@@ -2,17 +2,15 @@
 import cli
 import io
 import system
-import ./change_log { ChangeLog, Damaged, ReadOnly, Unconfirmed }
+import ./change_log { ChangeLog, ReadOnly, Unconfirmed }
 import ./counts_file { CountsFile, IsALog }
+import ./damage { Damage }
 import ./entries { Entry, counts_after, is_right_change }
-import ./held_file { Replaced, SameFile }
+import ./held_file { Replaced }
 import ./history { Ordinal, Version }
-import ./salvage { NothingLeft }
+import ./salvage
 import ./salvage_report
-import ./store {
-  Correction, CountsMismatch, DamagedHeader, DamagedHistory, DamagedText, DamagedVersion,
-  LostVersion, Receipt, Refusal, Store, Total, UndoInDoubt, opened_on, reads_back,
-}
+import ./store { Correction, Receipt, Refusal, Store, Total, opened_on, reads_back }
 
 // Only these functions write to the record, so no new code can get around their claims.
 claim never uses files except [
@@ -121,7 +119,7 @@ fn run_salvage(folder: Path, new: Path) -> Answer {
   // This builds the counts. If there are some already, they could be another record's.
   {
     _ = run_check(new) catch Refusal(_) { fail Replaced {} }  // It had a record a moment ago.
-  } catch CountsMismatch(_) | SameFile(_) {
+  } catch Damage.counts_mismatch | Damage.same_file {
     fail Refusal.has_other_record
   }
 
@@ -285,20 +283,36 @@ fn report(exit: Exit, message: Str) -> u8 {
   io.report(exit.code, "minutes: {system.unquoted_line(message)}")
 }
 
-const counts_advice = "the counts don't go with the log. Restore the right log, or if it is right, remove the file counts"
-
 const replaced = "the log was moved or replaced while this command was running"
 
 const salvage_advice = "To copy what can still be read to a new folder, use salvage"
 
-fn report_log_damage(damage: Damaged) -> u8 {
-  report(:damaged, "the log is damaged at byte {damage.at}. {salvage_advice}")
+fn explain_damage(damage: Damage) -> Text {
+  match damage {
+    :log(at) | :latest_header(at) => "the log is damaged at byte {at}. {salvage_advice}"
+    :latest_text(meeting) => "the text of meeting {meeting} is damaged. To replace it, use correct. Then use salvage, as the damaged version stays in the log"
+    :version_text(meeting, version) =>
+      "the text of {name_version(meeting, version)} is damaged. {salvage_advice}"
+    :replaced_texts(versions, _) => {
+      names = versions.map(version => name_version(version.entry.meeting, version.number))
+      "the text is damaged in {names.join("; ")}. {salvage_advice}"
+    }
+    :nothing_left => "no text in the log can be read, so there's nothing to salvage"
+    :lost_version(meeting, version) =>
+      "the text of {name_version(meeting, version)} was lost before this record was salvaged"
+    :undo_in_doubt(meeting) => "a change that salvage couldn't place may have corrected meeting {meeting}, so there's no telling what to undo. To go back to a version, use restore"
+    :counts_mismatch => "the counts don't go with the log. Restore the right log, or if it is right, remove the file counts"
+    :same_file =>
+      "log and counts are the same file. Remove counts, unless log is a symbolic link to it"
+  }
 }
 
-fn report_damaged_history(damage: DamagedHistory) -> u8 {
-  if damage.has_wrong_counts { _ = report(:damaged, counts_advice) }
-  names = damage.versions.map(version => name_version(version.entry.meeting, version.number))
-  report(:damaged, "the text is damaged in {names.join("; ")}. {salvage_advice}")
+fn report_damage(damage: Damage) -> u8 {
+  if damage is :replaced_texts(_, has_wrong_counts: true) {
+    _ = report(:damaged, explain_damage(:counts_mismatch))
+  }
+
+  report(:damaged, explain_damage(damage))
 }
 
 fn main() -> u8 {
@@ -313,33 +327,8 @@ fn main() -> u8 {
         :disk_failed,
         "{change.cause}. The change may or may not be saved, and it's safe to run this again",
       )
-      Damaged(damage) => report_log_damage(damage)
-      DamagedHeader(header) => report_log_damage(header.cause)
-      DamagedText(damage) => report(
-        :damaged,
-        "the text of meeting {damage.meeting} is damaged. To replace it, use correct. Then use salvage, as the damaged version stays in the log",
-      )
-      DamagedVersion(damage) => report(
-        :damaged,
-        "the text of {name_version(damage.meeting, damage.version)} is damaged. {salvage_advice}",
-      )
-      DamagedHistory(damage) => report_damaged_history(damage)
-      LostVersion(lost) => report(
-        :damaged,
-        "the text of {name_version(lost.meeting, lost.version)} was lost before this record was salvaged",
-      )
-      UndoInDoubt(undo) => report(
-        :damaged,
-        "a change that salvage couldn't place may have corrected meeting {undo.meeting}, so there's no telling what to undo. To go back to a version, use restore",
-      )
-      NothingLeft(_) =>
-        report(:damaged, "no text in the log can be read, so there's nothing to salvage")
-      SameFile(_) => report(
-        :damaged,
-        "log and counts are the same file. Remove counts, unless log is a symbolic link to it",
-      )
+      Damage(damage) => report_damage(damage)
       Replaced(_) => report(:damaged, "{replaced}. Run check before you go on")
-      CountsMismatch(_) => report(:damaged, counts_advice)
     }
   }
 

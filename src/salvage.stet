@@ -1,15 +1,13 @@
 // Makes a sound record in a new folder from what can still be read of another's log.
 import io
-import ./change_log { Damaged, Header, Tip, first_entry_at, header_size }
+import ./change_log { Header, Tip, first_entry_at, header_size }
+import ./damage { Damage }
 import ./entries { Entry }
 import ./held_file { Replaced }
 import ./remains { Remains }
 import ./rescue { Rescue, Step }
 import ./sifting
 import ./store { Refusal }
-
-// No text at all can be read from the log.
-pub data NothingLeft {}
 
 // Gives `new` its log, unless it has just that one already. Its counts are built when it's opened.
 pub fn make_log(folder: Path, new: Path) -> Rescue {
@@ -49,7 +47,7 @@ pub fn make_log(folder: Path, new: Path) -> Rescue {
   _ = take lock
 
   plan = rescue.plan(found, source.tip, source.doubted_through)
-  if plan.steps.all(step => step.source is none) { fail NothingLeft {} }
+  if plan.steps.all(step => step.source is none) { fail Damage.nothing_left }
   io.make_folders(new)
   put_log(new, plan.steps, source) catch io.Error { reason: :missing | :exists, .. } {
     fail Replaced {}
@@ -94,7 +92,7 @@ fn has_just(path: Path, steps: [Step], source: Remains) -> Bool {
     }
 
     true
-  } catch Damaged(_) {
+  } catch Damage.log(_) {
     false
   }
 }

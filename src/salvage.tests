@@ -55,11 +55,11 @@ test "a sound log is copied exactly, without a change that never finished" {
   expect Fs.files["new/log"] == sound
 }
 
-type Damage = flip(at: u16) | wipe(at: u16, size: u8) | cut(size: u8) | lose_tip(is_first: Bool)
-type Damages = List<Damage> where it.size <= 4
+type Harm = flip(at: u16) | wipe(at: u16, size: u8) | cut(size: u8) | lose_tip(is_first: Bool)
+type Harms = List<Harm> where it.size <= 4
 type Picks = List<(u8, u8)> where 1 <= it.size <= 10
 
-fn Damage.apply(self, edit log: List<u8>) {
+fn Harm.apply(self, edit log: List<u8>) {
   room = log.size - first_entry_at
   if room <= 0 { return }
   match self {
@@ -76,7 +76,7 @@ fn Damage.apply(self, edit log: List<u8>) {
 
 test "whatever the damage, the new record has the changes that it missed, and passes check" (
   picks: Picks,
-  damages: Damages,
+  harms: Harms,
 ) {
   var saved = List<Saved>(), meetings = 0
   for i, (pick, words) in picks {
@@ -91,7 +91,7 @@ test "whatever the damage, the new record has the changes that it missed, and pa
   make_record("town", saved)
   sound = copy Fs.files["town/log"]
   var log = copy sound
-  for damage in damages { damage.apply(edit log) }
+  for harm in harms { harm.apply(edit log) }
   io.save("town/log", log)
 
   var whole = List<Saved>(), at = first_entry_at
@@ -103,7 +103,7 @@ test "whatever the damage, the new record has the changes that it missed, and pa
 
   files = copy Fs.files
   if whole.is_empty() {
-    expect make_log("town", "new") fails NothingLeft {}
+    expect make_log("town", "new") fails Damage.nothing_left
     expect Fs.files == files and not io.exists("new")
     return
   }
@@ -286,7 +286,7 @@ test "whatever salvages lose, an undo gives no text but the one from before the 
 
     _ = take record
     round.spoil("./{i}")
-    plan = make_log("./{i}", "./{i + 1}") catch NothingLeft(_) { return }
+    plan = make_log("./{i}", "./{i + 1}") catch Damage.nothing_left { return }
     known.truncate(plan.meetings.size)  // With no tip, the last ones may be missing.
   }
 

@@ -5,11 +5,12 @@
 part store_model, store_proofs, store_versions
 
 import io
-import ./change_log { ChangeLog, Damaged, ReadOnly, Tip }
+import ./change_log { ChangeLog, ReadOnly, Tip }
 import ./counts_file { CountsFile }
+import ./damage { Damage }
 import ./entries { Entry, counts_after, is_valid_log, texts_after }
 import ./fenwick { Number }
-import ./held_file { Replaced, SameFile }
+import ./held_file { Replaced }
 import ./history { Ordinal, Version }
 import ./pages { Page }
 import ./tree { Tree }
@@ -36,21 +37,6 @@ pub type Refusal =
   | nothing_to_undo(meeting: Number)
   | not_separate      // A salvage would write to the record that it reads.
   | has_other_record  // A salvage would write over another record.
-
-// The counts file doesn't go with the log, as when the log was removed or an older one put back.
-pub data CountsMismatch {}
-
-// A meeting's latest text is damaged under a sound header, so a correction can replace it.
-pub data DamagedText { meeting: Number }
-
-// The header of a meeting's latest text is damaged. No correction makes that log sound again.
-pub data DamagedHeader { cause: Damaged }
-
-// `check` found a damaged text that had been replaced. Only a salvage gets rid of that.
-pub data DamagedHistory {
-  versions: List<Version>,  // all whose texts are damaged, in order of meeting and version
-  has_wrong_counts: Bool,
-}
 
 // What an append or a correction did.
 pub data Receipt {
@@ -85,7 +71,7 @@ pub fn open(folder: Path, may_create: Bool = false) -> Store {
   lock = lock_record(folder, may_create)
 
   // Opening the counts would show this too, but not if the log is damaged.
-  if is_linked(log_in(folder), counts_in(folder)) { fail SameFile {} }
+  if is_linked(log_in(folder), counts_in(folder)) { fail Damage.same_file }
   log_file = change_log.open(log_in(folder))
   counts = counts_file.open(counts_in(folder), log_file.identity())
   var store = Store { lock, log: log_file, counts }
@@ -106,7 +92,7 @@ pub fn lock_record(folder: Path, may_create: Bool = false) -> io.Lock {
   }
 
   if io.stat(log_in(folder)) is none {
-    if io.stat(counts_in(folder)) is not none { fail CountsMismatch {} }
+    if io.stat(counts_in(folder)) is not none { fail Damage.counts_mismatch }
     if not may_create { fail Refusal.no_record }
     change_log.create(log_in(folder)) catch cause {
       is_moved_in = cause.reason is :exists and io.stat(log_in(folder)) is not none
@@ -122,11 +108,11 @@ pub fn lock_record(folder: Path, may_create: Bool = false) -> io.Lock {
 // position doesn't show that, since a backup can have another entry at the same one.
 fn Store.check_reach(self) {
   some(reach) = @counts.reach() else return @check_pages_past_checkpoint()
-  if reach.position > @log.tip.position { fail CountsMismatch {} }
+  if reach.position > @log.tip.position { fail Damage.counts_mismatch }
   if reach == @counts.checkpoint { return }  // The recovery looks for that point in the log.
   if @log.scan(reach).damage is none { return }
   _ = @log.entries_after(Tip {})  // This fails if the log itself is at fault.
-  fail CountsMismatch {}
+  fail Damage.counts_mismatch
 }
 
 // With no reach, only working them out again shows that they came from this log.
@@ -135,7 +121,7 @@ fn Store.check_pages_past_checkpoint(self) {
   if stored.is_empty() { return }
   if stored.any(page => page.position > @log.tip.position)
       or not tree.came_from(stored, entries_to_replay(@log, Tip {}), @meetings()) {
-    fail CountsMismatch {}
+    fail Damage.counts_mismatch
   }
 }
 
@@ -149,9 +135,9 @@ fn Store.recover(edit self) {
     if succeeds and follows(old self, log) and reads_back(log) { is_in_step(self, log) }
   }
 
-  tail = entries_to_replay(@log, @counts.checkpoint) catch Damaged(_) {
+  tail = entries_to_replay(@log, @counts.checkpoint) catch Damage.log(_) {
     _ = @log.entries_after(Tip {})  // This fails again if the log itself is at fault.
-    fail CountsMismatch {}
+    fail Damage.counts_mismatch
   }
 
   if tail.is_empty() { return }
@@ -221,7 +207,7 @@ fn Store.load(edit self, numbers: [Size]) {
 
     if @tree.pages.has(number) or sound.pages.has(number) or damaged.pages.has(number) { continue }
     stored = @counts.read_page(number)
-    if stored is some(page) and page.position > @log.tip.position { fail CountsMismatch {} }
+    if stored is some(page) and page.position > @log.tip.position { fail Damage.counts_mismatch }
     if stored is none and number < pages.page_count(@counts.checkpoint.meetings) {
       damaged.pages[number] = Page { number }
       continue
@@ -374,9 +360,9 @@ pub fn Store.text(edit self, meeting: Number) -> Text {
 }
 
 fn Store.read_text(self, meeting: Number, text_at: Number) -> Text {
-  @log.text(text_at) catch Damaged(cause) {
-    if cause.at == text_at { fail DamagedText { meeting } }
-    fail DamagedHeader { cause }
+  @log.text(text_at) catch Damage.log(at) {
+    if at == text_at { fail Damage.latest_text(meeting) }
+    fail Damage.latest_header(at)
   }
 }
 
@@ -397,14 +383,11 @@ pub fn Store.check(edit self) -> Int {
 
   var has_wrong_counts = false
   {
-    _ = @check_latest(latest) catch CountsMismatch(_) { has_wrong_counts = true }
-  } catch DamagedText(_) {}  // It's named with the others.
+    _ = @check_latest(latest) catch Damage.counts_mismatch { has_wrong_counts = true }
+  } catch Damage.latest_text(_) {}  // It's named with the others.
 
   damaged = history.versions(saved).filter(version => @whole_text(version.entry) is none)
-  fail DamagedHistory {
-    versions: damaged.sorted_by(version => version.entry.meeting),
-    has_wrong_counts,
-  }
+  fail Damage.replaced_texts(damaged.sorted_by(version => version.entry.meeting), has_wrong_counts)
 }
 
 // Counts every meeting's latest text again, and compares each running total with the tree's.
@@ -416,7 +399,7 @@ fn Store.check_latest(edit self, latest: Map<Number, Number>) -> Int {
   for meeting, text_at in latest {
     total += words.count(@read_text(meeting, text_at))
     if @tree.total(meeting) != total or @tree.slot(meeting).text_at != text_at {
-      fail CountsMismatch {}
+      fail Damage.counts_mismatch
     }
   }
 
@@ -464,8 +447,8 @@ pub fn Store.correct(edit self, meeting: Number, text: Str, is_undo: Bool = fals
 
   // It's only saved if the latest text is different or damaged, so a repeat isn't recorded twice.
   claim before ChangeLog.append(_, _, _, _, _) {
-    Store.text(_, meeting) failed DamagedText
-      or Store.text(_, meeting) failed DamagedHeader
+    Store.text(_, meeting) failed Damage.latest_text(_)
+      or Store.text(_, meeting) failed Damage.latest_header(_)
       or (last Store.text(_, meeting) returned latest and latest != text)
   }
 
@@ -490,7 +473,7 @@ pub fn Store.correct(edit self, meeting: Number, text: Str, is_undo: Bool = fals
 
 // A text that's damaged isn't the same, so a correction can replace it.
 fn Store.has_text(edit self, meeting: Number, text: Str) -> Bool {
-  (@text(meeting) == text) catch DamagedText(_) | DamagedHeader(_) { false }
+  (@text(meeting) == text) catch Damage.latest_text(_) | Damage.latest_header(_) { false }
 }
 
 fn Store.commit(edit self, meeting: Number, text: Str, is_undo: Bool = false) -> Receipt {

@@ -222,7 +222,7 @@ test "a counts file that's ahead of the log is refused, and nothing is changed" 
   }
 
   files = copy Fs.files
-  expect open("town", may_create: true) fails CountsMismatch {}
+  expect open("town", may_create: true) fails Damage.counts_mismatch
   expect Fs.files == files
 }
 
@@ -234,7 +234,7 @@ test "an older log is refused after a kill that left a page ahead of the checkpo
 
   // This correction doesn't read meeting 190's page, and would bring the log level with it.
   files = copy Fs.files
-  expect correct_and_save(2, text_of(5)) fails CountsMismatch {}
+  expect correct_and_save(2, text_of(5)) fails Damage.counts_mismatch
   expect Fs.files == files
 }
 
@@ -270,7 +270,7 @@ test "whatever a change left in the counts, an older log gets its own totals or 
         }
 
         files = copy Fs.files
-        open("town").set_text(next, text_of(9)) catch CountsMismatch(_) {
+        open("town").set_text(next, text_of(9)) catch Damage.counts_mismatch {
           expect Fs.files == files
           continue
         }
@@ -285,24 +285,24 @@ test "a damaged text is reported, and a correction replaces it" {
   var counts = make_record(3)
   end = Fs.files["town/log"].size
   Fs.files["town/log"][end - 1] ^= 1
-  expect open("town").text(3) fails DamagedText { meeting: 3 }
-  expect open("town").check() fails DamagedText { meeting: 3 }
+  expect open("town").text(3) fails Damage.latest_text(3)
+  expect open("town").check() fails Damage.latest_text(3)
   correct_and_save(3, text_of(2))
   expect_record(counts)
-  expect open("town").check() fails DamagedHistory { has_wrong_counts: false, .. }
+  expect open("town").check() fails Damage.replaced_texts(_, has_wrong_counts: false)
 }
 
 test "check finds a page that has a good checksum, but missed a correction" {
   _ = make_record(70)
   correct_and_lose_page(2, text_of(40), page: 1)
-  expect open("town").check() fails CountsMismatch {}
+  expect open("town").check() fails Damage.counts_mismatch
 }
 
 test "check finds a page whose sums are right, but that has a replaced text" {
   counts = make_record(3)
   correct_and_lose_page(2, "nay", page: 0)
   for i in 0..3 { expect open("town").total(i + 1) == counts[..=i].sum() }
-  expect open("town").check() fails CountsMismatch {}
+  expect open("town").check() fails Damage.counts_mismatch
 }
 
 test "check finds a stale page, even while it rebuilds a damaged one" {
@@ -310,7 +310,7 @@ test "check finds a stale page, even while it rebuilds a damaged one" {
   correct_and_lose_page(2, "", page: 0)
   _ = open("town").append(72, "")
   correct_and_lose_page(65, "", page: 1)  // That page now lacks a slot, so it counts as damaged.
-  expect open("town").check() fails CountsMismatch {}
+  expect open("town").check() fails Damage.counts_mismatch
 }
 
 test "a damaged text that was replaced doesn't hide a stale page from check" {
@@ -318,7 +318,7 @@ test "a damaged text that was replaced doesn't hide a stale page from check" {
   correct_and_lose_page(2, "nay nay", page: 0)
   text_at = open("town").history(2)[0].entry.text_at
   Fs.files["town/log"][text_at] ^= 1
-  expect open("town").check() fails DamagedHistory { has_wrong_counts: true, .. }
+  expect open("town").check() fails Damage.replaced_texts(_, has_wrong_counts: true)
 }
 
 fn last_change() -> entries.Change? {
@@ -378,14 +378,14 @@ test "a rebuild doesn't write over a page that's ahead of the log" {
   counts.save([Page { ..page, position: 129 }], counts.checkpoint)
   _ = take counts
   files = copy Fs.files
-  expect open("town").correct(64, "nay") fails CountsMismatch {}
+  expect open("town").correct(64, "nay") fails Damage.counts_mismatch
   expect Fs.files == files
 }
 
 test "a damaged header stops check and a rebuild, and is blamed on the log" {
   _ = make_record(3)
   Fs.files["town/log"][layout.first_entry] ^= 1
-  expect open("town").check() fails Damaged { at: layout.first_entry }
+  expect open("town").check() fails Damage.log(layout.first_entry)
   if each(true, false) {
     io.remove("town/counts")
   } else {
@@ -393,8 +393,8 @@ test "a damaged header stops check and a rebuild, and is blamed on the log" {
   }
 
   files = copy Fs.files
-  expect total_through(3) fails Damaged { at: layout.first_entry }
-  expect correct_and_save(3, text_of(5)) fails Damaged { at: layout.first_entry }
+  expect total_through(3) fails Damage.log(layout.first_entry)
+  expect correct_and_save(3, text_of(5)) fails Damage.log(layout.first_entry)
   expect Fs.files == files
 }
 
@@ -432,7 +432,7 @@ test "no run of lost page writes gets past check, or outlives the counts file" (
   is_mismatch = {
     _ = open("town").check()
     false
-  } catch CountsMismatch(_) {
+  } catch Damage.counts_mismatch {
     true
   }
 
@@ -474,7 +474,7 @@ test "a wrong change in the log is found by check, and is gone once the counts a
   }
 
   _ = take log
-  expect open("town").check() fails CountsMismatch {}
+  expect open("town").check() fails Damage.counts_mismatch
   io.remove("town/counts")
   expect_record(counts)
   expect open("town").check() == counts.sum()
@@ -626,8 +626,8 @@ fn make_record_with_losses() {
 test "a lost version can't be read, and leaves its meeting's text as it was" {
   make_record_with_losses()
   var store = open("town")
-  expect store.version_text(1, 2) fails LostVersion { meeting: 1, version: 2 }
-  expect store.version_text(2, 1) fails LostVersion { meeting: 2, version: 1 }
+  expect store.version_text(1, 2) fails Damage.lost_version(1, 2)
+  expect store.version_text(2, 1) fails Damage.lost_version(2, 1)
   expect store.text(1) == "all present" and store.text(2) == ""
   expect store.total(2) == 2 and store.total_as_of(3, none).words == 2 and store.check() == 2
   expect not store.correct(1, "all present").is_new
@@ -752,7 +752,7 @@ test "whatever another history left in the counts, a backup gets its own answers
   each(FrontDamage.all).apply()
   io.save("town/log", backup)
   files = copy Fs.files
-  store = open("town") catch CountsMismatch(_) {
+  store = open("town") catch Damage.counts_mismatch {
     expect Fs.files == files
     return
   }

@@ -1,15 +1,6 @@
 // Requests about earlier versions. The pages only know the present, so these go by the log alone.
 part of store
 
-// A version's text is damaged under a sound header.
-pub data DamagedVersion { meeting: Number, version: Int }
-
-// A version's text was lost before the salvage that made this record.
-pub data LostVersion { meeting: Number, version: Int }
-
-// A change that a salvage couldn't place may be the one to undo, or the one to go back to.
-pub data UndoInDoubt { meeting: Number }
-
 // The words in a meeting and all those before it.
 pub data Total { words: Int, through: Size }
 
@@ -49,13 +40,13 @@ pub fn Store.version_text(self, meeting: Number, version: Ordinal) -> Text {
 }
 
 fn Store.read_version(self, entry: Entry, version: Int) -> Text {
-  if entry.is_lost { fail LostVersion { meeting: entry.meeting, version } }
-  @whole_text(entry) else fail DamagedVersion { meeting: entry.meeting, version }
+  if entry.is_lost { fail Damage.lost_version(entry.meeting, version) }
+  @whole_text(entry) else fail Damage.version_text(entry.meeting, version)
 }
 
 // Returns none if the entry's text is damaged.
 fn Store.whole_text(self, entry: Entry) -> Text? {
-  some(@log.text(entry.text_at)) catch Damaged(_) { none }
+  some(@log.text(entry.text_at)) catch Damage.log(_) { none }
 }
 
 spec fn is_total_after(total: Total, log: [Entry], meeting: Number?) -> Bool {
@@ -161,7 +152,7 @@ pub fn Store.undo(edit self, meeting: Number) -> Receipt {
 
   // With nothing to undo, the doubt is whether its first version is really its only one.
   if own[(found else 1) - 1].position <= own[own.size - 1].doubted_through {
-    fail UndoInDoubt { meeting }
+    fail Damage.undo_in_doubt(meeting)
   }
 
   version = found else fail Refusal.nothing_to_undo(meeting)
