@@ -139,6 +139,8 @@ spec fn is_all_synced() -> Bool {
   io.File.sync returned _ and after io.File.write_at(_, _, _) returned _ { io.File.sync returned _ }
 }
 
+pub fn path_in(folder: Path) -> Path { "{folder}/log" }
+
 // Makes a log with no entries. It appears whole or not at all.
 pub fn create(path: Path) { io.save_new(path, front_for(Tip {}, 0)) }
 

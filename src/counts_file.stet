@@ -24,6 +24,8 @@ pub type CountsFile {
   pub readonly checkpoint: Tip,
 }
 
+pub fn path_in(folder: Path) -> Path { "{folder}/counts" }
+
 fn offset_of(page: Size) -> Size { (page + 1) * page_size }
 
 // A missing file or a half-written checkpoint only means that replay starts at the log's start.

@@ -8,9 +8,10 @@ import ./damage { Damage }
 import ./entries { Entry, counts_after, is_right_change }
 import ./held_file { Replaced }
 import ./history { Ordinal, Version }
-import ./salvage
+import ./refusal { Refusal }
+import ./salvage { UnfitFolder }
 import ./salvage_report
-import ./store { Correction, Receipt, Refusal, Store, Total, opened_on, reads_back }
+import ./store { Correction, Receipt, Store, Total, opened_on, reads_back }
 
 // Only these functions write to the record, so no new code can get around their claims.
 claim never uses files except [
@@ -120,7 +121,7 @@ fn run_salvage(folder: Path, new: Path) -> Answer {
   {
     _ = run_check(new) catch Refusal(_) { fail Replaced {} }  // It had a record a moment ago.
   } catch Damage.counts_mismatch | Damage.same_file {
-    fail Refusal.has_other_record
+    fail UnfitFolder.has_other_record
   }
 
   warnings = salvage_report.warnings(rescue)
@@ -260,7 +261,7 @@ fn run(folder: Path, command: Command) -> Answer {
   }
 }
 
-fn explain(refusal: Refusal) -> Text {
+fn explain_refusal(refusal: Refusal) -> Text {
   match refusal {
     :no_record => "that folder has no minutes. To start a record there, append meeting 1"
     :no_such_meeting(meeting, meetings) => "there's no meeting {meeting}. The last is {meetings}"
@@ -274,6 +275,11 @@ fn explain(refusal: Refusal) -> Text {
       "meeting {meeting} is already saved with other text. To replace it, use correct"
     :nothing_to_undo(meeting) =>
       "meeting {meeting} has never been corrected, so there's nothing to undo"
+  }
+}
+
+fn explain_unfit_folder(reason: UnfitFolder) -> Text {
+  match reason {
     :not_separate => "the new record needs a folder and files of its own, outside the old one's"
     :has_other_record => "the new folder already has another record. Choose a different folder"
   }
@@ -319,7 +325,8 @@ fn main() -> u8 {
   options = cli.read<Options>("minutes") catch e { return cli.report(e) }
   answer = run(options.folder.path(), options.command) catch failure {
     return match failure {
-      Refusal(refusal) => report(:refused, explain(refusal))
+      Refusal(refusal) => report(:refused, explain_refusal(refusal))
+      UnfitFolder(reason) => report(:refused, explain_unfit_folder(reason))
       BadInput(bad) => report(:bad_input, bad.reason)
       io.Error(cause) => report(:disk_failed, "{cause}")
       ReadOnly(log) => report(:disk_failed, "{log.cause}")

@@ -1,13 +1,20 @@
 // Makes a sound record in a new folder from what can still be read of another's log.
 import io
 import ./change_log { Header, Tip, first_entry_at, header_size }
+import ./counts_file
 import ./damage { Damage }
 import ./entries { Entry }
 import ./held_file { Replaced }
+import ./record_folder
+import ./refusal { Refusal }
 import ./remains { Remains }
 import ./rescue { Rescue, Step }
 import ./sifting
-import ./store { Refusal }
+
+// Why the new folder is refused.
+pub type UnfitFolder =
+  | not_separate      // The salvage would write to the record that it reads.
+  | has_other_record  // It would write over another record.
 
 // Gives `new` its log, unless it has just that one already. Its counts are built when it's opened.
 pub fn make_log(folder: Path, new: Path) -> Rescue {
@@ -32,12 +39,12 @@ pub fn make_log(folder: Path, new: Path) -> Rescue {
     identical(place, new)
       and name == "log"
       and overlaps(folder, new) returned false
-      and last io.stat_no_follow(store.log_in(new)) returned none
+      and last io.stat_no_follow(change_log.path_in(new)) returned none
   }
 
-  if overlaps(folder, new) { fail Refusal.not_separate }
-  lock = store.lock_record(folder)
-  source = remains.open(store.log_in(folder))
+  if overlaps(folder, new) { fail UnfitFolder.not_separate }
+  lock = record_folder.lock(folder)
+  source = remains.open(change_log.path_in(folder))
   if source.tip == Tip {} { fail Refusal.no_record }
   found = sifting.own_entries(source.find_entries(), source.tip, source.size)
 
@@ -61,22 +68,24 @@ fn overlaps(folder: Path, new: Path) -> Bool {
   // Counts that can't be looked up mustn't stop a salvage, which doesn't need them.
   io.is_within(new, folder)
     or io.is_same_file(new, folder)
-    or io.is_same_file(store.log_in(new), store.log_in(folder))
-    or store.is_linked(store.log_in(new), store.counts_in(folder))
-    or store.is_linked(store.counts_in(new), store.log_in(folder))
-    or store.is_linked(store.counts_in(new), store.counts_in(folder))
+    or io.is_same_file(change_log.path_in(new), change_log.path_in(folder))
+    or record_folder.is_linked(change_log.path_in(new), counts_file.path_in(folder))
+    or record_folder.is_linked(counts_file.path_in(new), change_log.path_in(folder))
+    or record_folder.is_linked(counts_file.path_in(new), counts_file.path_in(folder))
 }
 
 fn put_log(new: Path, steps: [Step], source: Remains) {
   _lock = io.lock("{new}/")
-  path = store.log_in(new)
+  path = change_log.path_in(new)
 
   // This comes first, or a record that's moved in could look like counts with no log.
-  has_counts = io.stat_no_follow(store.counts_in(new)) is not none
+  has_counts = io.stat_no_follow(counts_file.path_in(new)) is not none
   if io.stat_no_follow(path) is some(there) {
-    if there.kind != :file or not has_just(path, steps, source) { fail Refusal.has_other_record }
+    if there.kind != :file or not has_just(path, steps, source) {
+      fail UnfitFolder.has_other_record
+    }
   } else {
-    if has_counts { fail Refusal.has_other_record }
+    if has_counts { fail UnfitFolder.has_other_record }
     change_log.create_with(new, "log", headers_for(steps), index => text_for(steps[index], source))
   }
 }

@@ -4,6 +4,7 @@ import system { FakeDisk }
 import ./blocks
 import ./layout
 import ./salvage_report
+import ./store
 
 with Fs, Disk, FileInfo, FileControl = FakeDisk.new()
 
@@ -34,16 +35,16 @@ fn changes_in(folder: Path) -> List<Saved> {
     .map(entry => Saved { meeting: entry.meeting, text: log.text(entry.text_at) })
 }
 
-fn expect_refused(new: Path, refusal: Refusal) {
+fn expect_refused(new: Path, expected: UnfitFolder) {
   files = copy Fs.files
-  failure: Refusal? = {
+  failure: UnfitFolder? = {
     _ = make_log("town", new)
     none
-  } catch Refusal(reason) {
+  } catch UnfitFolder(reason) {
     reason
   }
 
-  expect failure == refusal and Fs.files == files
+  expect failure == expected and Fs.files == files
 }
 
 test "a sound log is copied exactly, without a change that never finished" {
@@ -156,12 +157,18 @@ test "any other record in the new folder is left alone" {
   expect_refused("new", :has_other_record)
 }
 
+fn expect_no_record() {
+  files = copy Fs.files
+  expect make_log("town", "new") fails Refusal.no_record
+  expect Fs.files == files
+}
+
 test "a folder with no minutes is refused" {
-  expect_refused("new", :no_record)
+  expect_no_record()
   io.make_folders("town")
-  expect_refused("new", :no_record)
+  expect_no_record()
   make_record("town", [])
-  expect_refused("new", :no_record)
+  expect_no_record()
   expect not io.exists("new")
 }
 

@@ -10,9 +10,11 @@ import ./counts_file { CountsFile }
 import ./damage { Damage }
 import ./entries { Entry, counts_after, is_valid_log, texts_after }
 import ./fenwick { Number }
-import ./held_file { Replaced }
+import ./held_file
 import ./history { Ordinal, Version }
 import ./pages { Page }
+import ./record_folder
+import ./refusal { Refusal }
 import ./tree { Tree }
 import ./words
 
@@ -25,34 +27,11 @@ pub type Store {
   read_only: ReadOnly? = none,  // why a recovery couldn't confirm the tip
 }
 
-// A request that doesn't fit the record.
-pub type Refusal =
-  | no_record
-  | no_such_meeting(meeting: Number, meetings: Size)
-  | no_such_version(meeting: Number, version: Int, last: Size)
-  | no_such_change(change: Int, last: Size)
-  | not_next(meeting: Number, meetings: Size)
-  | not_last_version(meeting: Number, version: Int, last: Size)
-  | has_other_text(meeting: Number)
-  | nothing_to_undo(meeting: Number)
-  | not_separate      // A salvage would write to the record that it reads.
-  | has_other_record  // A salvage would write over another record.
-
 // What an append or a correction did.
 pub data Receipt {
   is_new: Bool,  // false if the meeting already had just that text
   words: Int,
   words_before: Int? = none,  // in the text that it replaced
-}
-
-pub fn log_in(folder: Path) -> Path { "{folder}/log" }
-
-pub fn counts_in(folder: Path) -> Path { "{folder}/counts" }
-
-// Whether two names are known to lead to one file. If either can't be looked up, that's left for
-// whoever needs to open it.
-pub fn is_linked(first: Path, second: Path) -> Bool {
-  io.is_same_file(first, second) catch _ { false }
 }
 
 // Opens the record, and recovers it if a run was interrupted. It waits for any other run to end.
@@ -68,12 +47,15 @@ pub fn open(folder: Path, may_create: Bool = false) -> Store {
     if succeeds and opened_on(log) and reads_back(log) { is_in_step(result, log) }
   }
 
-  lock = lock_record(folder, may_create)
+  lock = record_folder.lock(folder, may_create)
 
   // Opening the counts would show this too, but not if the log is damaged.
-  if is_linked(log_in(folder), counts_in(folder)) { fail Damage.same_file }
-  log_file = change_log.open(log_in(folder))
-  counts = counts_file.open(counts_in(folder), log_file.identity())
+  if record_folder.is_linked(change_log.path_in(folder), counts_file.path_in(folder)) {
+    fail Damage.same_file
+  }
+
+  log_file = change_log.open(change_log.path_in(folder))
+  counts = counts_file.open(counts_file.path_in(folder), log_file.identity())
   var store = Store { lock, log: log_file, counts }
 
   // This can't wait until a page is loaded, as by then new entries may have caught up with it.
@@ -81,27 +63,6 @@ pub fn open(folder: Path, may_create: Bool = false) -> Store {
   store.recover()
   if store.meetings() == 0 and not may_create { fail Refusal.no_record }
   store
-}
-
-// Waits for any other run in this folder to end, and sees that the folder has a log.
-pub fn lock_record(folder: Path, may_create: Bool = false) -> io.Lock {
-  if may_create { io.make_folders(folder) }
-  lock = io.lock("{folder}/") catch io.Error { reason: :missing, .. } {
-    if may_create { fail Replaced {} }
-    fail Refusal.no_record
-  }
-
-  if io.stat(log_in(folder)) is none {
-    if io.stat(counts_in(folder)) is not none { fail Damage.counts_mismatch }
-    if not may_create { fail Refusal.no_record }
-    change_log.create(log_in(folder)) catch cause {
-      is_moved_in = cause.reason is :exists and io.stat(log_in(folder)) is not none
-      if is_moved_in or cause.reason is :missing { fail Replaced {} }
-      fail cause
-    }
-  }
-
-  lock
 }
 
 // Refuses counts with a page that may have absorbed an entry which this log doesn't have. Its

@@ -1,5 +1,6 @@
 import system { FakeDisk }
 import ./blocks
+import ./held_file { Replaced }
 import ./layout
 
 with Fs, Disk, FileInfo, FileControl = FakeDisk.new()
