@@ -2,7 +2,7 @@
 //
 // A change is saved as soon as it's in the log. `save_counts` writes the pages afterward, and if it
 // doesn't finish, the next `open` does that work again.
-part store_model, store_proofs, store_versions
+part store_model, store_pages, store_proofs, store_recovery, store_versions
 
 import io
 import ./change_log { ChangeLog, ReadOnly, Tip }
@@ -65,169 +65,6 @@ pub fn open(folder: Path, may_create: Bool = false) -> Store {
   store
 }
 
-// Refuses counts with a page that may have absorbed an entry which this log doesn't have. Its
-// position doesn't show that, since a backup can have another entry at the same one.
-fn Store.check_reach(self) {
-  some(reach) = @counts.reach() else return @check_pages_past_checkpoint()
-  if reach.position > @log.tip.position { fail Damage.counts_mismatch }
-  if reach == @counts.checkpoint { return }  // The recovery looks for that point in the log.
-  if @log.scan(reach).damage is none { return }
-  _ = @log.entries_after(Tip {})  // This fails if the log itself is at fault.
-  fail Damage.counts_mismatch
-}
-
-// With no reach, only working them out again shows that they came from this log.
-fn Store.check_pages_past_checkpoint(self) {
-  stored = @counts.pages_past_checkpoint()
-  if stored.is_empty() { return }
-  if stored.any(page => page.position > @log.tip.position)
-      or not tree.came_from(stored, entries_to_replay(@log, Tip {}), @meetings()) {
-    fail Damage.counts_mismatch
-  }
-}
-
-// Loads every page that an entry since the checkpoint may have changed.
-fn Store.recover(edit self) {
-  claim if succeeds and @counts.checkpoint.position < @log.tip.position {
-    ChangeLog.write_tip(_, @log.tip) returned _ or @read_only is not none
-  }
-
-  claim every log: List<Entry> {
-    if succeeds and follows(old self, log) and reads_back(log) { is_in_step(self, log) }
-  }
-
-  tail = entries_to_replay(@log, @counts.checkpoint) catch Damage.log(_) {
-    _ = @log.entries_after(Tip {})  // This fails again if the log itself is at fault.
-    fail Damage.counts_mismatch
-  }
-
-  if tail.is_empty() { return }
-
-  // These entries may not be reported as saved, or written to a page, while they could be lost.
-  @log.confirm_tip() catch ReadOnly(reason) { @read_only = reason }
-
-  var changed = Set<Size>()
-  for done, entry in tail {
-    invariant every i in 0..done {
-      every number: Size {
-        if tree.may_change(tail[i].meeting, tail[i].change, number, @meetings()) {
-          changed.has(number)
-        }
-      }
-    }
-
-    changed.extend(tree.pages_changed_by(entry.meeting, entry.change, @meetings()))
-  }
-
-  prove every log: List<Entry> {
-    if follows(self, log) and reads_back(log) {
-      every number: Size {
-        if has_changed_since(@counts.checkpoint.position, log, number) { changed.has(number) }
-      }
-    }
-  } by {
-    prove every at in 0..log.size { counts_after(log[..at]).size <= @meetings() } by {
-      entries.meetings_only_grow(log, at)
-    }
-  }
-
-  // Even a page that has absorbed them all is written again, as it may have met a failed sync.
-  @load(changed.keys())
-  @unsaved.add_all(changed)
-}
-
-fn Store.check_tip_confirmed(self) {
-  if @read_only is some(reason) { fail reason }
-}
-
-// Reads those of these pages that aren't in memory yet, and brings them up to date.
-fn Store.load(edit self, numbers: [Size]) {
-  claim CountsFile.read_page.calls.size <= numbers.size
-  claim if succeeds {
-    every number in numbers { @tree.pages.has(number) }
-  }
-
-  claim every number in old @unsaved { @unsaved.has(number) }
-  claim every log: List<Entry> {
-    if follows(old self, log) and reads_back(log) { follows(self, log) }
-  }
-
-  var sound = Tree {}, damaged = Tree {}
-  for done, number in numbers {
-    invariant CountsFile.read_page.calls.size <= done
-    invariant every other in numbers[..done] {
-      @tree.pages.has(other) or sound.pages.has(other) or damaged.pages.has(other)
-    }
-
-    invariant every other, page in damaged.pages { page == Page { number: other } }
-    invariant every log: List<Entry> {
-      if is_point_in(@counts.checkpoint, log) and is_valid_log(log) and reads_back(log) {
-        tree.are_current(sound, log, @counts.checkpoint.position)
-      }
-    }
-
-    if @tree.pages.has(number) or sound.pages.has(number) or damaged.pages.has(number) { continue }
-    stored = @counts.read_page(number)
-    if stored is some(page) and page.position > @log.tip.position { fail Damage.counts_mismatch }
-    if stored is none and number < pages.page_count(@counts.checkpoint.meetings) {
-      damaged.pages[number] = Page { number }
-      continue
-    }
-
-    prove every log: List<Entry> {
-      if is_point_in(@counts.checkpoint, log)
-          and is_valid_log(log)
-          and number >= pages.page_count(@counts.checkpoint.meetings) {
-        tree.is_current(Page { number }, log, @counts.checkpoint.position)
-      }
-    } by {
-      tree.later_page_starts_empty(number, log, @counts.checkpoint.position)
-    }
-
-    sound.pages[number] = stored else Page { number }
-  }
-
-  if not sound.pages.is_empty() { @catch_up(sound, @counts.checkpoint) }
-  if damaged.pages.is_empty() { return }
-
-  // A damaged page starts again from nothing, and absorbs the whole log. The others mustn't join
-  // in, or a stale one would look right to `check` and stay wrong on the disk.
-  repaired = damaged.pages.keys()
-  @catch_up(damaged, Tip {})
-  @unsaved.extend(repaired)
-}
-
-// Replays the log on these pages from this point, and keeps them in memory.
-fn Store.catch_up(edit self, take loaded: Tree, start: Tip) {
-  claim every number: Size {
-    @tree.pages.has(number)
-      == ((old @tree).pages.has(number) or (succeeds and (old loaded).pages.has(number)))
-  }
-
-  claim every log: List<Entry> {
-    if follows(old self, log)
-        and entries_read_back(log)
-        and tree.are_current(old loaded, log, start.position) {
-      follows(self, log)
-    }
-  }
-
-  loaded.replay(entries_to_replay(@log, start), @meetings())
-  for number, page in loaded.pages { @tree.pages[number] = page }
-}
-
-// A rebuild doesn't trust the saved changes, so that no wrong page can outlive the counts file.
-fn entries_to_replay(file: ChangeLog, start: Tip) -> List<Entry> {
-  claim every log: List<Entry> {
-    if succeeds and is_valid_log(log) and entries_read_back(log) {
-      start.position <= log.size and result == log[start.position..]
-    }
-  }
-
-  saved = file.entries_after(start)
-  if start.position == 0 { entries.with_right_changes(saved) } else { saved }
-}
-
 // Rebuilds the pages if those behind a change to this meeting disagree with the log. A page that
 // missed a write still has a good checksum, and a change would spread its mistake to other pages.
 fn Store.mend_stale_pages(edit self, meeting: Number) {
@@ -245,46 +82,7 @@ fn Store.disagrees_with_log(self, meeting: Number) -> Bool {
   @log.words(@tree.slot(meeting).text_at) is some(saved) and saved != @tree.words_in(meeting)
 }
 
-fn Store.rebuild(edit self) {
-  claim every log: List<Entry> {
-    if is_in_step(old self, log) and reads_back(log) { is_in_step(self, log) }
-  }
-
-  numbers = @page_numbers()
-  @load(numbers)  // A page that's ahead of the log is still refused, and not written over.
-  @catch_up(Tree { pages: Map.of(numbers, number => (number, Page { number })) }, Tip {})
-  @unsaved.extend(numbers)
-}
-
-// Writes the pages that were changed or repaired. Nothing is lost if this fails or isn't called.
-pub fn Store.save_counts(edit self) {
-  // The checkpoint never passes a change whose page isn't being written.
-  claim before CountsFile.save(counts, written, tip) {
-    every log: List<Entry> {
-      if is_in_step(old self, log) {
-        is_end_of(tip, log) and is_full_save(written, log, counts.checkpoint.position)
-      }
-    }
-  }
-
-  claim every log: List<Entry> {
-    if is_in_step(old self, log) { is_in_step(self, log) }
-  }
-
-  claim if succeeds { @unsaved.is_empty() }
-  claim if old @read_only is not none { CountsFile.save never called }
-
-  if @unsaved.is_empty() { return }
-  @check_tip_confirmed()
-  @counts.save(@unsaved.keys().sorted().map(number => copy @tree.pages[number]), @log.tip)
-  @unsaved.clear()
-}
-
 pub fn Store.meetings(self) -> Size { @log.tip.meetings }
-
-fn Store.page_numbers(self) -> List<Size> {
-  List.filled_by(pages.page_count(@meetings()), number => Size(number))
-}
 
 fn Store.check_has(self, meeting: Number) {
   if meeting > @meetings() { fail Refusal.no_such_meeting(meeting, @meetings()) }
