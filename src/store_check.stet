@@ -8,25 +8,27 @@ pub fn Store.check(edit self) -> Int {
   }
 
   saved = @log.entries_after(Tip {})
+  latest = latest_texts(saved)
+  replaced = saved.filter(entry => latest[entry.meeting] != entry.text_at)
+  if replaced.all(entry => @whole_text(entry) is not none) { return @check_latest(latest) }
+
+  // Only a salvage will mend this record, so all that's wrong with it is reported at once.
+  has_wrong_counts = @has_wrong_counts(latest)
+  damaged = history.versions(saved).filter(version => @whole_text(version.entry) is none)
+  fail Damage.replaced_texts(damaged.sorted_by(version => version.entry.meeting), has_wrong_counts)
+}
+
+// Returns where the log has each meeting's latest text, in the meetings' order.
+fn latest_texts(saved: [Entry]) -> Map<Number, Number> {
   var latest = Map<Number, Number>()
   for entry in saved {
     if not (entry.is_lost and latest.has(entry.meeting)) { latest[entry.meeting] = entry.text_at }
   }
 
-  replaced = saved.filter(entry => latest[entry.meeting] != entry.text_at)
-  if not replaced.any(entry => @whole_text(entry) is none) { return @check_latest(latest) }
-
-  var has_wrong_counts = false
-  {
-    _ = @check_latest(latest) catch Damage.counts_mismatch { has_wrong_counts = true }
-  } catch Damage.latest_text(_) {}  // It's named with the others.
-
-  damaged = history.versions(saved).filter(version => @whole_text(version.entry) is none)
-  fail Damage.replaced_texts(damaged.sorted_by(version => version.entry.meeting), has_wrong_counts)
+  latest
 }
 
 // Counts every meeting's latest text again, and compares each running total with the tree's.
-// `latest` has where those texts are, in the meetings' order.
 fn Store.check_latest(edit self, latest: Map<Number, Number>) -> Int {
   @load(@page_numbers())
 
@@ -39,4 +41,18 @@ fn Store.check_latest(edit self, latest: Map<Number, Number>) -> Int {
   }
 
   total
+}
+
+// Whether the counts are wrong for any meeting before the first whose latest text is damaged.
+// There's no recounting past that one.
+fn Store.has_wrong_counts(edit self, latest: Map<Number, Number>) -> Bool {
+  _ = @check_latest(latest) catch Damage(found) {
+    match found {
+      :counts_mismatch => return true
+      :latest_text(_) => return false
+      else => fail found
+    }
+  }
+
+  false
 }

@@ -7,10 +7,12 @@ fn Store.check_reach(self) {
   some(reach) = @counts.reach() else return @check_pages_past_checkpoint()
   if reach.position > @log.tip.position { fail Damage.counts_mismatch }
   if reach == @counts.checkpoint { return }  // The recovery looks for that point in the log.
-  if @log.scan(reach).damage is none { return }
-  _ = @log.entries_after(Tip {})  // This fails if the log itself is at fault.
-  fail Damage.counts_mismatch
+  if @log.scan(reach).damage is not none { fail @blame_log_or_counts() }
 }
+
+// Says why the log can't be read on from a point that the counts name. If it reads well from its
+// start, that point must be from another log.
+fn Store.blame_log_or_counts(self) -> Damage { @log.scan(Tip {}).damage else :counts_mismatch }
 
 // With no reach, only working them out again shows that they came from this log.
 fn Store.check_pages_past_checkpoint(self) {
@@ -33,8 +35,7 @@ fn Store.recover(edit self) {
   }
 
   tail = entries_to_replay(@log, @counts.checkpoint) catch Damage.log(_) {
-    _ = @log.entries_after(Tip {})  // This fails again if the log itself is at fault.
-    fail Damage.counts_mismatch
+    fail @blame_log_or_counts()
   }
 
   if tail.is_empty() { return }
