@@ -28,7 +28,7 @@ claim never uses files except [
   CountsFile.save,
 ]
 
-claim never uses ChangeLog.append except [Store.append, Store.correct]
+claim never uses ChangeLog.append except [Store.append, Store.save_correction]
 claim never uses change_log.create_with except [salvage.make_log]
 claim never uses CountsFile.save except [Store.save_counts]
 
@@ -211,7 +211,7 @@ fn run(folder: Path, command: Command) -> Answer {
   }
 
   // A restore saves nothing but the text of the version that was asked for.
-  claim before Store.replace_version(_, corrected, text, _) {
+  claim before Store.correct(_, corrected, text, _) {
     if command is :restore(meeting, version, _) {
       corrected == meeting
         and last Store.version_text(_, meeting, version) returned found
@@ -236,12 +236,12 @@ fn run(folder: Path, command: Command) -> Answer {
     :correct(meeting, file, guard) => {
       text = read_minutes(file)
       with_store(folder, (edit record) => {
-        describe_correction(meeting, record.replace_version(meeting, text, guard.replaces))
+        describe_correction(meeting, record.correct(meeting, text, guard.replaces))
       })
     }
     :restore(meeting, version, guard) => with_store(folder, (edit record) => {
       text = record.version_text(meeting, version)
-      describe_correction(meeting, record.replace_version(meeting, text, guard.replaces))
+      describe_correction(meeting, record.correct(meeting, text, guard.replaces))
     })
     :undo(meeting) => with_store(folder, (edit record) => describe(meeting, record.undo(meeting)))
     :total(meeting, Past { as_of: none }) => with_store(folder, (edit record) => {

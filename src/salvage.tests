@@ -19,10 +19,10 @@ const changes: List<Saved> = [
 fn make_record(folder: Path, saved: [Saved]) {
   var record = store.open(folder, may_create: true)
   for change in saved {
-    _ = if change.meeting > record.meetings() {
-      record.append(change.meeting, change.text)
+    if change.meeting > record.meetings() {
+      _ = record.append(change.meeting, change.text)
     } else {
-      record.correct(change.meeting, change.text)
+      _ = record.correct(change.meeting, change.text)
     }
   }
 

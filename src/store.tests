@@ -34,7 +34,7 @@ fn open_counts() -> CountsFile {
 fn total_through(meeting: Number) -> Int { open("town").total(meeting) }
 
 fn Store.set_text(edit self, meeting: Number, text: Str) {
-  _ = if meeting > @meetings() { @append(meeting, text) } else { @correct(meeting, text) }
+  _ = if meeting > @meetings() { @append(meeting, text) } else { @save_correction(meeting, text) }
 }
 
 // Does what a command does: opens the record, makes a request, and writes the counts.
@@ -103,18 +103,20 @@ test "a repeated append or correction adds nothing to the log" {
   var store = open("town", may_create: true)
   expect store.append(1, "all in favor") == Receipt { is_new: true, words: 3 }
   expect not store.append(1, "all in favor").is_new
-  expect store.correct(1, "all opposed") == Receipt { is_new: true, words: 2, words_before: 3 }
-  expect not store.correct(1, "all opposed").is_new
+  expect store.save_correction(1, "all opposed")
+    == Receipt { is_new: true, words: 2, words_before: 3 }
+  expect not store.save_correction(1, "all opposed").is_new
   expect store.log.tip.position == 2 and store.total(1) == 2
 }
 
 test "a correction that keeps the count, or goes back to an earlier text, is still a change" {
   _ = make_record(3)
   for text in ["nay ", text_of(1), "nay "] {
-    expect open("town").correct(2, text) == Receipt { is_new: true, words: 1, words_before: 1 }
+    expect open("town").save_correction(2, text)
+      == Receipt { is_new: true, words: 1, words_before: 1 }
     if each(true, false) { open("town").save_counts() }
     expect open("town").text(2) == text
-    expect not open("town").correct(2, text).is_new
+    expect not open("town").save_correction(2, text).is_new
   }
 
   expect open("town").append(2, text_of(1)) fails Refusal.has_other_text(2)
@@ -126,7 +128,7 @@ test "a request that doesn't fit the record is refused" {
   var store = open("town")
   expect store.append(4, "") fails Refusal.not_next(4, 2)
   expect store.append(2, "other") fails Refusal.has_other_text(2)
-  expect store.correct(3, "") fails Refusal.no_such_meeting(3, 2)
+  expect store.save_correction(3, "") fails Refusal.no_such_meeting(3, 2)
   expect store.total(3) fails Refusal.no_such_meeting(3, 2)
   expect store.text(3) fails Refusal.no_such_meeting(3, 2)
 }
@@ -333,7 +335,7 @@ test "a stale page is rebuilt before a correction is worked out from it" {
   _ = take store
   correct_and_lose_page(2, text_of(10), page: 1)
 
-  expect run_request((edit record) => record.correct(64, text_of(2)))
+  expect run_request((edit record) => record.save_correction(64, text_of(2)))
     == Receipt { is_new: true, words: 2, words_before: 3 }
   expect last_change() == :correct(-1)
   expect open("town").check() == 216
@@ -355,7 +357,8 @@ test "a later page shows that a meeting's own page is stale" {
 test "a correction back to the text that a stale page has is saved" {
   counts = make_record(3)
   correct_and_lose_page(2, text_of(10), page: 0)
-  expect open("town").correct(2, text_of(1)) == Receipt { is_new: true, words: 1, words_before: 10 }
+  expect open("town").save_correction(2, text_of(1))
+    == Receipt { is_new: true, words: 1, words_before: 10 }
   io.remove("town/counts")
   expect_record(counts)
 }
@@ -379,7 +382,7 @@ test "a rebuild doesn't write over a page that's ahead of the log" {
   counts.save([Page { ..page, position: 129 }], counts.checkpoint)
   _ = take counts
   files = copy Fs.files
-  expect open("town").correct(64, "nay") fails Damage.counts_mismatch
+  expect open("town").save_correction(64, "nay") fails Damage.counts_mismatch
   expect Fs.files == files
 }
 
@@ -594,7 +597,7 @@ test "the past agrees with a plain list, through corrections, power cuts and reb
     change.cut.schedule(32)  // That covers a whole run, and not just its counts.
     var is_answered = false
     run_request((edit store) => {
-      _ = store.replace_version(meeting, text_of(count), replaces)
+      _ = store.correct(meeting, text_of(count), replaces)
       is_answered = true
     }) catch _ {}
 
@@ -631,7 +634,7 @@ test "a lost version can't be read, and leaves its meeting's text as it was" {
   expect store.version_text(2, 1) fails Damage.lost_version(2, 1)
   expect store.text(1) == "all present" and store.text(2) == ""
   expect store.total(2) == 2 and store.total_as_of(3, none).words == 2 and store.check() == 2
-  expect not store.correct(1, "all present").is_new
+  expect not store.save_correction(1, "all present").is_new
   expect store.unsaved.is_empty()  // So the pages weren't taken to be stale.
 }
 
@@ -639,11 +642,10 @@ test "a lost version counts for --replaces, but doesn't pass for any text" {
   make_record_with_losses()
   var store = open("town")
   for text in ["", "all present"] {
-    expect store.replace_version(1, text, 1) fails Refusal.not_last_version(1, 1, 2)
+    expect store.correct(1, text, 1) fails Refusal.not_last_version(1, 1, 2)
   }
 
-  expect store.replace_version(1, "", 2)
-    == :made(Receipt { is_new: true, words: 0, words_before: 2 })
+  expect store.correct(1, "", 2) == :made(Receipt { is_new: true, words: 0, words_before: 2 })
   expect store.version_text(1, 3) == ""
 }
 

@@ -8,11 +8,16 @@ pub data Receipt {
   words_before: Int? = none,  // in the text that it replaced
 }
 
+// What a correction did that may have named the version to replace.
+pub type Correction =
+  | made(Receipt)
+  | had_already(version: Int)  // It's a repeat of the one that made this version.
+
 // Adds the next meeting. To repeat an append that was saved does nothing.
 pub fn Store.append(edit self, meeting: Number, text: Str) -> Receipt {
   claim ChangeLog.append.calls.size <= 1
   claim if succeeds { result.words == words.count(text) }
-  claim if succeeds { is_true(result, meeting, text, old self, self) }
+  claim if succeeds { says_what_was_saved(result, meeting, text, old self, self) }
 
   claim before ChangeLog.append(_, number, saved_words, saved_change, _) {
     is_safe_to_save(old self, number, saved_words, saved_change)
@@ -35,11 +40,56 @@ pub fn Store.append(edit self, meeting: Number, text: Str) -> Receipt {
   @commit(meeting, text)
 }
 
-// Replaces a meeting's text. To repeat a correction that was saved does nothing.
-pub fn Store.correct(edit self, meeting: Number, text: Str, is_undo: Bool = false) -> Receipt {
+// Replaces a meeting's text. If `replaces` is given, it has to be the meeting's last version.
+pub fn Store.correct(
+  edit self,
+  meeting: Number,
+  text: Str,
+  replaces: Ordinal? = none,
+) -> Correction {
+  claim ChangeLog.append.calls.size <= 1
+  claim if succeeds and result is :made(receipt) {
+    says_what_was_saved(receipt, meeting, text, old self, self)
+  }
+
+  claim if succeeds and result is :had_already(_) {
+    ChangeLog.append never called and every log: List<Entry> {
+      if is_in_step(old self, log) { is_in_step(self, log) }
+    }
+  }
+
+  claim if succeeds { old @read_only is none }
+  claim before ChangeLog.append(is_undo: marked) { not marked }
+
+  // An old correction never undoes a newer one.
+  claim before ChangeLog.append(_, _, _, _, _) {
+    if replaces is some(named) {
+      any ChangeLog.entries_after(_, start) returned log {
+        start == Tip {} and history.entries_for(log, meeting).size == named
+      }
+    }
+  }
+
+  some(version) = replaces else return :made(@save_correction(meeting, text))
+  @check_has(meeting)
+  @check_tip_confirmed()
+  own = @log.entries_after(Tip {}).filter(entry => entry.meeting == meeting)
+  if version == own.size { return :made(@save_correction(meeting, text)) }
+  if own.get(version) is some(next)
+      and not next.is_lost
+      and @whole_text(next) is some(saved)
+      and saved == text {
+    return :had_already(version + 1)
+  }
+
+  fail Refusal.not_last_version(meeting, version, own.size)
+}
+
+// Saves the text as the meeting's next version, unless it's the latest text already.
+fn Store.save_correction(edit self, meeting: Number, text: Str, is_undo: Bool = false) -> Receipt {
   claim ChangeLog.append.calls.size <= 1
   claim if succeeds { result.words == words.count(text) }
-  claim if succeeds { is_true(result, meeting, text, old self, self) }
+  claim if succeeds { says_what_was_saved(result, meeting, text, old self, self) }
 
   claim before ChangeLog.append(_, number, saved_words, saved_change, _) {
     is_safe_to_save(old self, number, saved_words, saved_change)
@@ -98,7 +148,7 @@ fn Store.disagrees_with_log(self, meeting: Number) -> Bool {
 fn Store.commit(edit self, meeting: Number, text: Str, is_undo: Bool = false) -> Receipt {
   claim ChangeLog.append.calls.size <= 1
   claim if succeeds { result.words == words.count(text) }
-  claim if succeeds { is_true(result, meeting, text, old self, self) }
+  claim if succeeds { says_what_was_saved(result, meeting, text, old self, self) }
 
   // This holds even if the run then fails or is killed.
   claim before ChangeLog.append(_, number, saved_words, saved_change, saved_text) {

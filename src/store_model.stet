@@ -91,7 +91,13 @@ pub spec fn read_latest_text(log: [Entry], meeting: Number, text: Str) -> Bool {
 
 // Whether a receipt tells the truth: either this text was saved, or it was the meeting's latest
 // already and nothing was. `was` and `now` are the store before and after.
-spec fn is_true(receipt: Receipt, meeting: Number, text: Str, was: Store, now: Store) -> Bool {
+spec fn says_what_was_saved(
+  receipt: Receipt,
+  meeting: Number,
+  text: Str,
+  was: Store,
+  now: Store,
+) -> Bool {
   if receipt.is_new {
     any ChangeLog.append(_, _, _, _, saved) returned entry {
       saved == text

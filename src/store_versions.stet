@@ -4,11 +4,6 @@ part of store
 // The words in a meeting and all those before it.
 pub data Total { words: Int, through: Size }
 
-// What a correction did that may have named the version to replace.
-pub type Correction =
-  | made(Receipt)
-  | had_already(version: Int)  // It's a repeat of the one that made this version.
-
 // Returns this meeting's versions, or every meeting's, oldest first.
 pub fn Store.history(self, meeting: Number?) -> List<Version> {
   if meeting is some(number) { @check_has(number) }
@@ -76,48 +71,6 @@ pub fn Store.total_as_of(self, change: Ordinal, meeting: Number?) -> Total {
   Total { words: counts[..through].sum(), through }
 }
 
-// Like `correct`, but changes nothing if `replaces` isn't the meeting's last version.
-pub fn Store.replace_version(
-  edit self,
-  meeting: Number,
-  text: Str,
-  replaces: Ordinal?,
-) -> Correction {
-  claim ChangeLog.append.calls.size <= 1
-  claim if succeeds and result is :made(receipt) { is_true(receipt, meeting, text, old self, self) }
-  claim if succeeds and result is :had_already(_) {
-    ChangeLog.append never called and every log: List<Entry> {
-      if is_in_step(old self, log) { is_in_step(self, log) }
-    }
-  }
-
-  claim if succeeds { old @read_only is none }
-  claim before ChangeLog.append(is_undo: marked) { not marked }
-
-  // An old correction never undoes a newer one.
-  claim before ChangeLog.append(_, _, _, _, _) {
-    if replaces is some(named) {
-      any ChangeLog.entries_after(_, start) returned log {
-        start == Tip {} and history.entries_for(log, meeting).size == named
-      }
-    }
-  }
-
-  some(version) = replaces else return :made(@correct(meeting, text))
-  @check_has(meeting)
-  @check_tip_confirmed()
-  own = @log.entries_after(Tip {}).filter(entry => entry.meeting == meeting)
-  if version == own.size { return :made(@correct(meeting, text)) }
-  if own.get(version) is some(next)
-      and not next.is_lost
-      and @whole_text(next) is some(saved)
-      and saved == text {
-    return :had_already(version + 1)
-  }
-
-  fail Refusal.not_last_version(meeting, version, own.size)
-}
-
 // Takes back a meeting's last correction. To repeat an undo that was saved does nothing.
 pub fn Store.undo(edit self, meeting: Number) -> Receipt {
   // The meeting ends up with the very text that was read from that version. It isn't a lost one,
@@ -130,7 +83,8 @@ pub fn Store.undo(edit self, meeting: Number) -> Receipt {
           and not versions[i].is_lost
           and versions[i].position > versions[versions.size - 1].doubted_through
           and any ChangeLog.text(_, at) returned found {
-            at == versions[i].text_at and is_true(result, meeting, found, old self, self)
+            at == versions[i].text_at
+              and says_what_was_saved(result, meeting, found, old self, self)
           }
       }
     }
@@ -157,5 +111,5 @@ pub fn Store.undo(edit self, meeting: Number) -> Receipt {
 
   version = found else fail Refusal.nothing_to_undo(meeting)
   text = @read_version(own[version - 1], version)
-  @correct(meeting, text, is_undo: true)
+  @save_correction(meeting, text, is_undo: true)
 }
