@@ -1,7 +1,7 @@
 // The log: every change ever saved, with its text. Everything else can be rebuilt from it.
 //
 //     0      the tip, which says where the saved entries end
-//     32     the greatest `doubted_through` of any entry, if a salvage has marked some
+//     32     the greatest mark of any entry, if a salvage has marked some (doubt.stet)
 //     4096   a second copy of both
 //     8192   the entries, each a header and then its text
 //
@@ -13,6 +13,7 @@ import file_changes { SaveOptions }
 import io
 import ./blocks
 import ./damage { Damage }
+import ./doubt { Mark }
 import ./entries { Change, Entry, counts_after, is_in_order }
 import ./fenwick { Number }
 import ./held_file { HeldFile, Identity, Replaced }
@@ -20,7 +21,7 @@ import ./held_file { HeldFile, Identity, Replaced }
 // Each copy of the tip has a disk block to itself, so that one bad write can't spoil both.
 pub const tip_offsets = [0, 4096]
 pub const tip_size = blocks.size_for(3)
-pub const doubt_size = blocks.size_for(1)
+pub const mark_size = blocks.size_for(1)
 pub const first_entry_at = 8192
 const header_numbers = 7
 pub const header_size = blocks.size_for(header_numbers)
@@ -152,17 +153,17 @@ pub fn create_with(
   headers: [Header],
   text_of: fn(Size) -> Text fails io.Error,
 ) {
-  var tip = Tip {}, doubted_through: Size = 0
+  var tip = Tip {}, greatest_mark: Mark = 0
   for header in headers {
     tip = tip.after(header) else panic("an entry was added out of order")
-    doubted_through = max(doubted_through, header.entry.doubted_through)
+    greatest_mark = max(greatest_mark, header.entry.doubted_through)
   }
 
   // `io.save_with` would replace a log that's moved in while this one is being written.
   options = SaveOptions { mode: 0o666, overwrite: :nothing }
   place = io.Folder.open_to_edit(folder)
   file_changes.save_many((edit batch) => batch.stage(place, name, options, add => {
-    add(front_for(tip, doubted_through))
+    add(front_for(tip, greatest_mark))
     for i, header in headers {
       add(blocks.encode(header.entry.text_at - header_size, header.numbers()))
       add(text_of(i))
@@ -171,14 +172,12 @@ pub fn create_with(
 }
 
 // Returns all that comes before the first entry.
-fn front_for(tip: Tip, doubted_through: Size) -> List<u8> {
+fn front_for(tip: Tip, greatest_mark: Mark) -> List<u8> {
   var bytes = List<u8>()
   for at in tip_offsets {
     bytes.grow_to(at, 0)
     bytes.append(blocks.encode(at, tip.numbers()))
-    if doubted_through > 0 {
-      bytes.append(blocks.encode(at + tip_size, [doubted_through]))
-    }
+    if greatest_mark > 0 { bytes.append(blocks.encode(at + tip_size, [greatest_mark])) }
   }
 
   bytes.grow_to(first_entry_at, 0)
@@ -186,9 +185,9 @@ fn front_for(tip: Tip, doubted_through: Size) -> List<u8> {
 }
 
 // Reads what follows a copy of the tip. Only a salvage needs it, for entries that it can't read.
-pub fn decode_doubt(at: Size, bytes: [u8]) -> Size? {
-  [doubted_through] = try blocks.decode(at, bytes) else return none
-  Size.of(doubted_through)
+pub fn decode_mark(at: Size, bytes: [u8]) -> Mark? {
+  [greatest_mark] = try blocks.decode(at, bytes) else return none
+  Size.of(greatest_mark)
 }
 
 // Keeps other runs away from the log for as long as it's open. The caller has seen that it's there.

@@ -1,4 +1,5 @@
 // What a log entry says about the counts, and what a whole log of them means.
+import ./doubt { Mark }
 import ./fenwick { Number }
 
 // One change to the record.
@@ -13,9 +14,8 @@ pub data Entry {
   is_lost: Bool = false,
   // An undo saved it. Only this tells a repeated undo from the undo of a restore.
   is_undo: Bool = false,
-  // Since this was saved, a salvage has left out a change that it couldn't place. That may have
-  // come after any entry up to this position, and corrected its meeting. It's 0 if there was none.
-  doubted_through: Size = 0,
+  // Since this was saved, a salvage may have left out a change that it couldn't place (doubt.stet).
+  doubted_through: Mark = 0,
 }
 
 // Each case has all that a page needs. A page mustn't work anything out from other pages, since

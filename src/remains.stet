@@ -1,6 +1,7 @@
 // Reads what's left of a log that may be damaged anywhere. Nothing here writes.
 import io
-import ./change_log { Header, Tip, doubt_size, first_entry_at, header_size, tip_offsets, tip_size }
+import ./change_log { Header, Tip, mark_size, first_entry_at, header_size, tip_offsets, tip_size }
+import ./doubt { Mark }
 import ./held_file { Replaced }
 import ./words
 
@@ -13,8 +14,8 @@ const unreadable: u8 = 0xff
 pub type Remains {
   file: io.File,
   pub readonly size: Size,
-  pub readonly tip: Tip?,              // none if both copies are lost
-  pub readonly doubted_through: Size,  // the greatest of any entry, even one that's lost
+  pub readonly tip: Tip?,            // none if both copies are lost
+  pub readonly greatest_mark: Mark,  // of any entry, even one that's lost
 }
 
 // An entry whose header is sound.
@@ -28,16 +29,16 @@ pub fn open(path: Path) -> Remains {
   file = io.open(path) catch io.Error { reason: :missing, .. } { fail Replaced {} }
   file.lock(shared: true)
   copies = tip_offsets.filter_map(at => Tip.decode(at, try read_past_faults(file, at, tip_size)))
-  doubts = tip_offsets.filter_map(tip_at => {
+  marks = tip_offsets.filter_map(tip_at => {
     at = tip_at + tip_size
-    change_log.decode_doubt(at, try read_past_faults(file, at, doubt_size))
+    change_log.decode_mark(at, try read_past_faults(file, at, mark_size))
   })
 
   Remains {
     size: file.size(),
     file,
     tip: copies.max_by(tip => tip.position),
-    doubted_through: doubts.max() else 0,
+    greatest_mark: marks.max() else 0,
   }
 }
 

@@ -1,20 +1,21 @@
 // Works out what a salvaged record gets from the entries that were found, and what it has lost.
+// Every position here is in the old log. Only `marks` and `shifted_from` are about the new one.
 import ./change_log { Tip }
+import ./doubt { Mark, Unplaced }
 import ./fenwick { Number }
 import ./remains { Found }
 
 // One entry of the new log.
 pub data Step {
-  position: Size,  // in the old log
+  old_position: Size,
   meeting: Number,
   words: Size,     // that the meeting has after it
   source: Found?,  // none for a lost version
   is_undo: Bool,
-  doubted_through: Size = 0,  // as in an `Entry`, so it's a position in the new log
 }
 
 pub data Meeting {
-  text_position: Size = 0,        // in the old log, of its latest whole text, or 0 if there's none
+  text_position: Size = 0,        // of its latest whole text, or 0 if there's none
   words: Size = 0,                // in that text
   has_lost_latest: Bool = false,  // whether the old record had a later text than that
   versions: Size = 0,
@@ -22,18 +23,16 @@ pub data Meeting {
   newly_lost: List<Size> = [],
 }
 
-// The last change that may have been a correction to an unknown meeting.
-data Doubt { position: Size = 0, meetings: Size = 0 }
-
 pub type Rescue {
   pub readonly steps: List<Step> = [],
+  pub readonly marks: List<Mark> = [],  // one for each step
   pub readonly meetings: List<Meeting> = [],
   pub readonly is_end_known: Bool,
   pub readonly shifted_from: Size? = none,  // the first change that may not have kept its numbers
-  position: Size = 0,                       // how far it has got in the old log
+  position: Size = 0,                       // how far it has got
   unexplained: Deque<Size> = Deque(),       // the lost changes that may yet turn out to be appends
   explained: Size = 0,                      // how far it had got when there were last none of those
-  doubt: Doubt = Doubt {},
+  unplaced: Unplaced = Unplaced.new(),      // those that didn't
 }
 
 // Whether each step is a lost version, or has a whole text that was found for its meeting.
@@ -48,8 +47,8 @@ spec fn has_only_own_texts(steps: [Step], found: [Found]) -> Bool {
   }
 }
 
-// `found` is the log's own entries, in order. `doubted_through` is for those with lost headers.
-pub fn plan(found: [Found], tip: Tip?, doubted_through: Size = 0) -> Rescue {
+// `found` is the log's own entries, in order. `greatest_mark` is from the front of that log.
+pub fn plan(found: [Found], tip: Tip?, greatest_mark: Mark = 0) -> Rescue {
   claim has_only_own_texts(result.steps, found)
 
   var rescue = Rescue { is_end_known: tip is not none }
@@ -74,24 +73,29 @@ pub fn plan(found: [Found], tip: Tip?, doubted_through: Size = 0) -> Rescue {
   }
 
   rescue.rule_out_more_appends()
-  rescue.steps.sort_by(step => step.position)  // A lost append only comes to light afterward.
-  rescue.mark_doubts(found, doubted_through)
+  rescue.steps.sort_by(step => step.old_position)  // A lost append only comes to light afterward.
+  rescue.marks = rescue.new_marks(found, greatest_mark)
   rescue
 }
 
-// Marks each step with how late a change that couldn't be placed may have come, in this salvage or
-// in any other since the step was saved. With no tip, changes may be missing from the very end.
-fn Rescue.mark_doubts(edit self, found: [Found], for_lost_headers: Size) {
-  earlier = Map.of(found, source => {
+// Returns each step's mark in the new log, as doubt.stet describes.
+fn Rescue.new_marks(self, found: [Found], greatest_mark: Mark) -> List<Mark> {
+  if not @is_end_known { return List.filled(@steps.size, @steps.size) }
+  old_marks = Map.of(found, source => {
     (Size(source.header.entry.position), source.header.entry.doubted_through)
   })
 
-  kept = @steps.size
-  left_out = @position - kept  // None of these comes after `@doubt`.
-  for edit step in @steps {
-    through = max(earlier.get(step.position) else for_lost_headers, @doubt.position)
-    step.doubted_through = if @is_end_known { through - left_out } else { kept }
+  @steps.map(step => @unplaced.new_mark(old_marks.get(step.old_position) else greatest_mark))
+}
+
+// Returns the meetings whose text may have been replaced by an unplaced change.
+pub fn Rescue.meetings_in_doubt(self) -> List<Number> {
+  var in_doubt = List<Number>()
+  for i, meeting in @meetings {
+    if @unplaced.may_have_replaced(i + 1, meeting.text_position) { in_doubt.push(i + 1) }
   }
+
+  in_doubt
 }
 
 // An entry whose meeting can't be right counts as lost, even though its checksum is good.
@@ -127,8 +131,8 @@ fn Rescue.add_lost_meetings(edit self, count: Size) {
 }
 
 fn Rescue.rule_out_more_appends(edit self) {
-  position = @unexplained.last() else return
-  @doubt = Doubt { position, meetings: @meetings.size }
+  if @unexplained.is_empty() { return }
+  for position in @unexplained { @unplaced.add(position, @meetings.size) }
   @unexplained.clear()
 
   // Any of the changes that were taken for appends since then could be the correction instead.
@@ -154,7 +158,13 @@ fn Rescue.add(edit self, source: Found) {
 
 fn Rescue.add_version(edit self, position: Size, meeting: Number, source: Found?, is_undo: Bool) {
   @meetings[meeting - 1].versions += 1
-  @steps.push(Step { position, meeting, words: @meetings[meeting - 1].words, source, is_undo })
+  @steps.push(Step {
+    old_position: position,
+    meeting,
+    words: @meetings[meeting - 1].words,
+    source,
+    is_undo,
+  })
 }
 
 fn Rescue.lose_version(edit self, position: Size, number: Number, is_undo: Bool) {
@@ -162,14 +172,4 @@ fn Rescue.lose_version(edit self, position: Size, number: Number, is_undo: Bool)
   edit meeting = @meetings[number - 1]
   meeting.has_lost_latest = true
   meeting.newly_lost.push(meeting.versions)
-}
-
-// Returns the meetings whose text may have been replaced by a lost correction.
-pub fn Rescue.doubtful_meetings(self) -> List<Number> {
-  var doubtful = List<Number>()
-  for i, meeting in @meetings[..@doubt.meetings] {
-    if meeting.text_position < @doubt.position { doubtful.push(i + 1) }
-  }
-
-  doubtful
 }

@@ -43,7 +43,7 @@ fn is_out_of_date(history: [Int], harms: [Harm], meeting: Int) -> Bool {
   history[last_whole(history, harms, meeting)..].has(meeting)
 }
 
-fn Step.old_position(self) -> Int {
+fn Step.source_position(self) -> Int {
   @source.map(found => Int(found.header.entry.position)) else 0
 }
 
@@ -55,14 +55,15 @@ test "every whole change is kept, and a meeting has its latest text or there's a
   has_tip = each(true, false)
   for history in histories(6) {
     rescue = plan(found_in(history, harms), if has_tip { tip_of(history) } else { none })
-    expect rescue.steps.map(step => step.old_position()).filter(position => position > 0) == whole
+    expect rescue.steps.map(step => step.source_position()).filter(position => position > 0)
+      == whole
     expect rescue.is_end_known == has_tip and rescue.meetings.size <= meetings_in(history)
     if has_tip { expect rescue.meetings.size == meetings_in(history) }
 
     var latest = Map<Int, Int>()
     for step in rescue.steps {
       if step.source is none and latest.has(step.meeting) { continue }
-      latest[step.meeting] = step.old_position()
+      latest[step.meeting] = step.source_position()
     }
 
     expect latest.keys() == List.filled_by(rescue.meetings.size, i => i + 1)
@@ -72,7 +73,7 @@ test "every whole change is kept, and a meeting has its latest text or there's a
       if not is_out_of_date(history, harms, i + 1) {
         expect not meeting.has_lost_latest
       } else if has_tip {
-        expect meeting.has_lost_latest or rescue.doubtful_meetings().has(i + 1)
+        expect meeting.has_lost_latest or rescue.meetings_in_doubt().has(i + 1)
       }
     }
   }
@@ -86,7 +87,7 @@ test "a meeting is only in doubt if some history that leaves the same entries ha
     alike = candidates.filter(
       other => tip_of(other) == tip_of(history) and found_in(other, harms) == found
     )
-    for meeting in plan(found, tip_of(history)).doubtful_meetings() {
+    for meeting in plan(found, tip_of(history)).meetings_in_doubt() {
       expect alike.any(other => is_out_of_date(other, harms, meeting))
     }
   }
@@ -98,12 +99,12 @@ test "with no tip, a last change that isn't whole only shows that those before i
     Meeting { text_position: 1, words: 1, versions: 1 },
     Meeting { has_lost_latest: true, versions: 1, newly_lost: [1] },
   ]
-  expect rescue.doubtful_meetings().is_empty()
+  expect rescue.meetings_in_doubt().is_empty()
 }
 
 test "with no tip, a lost change that nothing shows to be an append may be a correction" {
   rescue = plan(found_in([1, 2, 3, 1], [:whole, :whole, :header, :whole]), none)
-  expect rescue.meetings.size == 2 and rescue.doubtful_meetings() == [2]
+  expect rescue.meetings.size == 2 and rescue.meetings_in_doubt() == [2]
 }
 
 test "an entry whose meeting can't be right counts as lost" {
@@ -129,14 +130,14 @@ test "no version is lost or renumbered without a warning" {
     expect (rescue.shifted_from is none) == (rescue.steps.size == history.size)
     for i, step in rescue.steps {
       is_warned = rescue.shifted_from is some(change) and change <= i + 1
-      expect is_warned or (step.position == i + 1 and step.meeting == history[i])
-      expect (step.source is none) == (harms[step.position - 1] != :whole)
+      expect is_warned or (step.old_position == i + 1 and step.meeting == history[i])
+      expect (step.source is none) == (harms[step.old_position - 1] != :whole)
       version = rescue.steps[..=i].count(other => other.meeting == step.meeting)
       expect rescue.meetings[step.meeting - 1].newly_lost.has(version) == (step.source is none)
     }
 
     for i, harm in harms {
-      if harm != :header { expect rescue.steps.any(step => step.position == i + 1) }
+      if harm != :header { expect rescue.steps.any(step => step.old_position == i + 1) }
     }
   }
 }
@@ -164,17 +165,18 @@ test "a step is doubted just if a lost change after it could have corrected its 
     alike = candidates.filter(
       other => tip_of(other) == tip_of(history) and found_in(other, harms) == found
     )
-    for i, step in plan(found, tip_of(history)).steps {
+    rescue = plan(found, tip_of(history))
+    for i, step in rescue.steps {
       could_be_corrected = alike.any(other => {
         [1, 2, 3, 4].any(at => {
-          at >= step.position
+          at >= step.old_position
             and harms[at] == :header
             and other[at] == step.meeting
             and other[..at].has(step.meeting)
         })
       })
 
-      expect (i + 1 <= step.doubted_through) == could_be_corrected
+      expect (i + 1 <= rescue.marks[i]) == could_be_corrected
     }
   }
 }

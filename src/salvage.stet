@@ -53,12 +53,10 @@ pub fn make_log(folder: Path, new: Path) -> Rescue {
   source.unlock()
   _ = take lock
 
-  plan = rescue.plan(found, source.tip, source.doubted_through)
+  plan = rescue.plan(found, source.tip, source.greatest_mark)
   if plan.steps.all(step => step.source is none) { fail Damage.nothing_left }
   io.make_folders(new)
-  put_log(new, plan.steps, source) catch io.Error { reason: :missing | :exists, .. } {
-    fail Replaced {}
-  }
+  put_log(new, plan, source) catch io.Error { reason: :missing | :exists, .. } { fail Replaced {} }
 
   plan
 }
@@ -74,30 +72,33 @@ fn overlaps(folder: Path, new: Path) -> Bool {
     or record_folder.is_linked(counts_file.path_in(new), counts_file.path_in(folder))
 }
 
-fn put_log(new: Path, steps: [Step], source: Remains) {
+fn put_log(new: Path, plan: Rescue, source: Remains) {
   _lock = io.lock("{new}/")
   path = change_log.path_in(new)
 
   // This comes first, or a record that's moved in could look like counts with no log.
   has_counts = io.stat_no_follow(counts_file.path_in(new)) is not none
   if io.stat_no_follow(path) is some(there) {
-    if there.kind != :file or not has_just(path, steps, source) {
-      fail UnfitFolder.has_other_record
-    }
+    if there.kind != :file or not has_just(path, plan, source) { fail UnfitFolder.has_other_record }
   } else {
     if has_counts { fail UnfitFolder.has_other_record }
-    change_log.create_with(new, "log", headers_for(steps), index => text_for(steps[index], source))
+    change_log.create_with(
+      new,
+      "log",
+      headers_for(plan),
+      index => text_for(plan.steps[index], source),
+    )
   }
 }
 
-// Whether the log at this path is sound, and has these steps and no others.
-fn has_just(path: Path, steps: [Step], source: Remains) -> Bool {
+// Whether the log at this path is sound, and has the plan's steps and no others.
+fn has_just(path: Path, plan: Rescue, source: Remains) -> Bool {
   {
     log = change_log.open(path)
     saved = log.entries_after(Tip {})
-    if saved != headers_for(steps).map(header => header.entry) { return false }
+    if saved != headers_for(plan).map(header => header.entry) { return false }
     for i, entry in saved {
-      if log.text(entry.text_at) != text_for(steps[i], source) { return false }
+      if log.text(entry.text_at) != text_for(plan.steps[i], source) { return false }
     }
 
     true
@@ -107,9 +108,9 @@ fn has_just(path: Path, steps: [Step], source: Remains) -> Bool {
 }
 
 // Lays the steps out as a log. The saved differences can't be reused, as they count lost texts.
-fn headers_for(steps: [Step]) -> List<Header> {
+fn headers_for(plan: Rescue) -> List<Header> {
   var headers = List<Header>(), end: Size = first_entry_at
-  for i, step in steps {
+  for i, step in plan.steps {
     entry = Entry {
       position: i + 1,
       meeting: step.meeting,
@@ -118,7 +119,7 @@ fn headers_for(steps: [Step]) -> List<Header> {
       text_at: end + header_size,
       is_lost: step.source is none,
       is_undo: step.is_undo,
-      doubted_through: step.doubted_through,
+      doubted_through: plan.marks[i],
     }
 
     header = match step.source {

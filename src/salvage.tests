@@ -178,7 +178,7 @@ test "a text that goes bad before it's copied leaves no record" {
   plan = rescue.plan(source.find_entries(), source.tip)
   io.open_to_write("town/log").write_at(source.size - 1, "?")
   io.make_folders("new")
-  expect put_log("new", plan.steps, source) fails io.Error { reason: :other, .. }
+  expect put_log("new", plan, source) fails io.Error { reason: :other, .. }
   expect io.list_names("new").is_empty()
 }
 

@@ -22,10 +22,10 @@ pub fn warnings(rescue: Rescue) -> List<Text> {
     lines.push("meeting {i + 1}: {fate}\n")
   }
 
-  doubtful = rescue.doubtful_meetings()
-  if not doubtful.is_empty() {
+  in_doubt = rescue.meetings_in_doubt()
+  if not in_doubt.is_empty() {
     lines.push(
-      "a lost change may have been a correction, so {name_meetings(doubtful)} may be out of date\n"
+      "a lost change may have been a correction, so {name_meetings(in_doubt)} may be out of date\n"
     )
   }
 
