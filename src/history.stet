@@ -1,4 +1,5 @@
 // What a log's entries say about the past. Each `log` here begins with the record's first change.
+import ./doubt
 import ./entries { Entry, counts_after }
 import ./fenwick { Number }
 
@@ -70,9 +71,32 @@ pub spec fn is_version_for_undo(own: [Entry], version: Int) -> Bool {
   }
 }
 
+// What an undo can do for a meeting.
+pub type UndoPlan =
+  | go_back_to(version: Ordinal)
+  | never_corrected
+  | in_doubt  // A change that a salvage couldn't place may make either of those wrong.
+
+// `own` is the meeting's entries.
+pub fn plan_undo(own: [Entry]) -> UndoPlan {
+  match version_for_undo(own) {
+    some(version) => if may_hide_change_after(own, version) {
+      :in_doubt
+    } else {
+      :go_back_to(version)
+    }
+    none => if may_hide_change_after(own, 1) { :in_doubt } else { :never_corrected }
+  }
+}
+
+// Whether a change that a salvage couldn't place may have corrected the meeting after this version.
+fn may_hide_change_after(own: [Entry], version: Ordinal) -> Bool {
+  doubt.covers(own[own.size - 1].doubted_through, own[version - 1].position)
+}
+
 // Returns the version whose text an undo gives the meeting with these entries, or none if it has
 // never been corrected. After an undo that's the undo's own, so a repeat can't put the slip back.
-pub fn version_for_undo(own: [Entry]) -> Ordinal? {
+fn version_for_undo(own: [Entry]) -> Ordinal? {
   claim if result is some(found) { is_version_for_undo(own, found) }
   claim if result is none {
     every at in 1..own.size { own[at].is_undo and own[at].is_lost }

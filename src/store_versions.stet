@@ -102,14 +102,12 @@ pub fn Store.undo(edit self, meeting: Number) -> Receipt {
 
   @check_has(meeting)
   own = @log.entries_after(Tip {}).filter(entry => entry.meeting == meeting)
-  found = history.version_for_undo(own)
-
-  // With nothing to undo, the doubt is whether its first version is really its only one.
-  if own[(found else 1) - 1].position <= own[own.size - 1].doubted_through {
-    fail Damage.undo_in_doubt(meeting)
+  version = match history.plan_undo(own) {
+    :go_back_to(earlier) => earlier
+    :never_corrected => fail Refusal.nothing_to_undo(meeting)
+    :in_doubt => fail Damage.undo_in_doubt(meeting)
   }
 
-  version = found else fail Refusal.nothing_to_undo(meeting)
   text = @read_version(own[version - 1], version)
   @save_correction(meeting, text, is_undo: true)
 }
