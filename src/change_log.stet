@@ -5,6 +5,17 @@
 //     4096   a second copy of both
 //     8192   the entries, each a header and then its text
 //
+// All but the texts are blocks of numbers (blocks.stet). A tip's numbers are its position, meetings
+// and end. A header has these seven:
+//
+//     position        1 for the first entry, 2 for the second, and so on
+//     meeting
+//     words           in the meeting's text after this change
+//     kind and mark   the code of its `Kind` in the low three bits, and its mark in the rest
+//     amount          an append's partial sum, or a correction's difference
+//     text size       in bytes
+//     text checksum   a CRC-32C
+//
 // An entry is saved once the tip includes it, and the tip only moves after the entry is on the
 // disk. So bytes past the tip are a change that never finished, and a bad checksum before it is
 // real damage. Nothing has to guess which of the two it has found.
@@ -25,9 +36,17 @@ pub const mark_size = blocks.size_for(1)
 pub const first_entry_at = 8192
 const header_numbers = 7
 pub const header_size = blocks.size_for(header_numbers)
-
-// An entry's kind shares a number with its `doubted_through`, which has all but these low bits.
 const kind_bits = 3
+
+// The kinds of entry. Their codes are on the disk, so they can't change.
+table Kind        | code: Int | is_append: Bool | is_undo: Bool | is_lost: Bool {
+  append          | 1         | true            | false         | false
+  correction      | 2         | false           | false         | false
+  lost_append     | 3         | true            | false         | true
+  lost_correction | 4         | false           | false         | true
+  undo            | 5         | false           | true          | false
+  lost_undo       | 6         | false           | true          | true
+}
 
 // A point in the log, between two entries. The default is its start.
 pub data Tip {
@@ -89,15 +108,33 @@ pub fn Header.of(entry: Entry, text: Str) -> Header {
   Header { entry, text_size: text.size, text_checksum: crc.crc32c(0, text) }
 }
 
+table kind_of(change: Change, is_undo: Bool, is_lost: Bool) -> Kind {
+  :append(_)  | _     | false => :append
+  :append(_)  | _     | true  => :lost_append
+  :correct(_) | false | false => :correction
+  :correct(_) | false | true  => :lost_correction
+  :correct(_) | true  | false => :undo
+  :correct(_) | true  | true  => :lost_undo
+}
+
 fn Header.numbers(self) -> [Int; header_numbers] {
-  (kind, amount) = match @entry.change {
-    :append(partial_sum) => (if @entry.is_lost { 3 } else { 1 }, partial_sum)
-    :correct(difference) if @entry.is_undo => (if @entry.is_lost { 6 } else { 5 }, difference)
-    :correct(difference) => (if @entry.is_lost { 4 } else { 2 }, difference)
+  entry = @entry
+  kind = kind_of(entry.change, entry.is_undo, entry.is_lost)
+  kind_and_mark = kind.code + (entry.doubted_through << kind_bits)
+  amount = match entry.change {
+    :append(partial_sum) => partial_sum
+    :correct(difference) => difference
   }
 
-  marks = kind + (@entry.doubted_through << kind_bits)
-  [@entry.position, @entry.meeting, @entry.words, marks, amount, @text_size, Int(@text_checksum)]
+  [
+    entry.position,
+    entry.meeting,
+    entry.words,
+    kind_and_mark,
+    amount,
+    @text_size,
+    Int(@text_checksum),
+  ]
 }
 
 fn Header.read(file: io.File, at: Size) -> Header? {
@@ -106,26 +143,21 @@ fn Header.read(file: io.File, at: Size) -> Header? {
 
 pub fn Header.decode(at: Size, bytes: [u8]) -> Header? {
   numbers = try blocks.decode(at, bytes)
-  [position, meeting, words, marks, amount, text_size, text_checksum] = numbers else return none
-  kind = marks & ((1 << kind_bits) - 1)
-  change: Change = match kind {
-    1 | 3 => :append(amount)
-    2 | 4 | 5 | 6 => :correct(amount)
-    else => return none
-  }
-
+  [position, meeting, words, kind_and_mark, amount, size, checksum] = numbers else return none
+  code = kind_and_mark & ((1 << kind_bits) - 1)
+  kind = try Kind.all.first_where(known => known.code == code)
   entry = Entry {
     position: try Number.of(position),
     meeting: try Number.of(meeting),
     words: try Size.of(words),
-    change,
+    change: if kind.is_append { :append(amount) } else { :correct(amount) },
     text_at: try Number.of(at + header_size),
-    is_lost: kind is 3 | 4 | 6,
-    is_undo: kind is 5 | 6,
-    doubted_through: try Size.of(marks >> kind_bits),
+    is_lost: kind.is_lost,
+    is_undo: kind.is_undo,
+    doubted_through: try Size.of(kind_and_mark >> kind_bits),
   }
 
-  Header { entry, text_size: try Size.of(text_size), text_checksum: try u32.of(text_checksum) }
+  Header { entry, text_size: try Size.of(size), text_checksum: try u32.of(checksum) }
 }
 
 // Returns these bytes as the entry's text, or none if they aren't what was saved.

@@ -27,6 +27,33 @@ test "entries and their texts read back" {
   expect saved_texts() == ["all present", "adjourned"]
 }
 
+test "each kind of entry has the code that existing logs have, and reads back" {
+  (code, change, is_undo, is_lost) = each(
+    (1, Change.append(7), false, false),
+    (2, Change.correct(7), false, false),
+    (3, Change.append(7), false, true),
+    (4, Change.correct(7), false, true),
+    (5, Change.correct(7), true, false),
+    (6, Change.correct(7), true, true),
+  )
+
+  at = layout.first_entry
+  entry = Entry {
+    position: 11,
+    meeting: 12,
+    words: 13,
+    change,
+    text_at: at + layout.header_size,
+    is_undo,
+    is_lost,
+    doubted_through: 100,
+  }
+
+  header = Header { entry, text_size: 14, text_checksum: 15 }
+  expect header.numbers() == [11, 12, 13, 800 + code, 7, 14, 15]
+  expect Header.decode(at, blocks.encode(at, header.numbers())) == header
+}
+
 test "an undo reads back as one" {
   var written = write_two_entries()
   written.push(open("log").append(1, 2, :correct(1), "all present", is_undo: true))
