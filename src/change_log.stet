@@ -172,19 +172,17 @@ spec fn is_all_synced() -> Bool {
   io.File.sync returned _ and after io.File.write_at(_, _, _) returned _ { io.File.sync returned _ }
 }
 
+// This and `create_with` each spell out the name, since a path treats a constant as untrusted data.
 pub fn path_in(folder: Path) -> Path { "{folder}/log" }
 
-// Makes a log with no entries. It appears whole or not at all.
-pub fn create(path: Path) { io.save_new(path, front_for(Tip {}, 0)) }
+// Gives the folder a log with no entries. It appears whole or not at all.
+pub fn create(folder: Path) { io.save_new(path_in(folder), front_for(Tip {}, 0)) }
 
-// Makes a log with these entries, and asks for each one's text by its index. It appears whole or
-// not at all, and never in place of another file.
-pub fn create_with(
-  folder: Path,
-  name: Str,
-  headers: [Header],
-  text_of: fn(Size) -> Text fails io.Error,
-) {
+// Gives the folder a log with these entries, and asks for each one's text by its index. It appears
+// whole or not at all, and never in place of another file.
+pub fn create_with(folder: Path, headers: [Header], text_of: fn(Size) -> Text fails io.Error) {
+  claim before file_changes.SaveBatch.stage(_, _, name) { name == "log" }
+
   var tip = Tip {}, greatest_mark: Mark = 0
   for header in headers {
     tip = tip.after(header) else panic("an entry was added out of order")
@@ -194,7 +192,7 @@ pub fn create_with(
   // `io.save_with` would replace a log that's moved in while this one is being written.
   options = SaveOptions { mode: 0o666, overwrite: :nothing }
   place = io.Folder.open_to_edit(folder)
-  file_changes.save_many((edit batch) => batch.stage(place, name, options, add => {
+  file_changes.save_many((edit batch) => batch.stage(place, "log", options, add => {
     add(front_for(tip, greatest_mark))
     for i, header in headers {
       add(blocks.encode(header.entry.text_at - header_size, header.numbers()))

@@ -5,7 +5,7 @@ with Fs, Disk, FileInfo, FileControl = FakeDisk.new()
 
 // Makes a log with one meeting and a correction of it, and returns the two entries.
 fn write_two_entries() -> List<Entry> {
-  create("log")
+  create(".")
   var log = open("log")
   [log.append(1, 2, :append(2), "all present"), log.append(1, 1, :correct(-1), "adjourned")]
 }
@@ -62,7 +62,7 @@ test "an undo reads back as one" {
 }
 
 test "a text is only replaced by a later entry for its own meeting" {
-  create("log")
+  create(".")
   var log = open("log")
   written = [
     log.append(1, 1, :append(1), "aye"),

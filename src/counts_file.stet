@@ -58,7 +58,7 @@ pub fn CountsFile.reach(self) -> Tip? {
   some(held) = @held else return Tip {}
   if Tip.read(held.file, reach_at) is some(point) { return point }
 
-  // An earlier version saved only its position, which isn't enough to tell two logs apart.
+  // An earlier build saved only its position, which isn't enough to tell two logs apart.
   [position] = try blocks.read(held.file, reach_at, 1) else return none
   if position == @checkpoint.position { @checkpoint } else { none }
 }

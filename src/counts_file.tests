@@ -66,7 +66,7 @@ test "the reach is the last tip that was saved, unless it's damaged" {
   expect open_counts().reach() is none
 }
 
-test "an earlier version's reach is only known if it's at the checkpoint" {
+test "an earlier build's reach is only known if it's at the checkpoint" {
   save_samples()
   for (position, reach) in [(80, some(tip)), (81, none)] {
     blocks.write(io.open_to_write("counts"), reach_at, [position])

@@ -17,7 +17,7 @@ pub fn lock(folder: Path, may_create: Bool = false) -> io.Lock {
   if io.stat(change_log.path_in(folder)) is none {
     if io.stat(counts_file.path_in(folder)) is not none { fail Damage.counts_mismatch }
     if not may_create { fail Refusal.no_record }
-    change_log.create(change_log.path_in(folder)) catch cause {
+    change_log.create(folder) catch cause {
       is_moved_in = cause.reason is :exists and io.stat(change_log.path_in(folder)) is not none
       if is_moved_in or cause.reason is :missing { fail Replaced {} }
       fail cause

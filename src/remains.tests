@@ -5,7 +5,7 @@ with Fs, Disk, FileInfo, FileControl = FakeDisk.new()
 
 // Makes a log with a meeting for each text, and returns where each header is.
 fn write_log(texts: [Text]) -> List<Int> {
-  change_log.create("log")
+  change_log.create(".")
   var log = change_log.open("log"), offsets = List<Int>()
   for i, text in texts {
     offsets.push(log.append(i + 1, 0, :append(0), text).text_at - header_size)

@@ -32,7 +32,7 @@ pub type Rescue {
   position: Size = 0,                       // how far it has got
   unexplained: Deque<Size> = Deque(),       // the lost changes that may yet turn out to be appends
   explained: Size = 0,                      // how far it had got when there were last none of those
-  unplaced: Unplaced = Unplaced.new(),      // those that didn't
+  unplaced: Unplaced = Unplaced.new(),      // the lost changes that weren't shown to be appends
 }
 
 // Whether each step is a lost version, or has a whole text that was found for its meeting.

@@ -35,9 +35,8 @@ pub fn make_log(folder: Path, new: Path) -> Rescue {
   }
 
   // It never writes over a log.
-  claim before change_log.create_with(place, name, _, _) {
+  claim before change_log.create_with(place, _, _) {
     identical(place, new)
-      and name == "log"
       and overlaps(folder, new) returned false
       and last io.stat_no_follow(change_log.path_in(new)) returned none
   }
@@ -82,12 +81,7 @@ fn put_log(new: Path, plan: Rescue, source: Remains) {
     if there.kind != :file or not has_just(path, plan, source) { fail UnfitFolder.has_other_record }
   } else {
     if has_counts { fail UnfitFolder.has_other_record }
-    change_log.create_with(
-      new,
-      "log",
-      headers_for(plan),
-      index => text_for(plan.steps[index], source),
-    )
+    change_log.create_with(new, headers_for(plan), index => text_for(plan.steps[index], source))
   }
 }
 

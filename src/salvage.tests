@@ -219,7 +219,7 @@ test "counts that can't even be looked up don't stop a salvage or its repeat" {
 
 test "an undo is still one after two salvages, even if its text is lost" {
   io.make_folders("town")
-  change_log.create("town/log")
+  change_log.create("town")
   var log = change_log.open("town/log")
   _ = log.append(1, 1, :append(1), "aye")
   _ = log.append(1, 1, :correct(0), "nay")

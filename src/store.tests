@@ -623,7 +623,7 @@ fn make_record_with_losses() {
 
   io.make_folders("town")
   headers = log.map(entry => change_log.Header.of(entry, texts[entry.position - 1]))
-  change_log.create_with("town", "log", headers, i => copy texts[i])
+  change_log.create_with("town", headers, i => copy texts[i])
   open("town").save_counts()
 }
 
@@ -706,7 +706,7 @@ fn Store.change_one(edit self, edit counts: List<Int>, pick: u8, count: Int) {
   @set_text(if meeting == 0 { counts.size } else { meeting }, text_of(count))
 }
 
-// `old_reach` isn't damage, but the reach as an earlier version saved it.
+// `old_reach` isn't damage, but the reach as an earlier build saved it.
 type FrontDamage = nothing | checkpoint | reach | both | old_reach
 
 fn FrontDamage.apply(self) {
