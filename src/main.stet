@@ -7,11 +7,12 @@ import ./counts_file { CountsFile, IsALog }
 import ./damage { Damage }
 import ./entries { Entry, counts_after, is_right_change }
 import ./held_file { Replaced }
-import ./history { Ordinal, Version }
+import ./history { Ordinal }
+import ./messages
 import ./refusal { Refusal }
 import ./salvage { UnfitFolder }
 import ./salvage_report
-import ./store { Correction, Receipt, Store, Total, opened_on, reads_back }
+import ./store { Store, Total, opened_on, reads_back }
 
 // Only these functions write to the record, so no new code can get around their claims.
 claim never uses files except [
@@ -83,7 +84,7 @@ table Exit    | code: u8 {
 
 fn read_minutes(file: cli.FileOrDash) -> Text {
   bytes = io.reader_or_stdin(file.path()).read_all() catch e { fail BadInput { reason: "{e}" } }
-  bytes.into_text() else fail BadInput { reason: "the minutes have to be plain text in UTF-8" }
+  bytes.into_text() else fail BadInput { reason: messages.not_utf8 }
 }
 
 // Runs one request on the record. The record is unlocked again before its answer is printed.
@@ -98,10 +99,10 @@ fn with_store<E>(
   // The log has everything by now, so the answer stands even if this fails.
   record.save_counts() catch failure {
     warning = match failure {
-      io.Error(cause) => "{cause}. Nothing is lost, and the next run will write the counts"
-      ReadOnly(_) => "the log is read-only, so the counts that were worked out from it weren't kept"
-      IsALog(_) => "the file counts is a log, so it wasn't written over. Move it somewhere else"
-      Replaced(_) => "{replaced}, so this answer is about the one that was there before"
+      io.Error(cause) => messages.counts_not_written(cause)
+      ReadOnly(_) => messages.counts_not_kept
+      IsALog(_) => messages.counts_are_a_log
+      Replaced(_) => messages.answer_is_for_old_log
     }
 
     io.print_error("minutes: warning: {warning}")
@@ -132,41 +133,7 @@ fn run_salvage(folder: Path, new: Path) -> Answer {
 }
 
 fn run_check(folder: Path) -> Answer {
-  with_store(folder, (edit record) => {
-    "ok: {record.check().with_noun("word")} in {record.meetings().with_noun("meeting")}\n"
-  })
-}
-
-fn describe(meeting: Meeting, receipt: Receipt) -> Text {
-  if not receipt.is_new {
-    return "meeting {meeting} is already saved with this text: {receipt.words.with_noun("word")}\n"
-  }
-
-  "saved meeting {meeting}: {describe_words(receipt.words, receipt.words_before)}\n"
-}
-
-fn describe_correction(meeting: Meeting, correction: Correction) -> Text {
-  match correction {
-    :made(receipt) => describe(meeting, receipt)
-    :had_already(version) => "meeting {meeting} already had this correction, as version {version}\n"
-  }
-}
-
-fn describe_words(words: Int, words_before: Int?) -> Text {
-  was = if words_before is some(before) { " (was {before.with_commas()})" } else { "" }
-  words.with_noun("word") + was
-}
-
-fn total_line(total: Total) -> Text {
-  "{total.words.with_noun("word")} through meeting {total.through}\n"
-}
-
-fn name_version(meeting: Int, version: Int) -> Text { "meeting {meeting}, version {version}" }
-
-fn history_line(version: Version) -> Text {
-  entry = version.entry
-  words = if entry.is_lost { "lost" } else { describe_words(entry.words, version.words_before) }
-  "change {entry.position}: {name_version(entry.meeting, version.number)}: {words}\n"
+  with_store(folder, (edit record) => messages.check_line(record.check(), record.meetings()))
 }
 
 fn run(folder: Path, command: Command) -> Answer {
@@ -230,58 +197,35 @@ fn run(folder: Path, command: Command) -> Answer {
       with_store(
         folder,
         meeting == 1,
-        (edit record) => describe(meeting, record.append(meeting, text)),
+        (edit record) => messages.describe(meeting, record.append(meeting, text)),
       )
     }
     :correct(meeting, file, guard) => {
       text = read_minutes(file)
       with_store(folder, (edit record) => {
-        describe_correction(meeting, record.correct(meeting, text, guard.replaces))
+        messages.describe_correction(meeting, record.correct(meeting, text, guard.replaces))
       })
     }
     :restore(meeting, version, guard) => with_store(folder, (edit record) => {
       text = record.version_text(meeting, version)
-      describe_correction(meeting, record.correct(meeting, text, guard.replaces))
+      messages.describe_correction(meeting, record.correct(meeting, text, guard.replaces))
     })
-    :undo(meeting) => with_store(folder, (edit record) => describe(meeting, record.undo(meeting)))
+    :undo(meeting) =>
+      with_store(folder, (edit record) => messages.describe(meeting, record.undo(meeting)))
     :total(meeting, Past { as_of: none }) => with_store(folder, (edit record) => {
       through = meeting else record.meetings()
-      total_line(Total { words: record.total(through), through })
+      messages.total_line(Total { words: record.total(through), through })
     })
     :total(meeting, Past { as_of: some(change) }) =>
-      with_store(folder, (edit record) => total_line(record.total_as_of(change, meeting)))
+      with_store(folder, (edit record) => messages.total_line(record.total_as_of(change, meeting)))
     :show(meeting, none) => with_store(folder, (edit record) => record.text(meeting))
     :show(meeting, some(version)) =>
       with_store(folder, (edit record) => record.version_text(meeting, version))
     :history(meeting) => with_store(folder, (edit record) => {
-      record.history(meeting).map(version => history_line(version)).join("")
+      record.history(meeting).map(version => messages.history_line(version)).join("")
     })
     :check => run_check(folder)
     :salvage(new) => run_salvage(folder, new.path())
-  }
-}
-
-fn explain_refusal(refusal: Refusal) -> Text {
-  match refusal {
-    :no_record => "that folder has no minutes. To start a record there, append meeting 1"
-    :no_such_meeting(meeting, meetings) => "there's no meeting {meeting}. The last is {meetings}"
-    :no_such_version(meeting, version, last) =>
-      "meeting {meeting} has no version {version}. The last is version {last}"
-    :no_such_change(change, last) => "there's no change {change}. The last is {last}"
-    :not_next(meeting, meetings) => "can't append meeting {meeting}. The next is {meetings + 1}"
-    :not_last_version(meeting, version, last) =>
-      "can't replace version {version} of meeting {meeting}. The last is version {last}"
-    :has_other_text(meeting) =>
-      "meeting {meeting} is already saved with other text. To replace it, use correct"
-    :nothing_to_undo(meeting) =>
-      "meeting {meeting} has never been corrected, so there's nothing to undo"
-  }
-}
-
-fn explain_unfit_folder(reason: UnfitFolder) -> Text {
-  match reason {
-    :not_separate => "the new record needs a folder and files of its own, outside the old one's"
-    :has_other_record => "the new folder already has another record. Choose a different folder"
   }
 }
 
@@ -289,56 +233,24 @@ fn report(exit: Exit, message: Str) -> u8 {
   io.report(exit.code, "minutes: {system.unquoted_line(message)}")
 }
 
-const replaced = "the log was moved or replaced while this command was running"
-
-const salvage_advice = "To copy what can still be read to a new folder, use salvage"
-
-fn explain_damage(damage: Damage) -> Text {
-  match damage {
-    :log(at) | :latest_header(at) => "the log is damaged at byte {at}. {salvage_advice}"
-    :latest_text(meeting) => "the text of meeting {meeting} is damaged. To replace it, use correct. Then use salvage, as the damaged version stays in the log"
-    :version_text(meeting, version) =>
-      "the text of {name_version(meeting, version)} is damaged. {salvage_advice}"
-    :replaced_texts(versions, _) => {
-      names = versions.map(version => name_version(version.entry.meeting, version.number))
-      "the text is damaged in {names.join("; ")}. {salvage_advice}"
-    }
-    :nothing_left => "no text in the log can be read, so there's nothing to salvage"
-    :lost_version(meeting, version) =>
-      "the text of {name_version(meeting, version)} was lost before this record was salvaged"
-    :undo_in_doubt(meeting) => "a change that salvage couldn't place may have corrected meeting {meeting}, so there's no telling what to undo. To go back to a version, use restore"
-    :counts_mismatch => "the counts don't go with the log. Restore the right log, or if it is right, remove the file counts"
-    :same_file =>
-      "log and counts are the same file. Remove counts, unless log is a symbolic link to it"
-  }
-}
-
-fn report_damage(damage: Damage) -> u8 {
-  if damage is :replaced_texts(_, has_wrong_counts: true) {
-    _ = report(:damaged, explain_damage(:counts_mismatch))
-  }
-
-  report(:damaged, explain_damage(damage))
-}
-
 fn main() -> u8 {
   options = cli.read<Options>("minutes") catch e { return cli.report(e) }
   answer = run(options.folder.path(), options.command) catch failure {
     return match failure {
-      Refusal(refusal) => report(:refused, explain_refusal(refusal))
-      UnfitFolder(reason) => report(:refused, explain_unfit_folder(reason))
+      Refusal(refusal) => report(:refused, messages.explain_refusal(refusal))
+      UnfitFolder(reason) => report(:refused, messages.explain_unfit_folder(reason))
       BadInput(bad) => report(:bad_input, bad.reason)
       io.Error(cause) => report(:disk_failed, "{cause}")
       ReadOnly(log) => report(:disk_failed, "{log.cause}")
-      Unconfirmed(change) => report(
-        :disk_failed,
-        "{change.cause}. The change may or may not be saved, and it's safe to run this again",
-      )
-      Damage(damage) => report_damage(damage)
-      Replaced(_) => report(:damaged, "{replaced}. Run check before you go on")
+      Unconfirmed(change) => report(:disk_failed, messages.maybe_saved(change.cause))
+      Damage(damage) => {
+        for line in messages.explain_all_damage(damage) { _ = report(:damaged, line) }
+        Exit.damaged.code
+      }
+      Replaced(_) => report(:damaged, messages.log_replaced)
     }
   }
 
-  io.write_stdout(answer.text) catch e { return report(:disk_failed, "the output was lost: {e}") }
+  io.write_stdout(answer.text) catch e { return report(:disk_failed, messages.output_lost(e)) }
   if answer.has_losses { Exit.damaged.code } else { 0 }
 }

@@ -1,4 +1,4 @@
-// The tests that run the whole command are in command_tests/.
+import ./entries { Entry }
 
 test "in the history, only word counts take commas" {
   entry = Entry { position: 5000, meeting: 1213, words: 1187, change: :correct(-813), text_at: 1 }
