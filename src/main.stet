@@ -1,18 +1,18 @@
-// The command that drives the store: its arguments, its messages and its exit codes.
+// Runs one command, prints its answer or its failure, and chooses the exit code. The claims here
+// are about the whole program, so they have to be in this file.
 import cli
 import io
 import system
+import ./arguments { Options }
 import ./change_log { ChangeLog, ReadOnly, Unconfirmed }
-import ./counts_file { CountsFile, IsALog }
+import ./commands { BadInput }
+import ./counts_file { CountsFile }
 import ./damage { Damage }
-import ./entries { Entry, counts_after, is_right_change }
 import ./held_file { Replaced }
-import ./history { Ordinal }
 import ./messages
 import ./refusal { Refusal }
 import ./salvage { UnfitFolder }
-import ./salvage_report
-import ./store { Store, Total, opened_on, reads_back }
+import ./store { Store }
 
 // Only these functions write to the record, so no new code can get around their claims.
 claim never uses files except [
@@ -41,192 +41,11 @@ claim before ChangeLog.append(_, meeting, _, _, _) { Store.mend_stale_pages(_, m
 claim before ChangeLog.entries_after(_, _) { ChangeLog.append never called }
 claim before CountsFile.read_page(_, _) { ChangeLog.append never called }
 
-// Keeps approved meeting minutes in a folder, with running word counts.
-data Options { folder: cli.File, command: Command }
-
-type Command =
-  | append(meeting: Meeting, file: cli.FileOrDash)  // add the next meeting's minutes
-  | correct(meeting: Meeting, file: cli.FileOrDash, Guard)  // replace a meeting's text
-  | restore(meeting: Meeting, version: Ordinal, Guard)  // go back to a version's text
-  | undo(meeting: Meeting)  // take back a meeting's last correction
-  | total(meeting: Meeting?, Past)  // count the words through a meeting, or in all
-  | show(meeting: Meeting, version: Ordinal?)  // print a meeting's latest text, or a version
-  | history(meeting: Meeting?)  // list a meeting's changes, or all
-  | check  // recount every meeting, and verify the totals
-  | salvage(new: cli.File)  // copy what can be read to a new folder
-
-data Guard {
-  replaces: Ordinal?,  // change nothing unless this is the meeting's last version
-}
-
-data Past {
-  as_of: Ordinal?,  // answer as just after this change
-}
-
-type Meeting = Size where it >= 1, "meetings are numbered from 1"
-
-Options is cli.Cli { folder as "FOLDER", command as "COMMAND" }
-Guard is cli.Cli { replaces as "--replaces VERSION" }
-Past is cli.Cli { as_of as "--as-of CHANGE" }
-
-// The minutes that were given couldn't be read.
-data BadInput { reason: Text }
-
-// What a command prints, and whether that tells of any loss.
-data Answer { text: Text, has_losses: Bool = false }
-
 table Exit    | code: u8 {
   refused     | 1
   bad_input   | 2
   disk_failed | 3
   damaged     | 4
-}
-
-fn read_minutes(file: cli.FileOrDash) -> Text {
-  bytes = io.reader_or_stdin(file.path()).read_all() catch e { fail BadInput { reason: "{e}" } }
-  bytes.into_text() else fail BadInput { reason: messages.not_utf8 }
-}
-
-// Runs one request on the record. The record is unlocked again before its answer is printed.
-fn with_store<E>(
-  folder: Path,
-  may_create: Bool = false,
-  request: fn(edit Store) -> Text fails E,
-) -> Answer {
-  var record = store.open(folder, may_create)
-  text = request(edit record)
-
-  // The log has everything by now, so the answer stands even if this fails.
-  record.save_counts() catch failure {
-    warning = match failure {
-      io.Error(cause) => messages.counts_not_written(cause)
-      ReadOnly(_) => messages.counts_not_kept
-      IsALog(_) => messages.counts_are_a_log
-      Replaced(_) => messages.answer_is_for_old_log
-    }
-
-    io.print_error("minutes: warning: {warning}")
-  }
-
-  Answer { text }
-}
-
-fn run_salvage(folder: Path, new: Path) -> Answer {
-  // The old record is never opened as a store, which could write to it for a recovery.
-  claim before store.open(opened, _) { identical(opened, new) }
-  claim if succeeds { Store.check returned _ }
-
-  rescue = salvage.make_log(folder, new)
-
-  // This builds the counts. If there are some already, they could be another record's.
-  {
-    _ = run_check(new) catch Refusal(_) { fail Replaced {} }  // It had a record a moment ago.
-  } catch Damage.counts_mismatch | Damage.same_file {
-    fail UnfitFolder.has_other_record
-  }
-
-  warnings = salvage_report.warnings(rescue)
-  Answer {
-    text: warnings.join("") + salvage_report.summary(rescue),
-    has_losses: not warnings.is_empty(),
-  }
-}
-
-fn run_check(folder: Path) -> Answer {
-  with_store(folder, (edit record) => messages.check_line(record.check(), record.meetings()))
-}
-
-fn run(folder: Path, command: Command) -> Answer {
-  // These join the store's claims into ones about a whole run, whatever its command.
-  claim store.open.calls.size <= 1 and ChangeLog.append.calls.size <= 1
-  claim before ChangeLog.append(_, meeting, words, change, _) {
-    every log: List<Entry> {
-      if opened_on(log) and reads_back(log) {
-        is_right_change(counts_after(log), meeting, words, change)
-      }
-    }
-  }
-
-  claim before CountsFile.save(counts, written, _) {
-    every log: List<Entry> {
-      if opened_on(log) and reads_back(log) and log.size < 1 << 48 {
-        checkpoint = counts.checkpoint.position
-        (ChangeLog.append never called and store.is_full_save(written, log, checkpoint))
-          or any ChangeLog.append returned entry {
-            store.is_full_save(written, log + [entry], checkpoint)
-          }
-      }
-    }
-  }
-
-  claim if succeeds and command is :total(asked, Past { as_of: none }) {
-    any Store.total(_, last) returned total {
-      every log: List<Entry> {
-        if opened_on(log) and reads_back(log) {
-          last == (asked else counts_after(log).size)
-            and last <= counts_after(log).size
-            and total == counts_after(log)[..last].sum()
-        }
-      }
-    }
-  }
-
-  claim if succeeds and command is :show(meeting, none) {
-    every log: List<Entry> {
-      if opened_on(log) and reads_back(log) { store.read_latest_text(log, meeting, result.text) }
-    }
-  }
-
-  // A restore saves nothing but the text of the version that was asked for.
-  claim before Store.correct(_, corrected, text, _) {
-    if command is :restore(meeting, version, _) {
-      corrected == meeting
-        and last Store.version_text(_, meeting, version) returned found
-        and found == text
-    }
-  }
-
-  // Only an undo is marked as one, so a restore can always be undone.
-  claim before ChangeLog.append(_, meeting, _, _, _, is_undo) {
-    if command is :undo(asked) { is_undo and meeting == asked } else { not is_undo }
-  }
-
-  match command {
-    :append(meeting, file) => {
-      text = read_minutes(file)
-      with_store(
-        folder,
-        meeting == 1,
-        (edit record) => messages.describe(meeting, record.append(meeting, text)),
-      )
-    }
-    :correct(meeting, file, guard) => {
-      text = read_minutes(file)
-      with_store(folder, (edit record) => {
-        messages.describe_correction(meeting, record.correct(meeting, text, guard.replaces))
-      })
-    }
-    :restore(meeting, version, guard) => with_store(folder, (edit record) => {
-      text = record.version_text(meeting, version)
-      messages.describe_correction(meeting, record.correct(meeting, text, guard.replaces))
-    })
-    :undo(meeting) =>
-      with_store(folder, (edit record) => messages.describe(meeting, record.undo(meeting)))
-    :total(meeting, Past { as_of: none }) => with_store(folder, (edit record) => {
-      through = meeting else record.meetings()
-      messages.total_line(Total { words: record.total(through), through })
-    })
-    :total(meeting, Past { as_of: some(change) }) =>
-      with_store(folder, (edit record) => messages.total_line(record.total_as_of(change, meeting)))
-    :show(meeting, none) => with_store(folder, (edit record) => record.text(meeting))
-    :show(meeting, some(version)) =>
-      with_store(folder, (edit record) => record.version_text(meeting, version))
-    :history(meeting) => with_store(folder, (edit record) => {
-      record.history(meeting).map(version => messages.history_line(version)).join("")
-    })
-    :check => run_check(folder)
-    :salvage(new) => run_salvage(folder, new.path())
-  }
 }
 
 fn report(exit: Exit, message: Str) -> u8 {
@@ -235,7 +54,7 @@ fn report(exit: Exit, message: Str) -> u8 {
 
 fn main() -> u8 {
   options = cli.read<Options>("minutes") catch e { return cli.report(e) }
-  answer = run(options.folder.path(), options.command) catch failure {
+  answer = commands.run(options.folder.path(), options.command) catch failure {
     return match failure {
       Refusal(refusal) => report(:refused, messages.explain_refusal(refusal))
       UnfitFolder(reason) => report(:refused, messages.explain_unfit_folder(reason))
