@@ -27,7 +27,7 @@ import ./damage { Damage }
 import ./doubt { Mark }
 import ./entries { Change, Entry, counts_after, is_in_order }
 import ./fenwick { Number }
-import ./held_file { HeldFile, Identity, Replaced }
+import ./held_file { HeldFile, Identity }
 
 // Each copy of the tip has a disk block to itself, so that one bad write can't spoil both.
 pub const tip_offsets = [0, 4096]
@@ -222,7 +222,7 @@ pub fn decode_mark(at: Size, bytes: [u8]) -> Mark? {
 
 // Keeps other runs away from the log for as long as it's open. The caller has seen that it's there.
 pub fn open(path: Path) -> ChangeLog {
-  held = held_file.open(path) else fail Replaced {}
+  held = held_file.open_seen(path)
   copies = tip_offsets.filter_map(at => (try Tip.read(held.file, at), at))
   (tip, newest_at) = copies.max_by(((each, _)) => each.position) else fail Damage.log(0)
   size = held.file.size()

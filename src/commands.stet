@@ -122,18 +122,25 @@ fn run_salvage(folder: Path, new: Path) -> Answer {
   claim if succeeds { Store.check returned _ }
 
   rescue = salvage.make_log(folder, new)
-
-  // This builds the counts. If there are some already, they could be another record's.
-  {
-    _ = run_check(new) catch Refusal(_) { fail Replaced {} }  // It had a record a moment ago.
-  } catch Damage.counts_mismatch | Damage.same_file {
-    fail UnfitFolder.has_other_record
-  }
-
+  check_salvaged(new)
   warnings = salvage_report.warnings(rescue)
   Answer {
     text: warnings.join("") + salvage_report.summary(rescue),
     has_losses: not warnings.is_empty(),
+  }
+}
+
+// Builds the new record's counts and checks it. The clerk asked for a salvage and not a check, so
+// two of its failures mean something else here.
+fn check_salvaged(new: Path) {
+  _ = run_check(new) catch failure {
+    match failure {
+      // The folder had a record a moment ago.
+      Refusal(_) => fail Replaced {}
+      // The log is the one that was just salvaged, so these counts were there for another.
+      Damage.counts_mismatch | Damage.same_file => fail UnfitFolder.has_other_record
+      else => fail failure
+    }
   }
 }
 

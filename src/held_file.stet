@@ -6,6 +6,12 @@ import ./damage { Damage }
 // One of the record's files, or its folder, was moved or replaced during this run.
 pub data Replaced {}
 
+// Does some work on a file or a folder that this run has already seen or made. No command removes
+// one, so if it's missing by now, the clerk has moved it, and the disk isn't to blame.
+pub fn expecting_in_place<T, E>(work: fn() -> T fails E | io.Error) -> T {
+  work() catch io.Error { reason: :missing, .. } { fail Replaced {} }
+}
+
 // A name, and the file that it led to when it was opened.
 pub type Identity { path: Path, stat: io.Stat }
 
@@ -37,6 +43,9 @@ pub fn open(path: Path, already_held: Identity? = none) -> HeldFile? {
   held
 }
 
+// Like `open`, for a file that this run has just seen, so that it's only missing if it was moved.
+pub fn open_seen(path: Path) -> HeldFile { open(path) else fail Replaced {} }
+
 fn open_either_way(path: Path) -> HeldFile {
   file = io.open_to_write(path, create: false) catch cause {
     if cause.reason is :missing { fail cause }
@@ -62,10 +71,7 @@ pub fn HeldFile.check_writable(self) {
   if @write_failure is some(cause) { fail cause }
 }
 
-pub fn HeldFile.sync(self) {
-  @file.sync() catch io.Error { reason: :missing, .. } { fail Replaced {} }
-}
+// Even an open file counts as missing here, if it has been replaced.
+pub fn HeldFile.sync(self) { expecting_in_place(() => @file.sync()) }
 
-pub fn HeldFile.sync_name(self) {
-  io.sync_parent(@identity.path) catch io.Error { reason: :missing, .. } { fail Replaced {} }
-}
+pub fn HeldFile.sync_name(self) { expecting_in_place(() => io.sync_parent(@identity.path)) }

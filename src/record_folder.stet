@@ -3,28 +3,35 @@ import io
 import ./change_log
 import ./counts_file
 import ./damage { Damage }
-import ./held_file { Replaced }
+import ./held_file { Replaced, expecting_in_place }
 import ./refusal { Refusal }
 
 // Waits for any other run in this folder to end, and sees that the folder has a log.
 pub fn lock(folder: Path, may_create: Bool = false) -> io.Lock {
-  if may_create { io.make_folders(folder) }
-  held = io.lock("{folder}/") catch io.Error { reason: :missing, .. } {
-    if may_create { fail Replaced {} }
-    fail Refusal.no_record
+  held = if may_create {
+    io.make_folders(folder)
+    expecting_in_place(() => io.lock("{folder}/"))
+  } else {
+    io.lock("{folder}/") catch io.Error { reason: :missing, .. } { fail Refusal.no_record }
   }
 
-  if io.stat(change_log.path_in(folder)) is none {
+  if not has_log(folder) {
     if io.stat(counts_file.path_in(folder)) is not none { fail Damage.counts_mismatch }
     if not may_create { fail Refusal.no_record }
-    change_log.create(folder) catch cause {
-      is_moved_in = cause.reason is :exists and io.stat(change_log.path_in(folder)) is not none
-      if is_moved_in or cause.reason is :missing { fail Replaced {} }
-      fail cause
-    }
+    create_log(folder)
   }
 
   held
+}
+
+fn has_log(folder: Path) -> Bool { io.stat(change_log.path_in(folder)) is not none }
+
+fn create_log(folder: Path) {
+  expecting_in_place(() => change_log.create(folder)) catch io.Error(cause) {
+    // A log has just been moved in, unless the name is only taken by a link that leads nowhere.
+    if cause.reason is :exists and has_log(folder) { fail Replaced {} }
+    fail cause
+  }
 }
 
 // Whether two names are known to lead to one file. If either can't be looked up, that's left for

@@ -2,7 +2,7 @@
 import io
 import ./change_log { Header, Tip, mark_size, first_entry_at, header_size, tip_offsets, tip_size }
 import ./doubt { Mark }
-import ./held_file { Replaced }
+import ./held_file { expecting_in_place }
 import ./words
 
 const sector_size = 512
@@ -26,7 +26,7 @@ pub data Found {
 
 // Keeps changes away from the log until `unlock`. The caller has seen that it's there.
 pub fn open(path: Path) -> Remains {
-  file = io.open(path) catch io.Error { reason: :missing, .. } { fail Replaced {} }
+  file = expecting_in_place(() => io.open(path))
   file.lock(shared: true)
   copies = tip_offsets.filter_map(at => Tip.decode(at, try read_past_faults(file, at, tip_size)))
   marks = tip_offsets.filter_map(tip_at => {

@@ -4,7 +4,7 @@ import ./change_log { Header, Tip, first_entry_at, header_size }
 import ./counts_file
 import ./damage { Damage }
 import ./entries { Entry }
-import ./held_file { Replaced }
+import ./held_file { Replaced, expecting_in_place }
 import ./record_folder
 import ./refusal { Refusal }
 import ./remains { Remains }
@@ -55,7 +55,9 @@ pub fn make_log(folder: Path, new: Path) -> Rescue {
   plan = rescue.plan(found, source.tip, source.greatest_mark)
   if plan.steps.all(step => step.source is none) { fail Damage.nothing_left }
   io.make_folders(new)
-  put_log(new, plan, source) catch io.Error { reason: :missing | :exists, .. } { fail Replaced {} }
+  expecting_in_place(() => put_log(new, plan, source)) catch io.Error { reason: :exists, .. } {
+    fail Replaced {}  // The folder had no log when this began to write one.
+  }
 
   plan
 }
