@@ -58,6 +58,10 @@ pub fn Store.correct(
     }
   }
 
+  claim before ChangeLog.append(_, number, saved_words, saved_change, _) {
+    is_safe_to_save(old self, number, saved_words, saved_change)
+  }
+
   claim if succeeds { old @read_only is none }
   claim before ChangeLog.append(is_undo: marked) { not marked }
 
