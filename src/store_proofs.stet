@@ -35,7 +35,7 @@ proof fn new_entry_can_be_replayed(store: Store, log: [Entry], entry: Entry, tip
   require entry.position == log.size + 1, tip.position == entry.position
   require tip.meetings == max(store.log.tip.meetings, entry.meeting)
   claim is_end_of(tip, log + [entry])
-  claim tree.can_catch_up(store.tree, log + [entry], [entry], tip.meetings)
+  claim tree.can_catch_up(store.tree, log + [entry], [entry], tip.meetings, 0)
 }
 
 proof fn new_entry_keeps_store_in_step(was: Store, now: Store, log: [Entry], entry: Entry) {

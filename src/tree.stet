@@ -20,24 +20,6 @@ pub spec fn has_latest_texts(tree: Tree, log: [Entry]) -> Bool {
   }
 }
 
-// Whether each page is right as of its own position in the log, or as of the checkpoint if that's
-// later. A crash can leave any such mix of old and new pages.
-pub spec fn is_recoverable(tree: Tree, log: [Entry], checkpoint: Int) -> Bool {
-  0 <= checkpoint <= log.size and every number, page in tree.pages {
-    page.number == number
-      and page.position <= log.size
-      and is_right_after(page, log[..max(page.position, checkpoint)])
-  }
-}
-
-// Whether `tail` is the end of this log, and the pages are as a crash could have left them.
-pub spec fn can_recover(tree: Tree, log: [Entry], tail: [Entry], meetings: Int) -> Bool {
-  is_valid_log(log)
-    and counts_after(log).size <= meetings
-    and is_recoverable(tree, log, log.size - tail.size)
-    and log[log.size - tail.size..] == tail
-}
-
 pub spec fn may_change(meeting: Number, change: Change, page: Int, meetings: Int) -> Bool {
   match change {
     :append(_) => page == page_of(meeting)
@@ -53,25 +35,45 @@ pub spec fn changes_page(log: [Entry], at: Int, page: Int) -> Bool {
     and may_change(log[at].meeting, log[at].change, page, counts_after(log[..at]).size)
 }
 
-// Whether the page is right as of its own position, and has missed no change up to this point. So
-// it can be recovered from there, or from any earlier point if the checkpoint is lost.
+// Whether the page is right as of its own position, or of `since` if that's later, and has missed
+// no change from there up to `point`. What it missed before `since` must then have canceled out.
+spec fn is_current_since(page: Page, log: [Entry], point: Int, since: Size) -> Bool {
+  right_at = max(page.position, since)
+  right_at <= log.size
+    and is_right_after(page, log[..right_at])
+    and every at in right_at..point { not changes_page(log, at, page.number) }
+}
+
+spec fn are_current_since(tree: Tree, log: [Entry], point: Int, since: Size) -> Bool {
+  every number, page in tree.pages {
+    page.number == number and is_current_since(page, log, point, since)
+  }
+}
+
+// The store rests on this case, where a page has missed no change at all up to the point. So it can
+// be recovered from there, or from any earlier point if the checkpoint is lost.
 pub spec fn is_current(page: Page, log: [Entry], point: Int) -> Bool {
-  page.position <= log.size
-    and is_right_after(page, log[..page.position])
-    and every at in page.position..point { not changes_page(log, at, page.number) }
+  is_current_since(page, log, point, 0)
 }
 
 pub spec fn are_current(tree: Tree, log: [Entry], point: Int) -> Bool {
-  every number, page in tree.pages { page.number == number and is_current(page, log, point) }
+  are_current_since(tree, log, point, 0)
 }
 
-// Whether `tail` is the end of this log, and the pages have missed nothing before it.
-pub spec fn can_catch_up(tree: Tree, log: [Entry], tail: [Entry], meetings: Int) -> Bool {
+// Whether `tail` is the end of this log, and the pages are current up to it. A crash can
+// leave any such mix of old and new pages.
+pub spec fn can_catch_up(
+  tree: Tree,
+  log: [Entry],
+  tail: [Entry],
+  meetings: Int,
+  since: Size,
+) -> Bool {
   is_valid_log(log)
     and counts_after(log).size <= meetings
-    and tail.size <= log.size
+    and since + tail.size <= log.size
     and log[log.size - tail.size..] == tail
-    and are_current(tree, log, log.size - tail.size)
+    and are_current_since(tree, log, log.size - tail.size, since)
 }
 
 // Returns the pages that a change to this meeting may reach, if the record has up to this many
@@ -111,56 +113,34 @@ pub fn Tree.replay(edit self, tail: [Entry], meetings: Size) {
   // Whichever pages a crash left written, each ends up with every change in it exactly once. And
   // they can be recovered again, whether or not the checkpoint is then moved.
   claim every log: List<Entry> {
-    if can_recover(old self, log, tail, meetings) {
-      is_right(self, counts_after(log))
-        and has_latest_texts(self, log)
-        and is_recoverable(self, log, log.size - tail.size)
-        and is_recoverable(self, log, log.size)
+    every since: Size {
+      if can_catch_up(old self, log, tail, meetings, since) {
+        is_right(self, counts_after(log))
+          and has_latest_texts(self, log)
+          and are_current_since(self, log, log.size, since)
+      }
     }
-  }
-
-  claim every log: List<Entry> {
-    if can_catch_up(old self, log, tail, meetings) { are_current(self, log, log.size) }
   }
 
   for done, entry in tail {
     invariant every log: List<Entry> {
-      if can_catch_up(old self, log, tail, meetings) {
-        are_current(self, log, log.size - tail.size + done)
-      }
-    }
-
-    invariant every log: List<Entry> {
-      if can_recover(old self, log, tail, meetings) {
-        is_recoverable(self, log, log.size - tail.size)
-          and is_recoverable(self, log, log.size - tail.size + done)
+      every since: Size {
+        if can_catch_up(old self, log, tail, meetings, since) {
+          are_current_since(self, log, log.size - tail.size + done, since)
+        }
       }
     }
 
     spec was = self
     @apply(entry, meetings)
     prove every log: List<Entry> {
-      if can_catch_up(old self, log, tail, meetings) {
-        are_current(self, log, log.size - tail.size + done + 1)
+      every since: Size {
+        if can_catch_up(old self, log, tail, meetings, since) {
+          are_current_since(self, log, log.size - tail.size + done + 1, since)
+        }
       }
     } by {
-      applying_keeps_pages_current(was, self, log, log.size - tail.size + done, meetings)
-    }
-
-    prove every log: List<Entry> {
-      if can_recover(old self, log, tail, meetings) {
-        is_recoverable(self, log, log.size - tail.size)
-          and is_recoverable(self, log, log.size - tail.size + done + 1)
-      }
-    } by {
-      applying_keeps_pages_recoverable(
-        was,
-        self,
-        log,
-        log.size - tail.size,
-        log.size - tail.size + done,
-        meetings,
-      )
+      applying_keeps_pages_current(was, self, log, log.size - tail.size + done, meetings, since)
     }
   }
 }

@@ -1,33 +1,6 @@
 // Lemmas for the claims on `Tree.replay`.
 part of tree
 
-proof fn applying_keeps_pages_recoverable(
-  was: Tree,
-  now: Tree,
-  log: [Entry],
-  checkpoint: Int,
-  done: Int,
-  meetings: Size,
-) {
-  require 0 <= checkpoint <= done < log.size <= 1 << 48,
-    is_valid_log(log),
-    counts_after(log).size <= meetings
-  require is_recoverable(was, log, checkpoint), is_recoverable(was, log, done)
-  require is_applied(was, now, log[done], meetings)
-  claim is_recoverable(now, log, checkpoint) and is_recoverable(now, log, done + 1)
-
-  entry = log[done]
-  counts = counts_after(log[..done])
-  entries.meetings_only_grow(log, done)
-  prove every number, page in now.pages {
-    if page.position <= done and not may_change(entry.meeting, entry.change, number, meetings) {
-      is_right_after(page, log[..done + 1])
-    }
-  } by {
-    other_pages_stay_right(page, counts, texts_after(log[..done]), entry, meetings)
-  }
-}
-
 proof fn other_pages_stay_right(
   page: Page,
   counts: [Int],
@@ -50,19 +23,23 @@ proof fn applying_keeps_pages_current(
   log: [Entry],
   done: Int,
   meetings: Size,
+  since: Size,
 ) {
-  require 0 <= done < log.size <= 1 << 48, is_valid_log(log), counts_after(log).size <= meetings
-  require are_current(was, log, done), is_applied(was, now, log[done], meetings)
-  claim are_current(now, log, done + 1)
+  require since <= done < log.size <= 1 << 48, is_valid_log(log), counts_after(log).size <= meetings
+  require are_current_since(was, log, done, since), is_applied(was, now, log[done], meetings)
+  claim are_current_since(now, log, done + 1, since)
 
   entries.meetings_only_grow(log, done)
 }
 
-pub proof fn current_pages_are_recoverable(tree: Tree, log: [Entry], point: Int) {
-  require 0 <= point <= log.size <= 1 << 48, is_valid_log(log), are_current(tree, log, point)
+// A page that has missed no change up to a point is right as of that point, unless it's further on.
+pub proof fn current_pages_are_right(tree: Tree, log: [Entry], point: Int, since: Size) {
+  require since <= point <= log.size <= 1 << 48,
+    is_valid_log(log),
+    are_current_since(tree, log, point, since)
 
-  about are_current
-  claim is_recoverable(tree, log, point)
+  about are_current_since
+  claim every _, page in tree.pages { is_right_after(page, log[..max(page.position, point)]) }
   claim if point == log.size {
     is_right(tree, counts_after(log)) and has_latest_texts(tree, log)
   }
@@ -70,20 +47,20 @@ pub proof fn current_pages_are_recoverable(tree: Tree, log: [Entry], point: Int)
   prove every _, page in tree.pages {
     if page.position <= point { is_right_after(page, log[..point]) }
   } by {
-    current_page_is_right(page, log, point)
+    current_page_is_right(page, log, point, since)
   }
 }
 
-proof fn current_page_is_right(page: Page, log: [Entry], point: Int) {
-  require page.position <= point <= log.size <= 1 << 48, is_valid_log(log)
-  require is_current(page, log, point)
+proof fn current_page_is_right(page: Page, log: [Entry], point: Int, since: Size) {
+  require max(page.position, since) <= point <= log.size <= 1 << 48, is_valid_log(log)
+  require is_current_since(page, log, point, since)
   claim is_right_after(page, log[..point])
   decreases point
 
-  if page.position < point {
+  if max(page.position, since) < point {
     earlier = log[..point - 1]
     counts = counts_after(earlier)
-    current_page_is_right(page, log, point - 1)
+    current_page_is_right(page, log, point - 1, since)
     other_pages_stay_right(page, counts, texts_after(earlier), log[point - 1], counts.size)
   }
 }
