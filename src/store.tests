@@ -66,37 +66,28 @@ fn correct_and_lose_checkpoint(meeting: Number, text: Str) {
   correct_and_lose(meeting, text, layout.checkpoint, layout.tip_size)
 }
 
-// How a run ends. A power cut or a disk error comes after a few changes to the disk, and may come
-// too late to stop anything.
-type Ending = normal | killed | power_cut(PowerCut) | disk_error(changes: u8)
+// A power cut or a disk error comes after a few changes to the disk, and may come too late to stop
+// anything.
+type Mishap = power_cut(PowerCut) | disk_error(changes: u8)
 data PowerCut { changes: u8, seed: u8 }
 
-// Has the power fail within this many changes from now. The test then restarts the disk.
-fn PowerCut.schedule(self, choices: Int) {
-  Disk.power_loss_after = changes_before_fault(@changes, choices)
+// In `save_counts`, the smallest draws come just after a page is written.
+fn changes_before_fault(draw: u8, limit: Int) -> Int { (Int(draw) + 4) % limit }
+
+// Has the power fail after fewer than this many changes from now. The test then restarts the disk.
+fn PowerCut.schedule(self, limit: Int) {
+  Disk.power_loss_after = changes_before_fault(@changes, limit)
 }
 
-// In `save_counts`, the smallest draws come just after a page is written.
-fn changes_before_fault(draw: u8, choices: Int) -> Int { (Int(draw) + 4) % choices }
-
-// Ends a run that has only the counts left to write.
-fn Store.end(take self, ending: Ending) {
-  match ending {
-    :normal => @save_counts()
-    :killed => {}
-    :power_cut(cut) => {
-      cut.schedule(10)
-      @save_counts() catch _ {}
-      _ = take self
-      Disk.restart(cut.seed)
-    }
-    :disk_error(changes) => {
-      Fs.failing_changes = [changes_before_fault(changes, 10)]
-      @save_counts() catch _ {}
-      _ = take self
-      Fs.failing_changes = []
-    }
+fn Store.save_counts_until(take self, mishap: Mishap) {
+  match mishap {
+    :power_cut(cut) => cut.schedule(10)
+    :disk_error(changes) => Fs.failing_changes = [changes_before_fault(changes, 10)]
   }
+
+  @save_counts() catch _ {}
+  _ = take self
+  if mishap is :power_cut(cut) { Disk.restart(cut.seed) } else { Fs.failing_changes = [] }
 }
 
 test "a repeated append or correction adds nothing to the log" {
@@ -520,6 +511,9 @@ type Step =
   | cut_counts(at: u16)
   | remove_counts
 
+// After a step, the run ends normally, or is killed before it writes its pages, or the power fails
+// as it writes them.
+type Ending = normal | killed | power_cut(PowerCut)
 type Steps = List<(Step, Ending)> where it.size <= 12
 
 test "the record agrees with a plain list, through crashes and damage" (steps: Steps) {
@@ -548,7 +542,13 @@ test "the record agrees with a plain list, through crashes and damage" (steps: S
     }
 
     expect store.total(counts.size) == counts.sum()
-    store.end(ending)
+    if ending == :normal { store.save_counts() }
+    if ending is :power_cut(cut) {
+      store.save_counts_until(:power_cut(cut))
+    } else {
+      _ = take store
+    }
+
     expect_files_as_assumed()
   }
 
@@ -724,7 +724,6 @@ fn FrontDamage.apply(self) {
 }
 
 type Picks = List<u8> where it.size <= 4
-type Mishap = Ending where it is :power_cut(_) | :disk_error(_)
 type Mishaps = List<(u8, Mishap)> where 1 <= it.size <= 3
 
 // All of one history's texts are longer than the other's, so the two never have the same sizes.
@@ -749,7 +748,7 @@ test "whatever another history left in the counts, a backup gets its own answers
   for i, (pick, mishap) in interrupted {
     var store = open("town")
     store.change_one(edit other, pick, i + if is_backup_longer { 10 } else { 20 })
-    store.end(mishap)
+    store.save_counts_until(mishap)
   }
 
   each(FrontDamage.all).apply()
@@ -760,7 +759,7 @@ test "whatever another history left in the counts, a backup gets its own answers
     return
   }
 
-  store.end(recovery)
+  store.save_counts_until(recovery)
   expect_record(expected)
 }
 
@@ -770,7 +769,7 @@ test "whatever a log's own changes left in the counts, it isn't refused" (interr
   for i, (pick, mishap) in interrupted {
     var store = open("town")
     store.change_one(edit counts, pick, 10 + i)
-    store.end(mishap)
+    store.save_counts_until(mishap)
   }
 
   each(FrontDamage.all).apply()
