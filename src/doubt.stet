@@ -7,8 +7,8 @@
 //
 // - The changes after it move down, so the report says that numbers may have shifted.
 // - A meeting with no whole text from after it may be out of date, and the report names that too.
-// - A version from before it may not be the one that came before the meeting's next, so an undo
-//   can't safely go back to it. The report is long gone by then, so this is saved in the new log.
+// - An undo can't safely go back to a version from before it, as that might skip the lost text.
+//   The report is long gone by then, so this has to be saved in the new log.
 //
 // For that, the salvage gives each entry that it keeps a *mark*, in its `doubted_through`. An undo
 // goes by the mark of the meeting's last entry. An entry that's saved later has no mark, so the

@@ -37,6 +37,7 @@ pub spec fn changes_page(log: [Entry], at: Int, page: Int) -> Bool {
 
 // Whether the page is right as of its own position, or of `since` if that's later, and has missed
 // no change from there up to `point`. What it missed before `since` must then have canceled out.
+// The replay is proved once, for every `since`.
 spec fn is_current_since(page: Page, log: [Entry], point: Int, since: Size) -> Bool {
   right_at = max(page.position, since)
   right_at <= log.size
@@ -60,8 +61,8 @@ pub spec fn are_current(tree: Tree, log: [Entry], point: Int) -> Bool {
   are_current_since(tree, log, point, 0)
 }
 
-// Whether `tail` is the end of this log, and the pages are current up to it. A crash can
-// leave any such mix of old and new pages.
+// Whether `tail` is the end of this log, and the pages are current up to it. A crash can leave any
+// such mix of old and new pages.
 pub spec fn can_catch_up(
   tree: Tree,
   log: [Entry],
