@@ -1,6 +1,5 @@
 // The tests in this folder run the real main on a simulated machine, with a file for each subject.
 // This one has what they share.
-import arrays
 import file_details
 import io
 import server/scenarios { CommandResult, main_host, run_command, write_file }
@@ -54,7 +53,7 @@ pub fn append_and_correct() {
 
 // Where the log has the three headers and the three texts that `append_and_correct` saves.
 pub const header_offsets = [8192, 8290, 8365]
-pub const text_offsets = arrays.map(header_offsets, at => at + layout.header_size)
+pub const text_offsets = header_offsets.map(at => at + layout.header_size)
 
 pub fn append_meetings(count: Size, text: Str) {
   main_host()
